@@ -35,7 +35,7 @@ pub fn Point.distance_to(self, other: Point) -> F64 {
 }
 
 // The pose one step later, by the classic Runge-Kutta method.
-pub inline fn Pose.next(self) -> Pose {
+pub fn Pose.next(self) -> Pose {
   first = @rates()
   second = @plus(first, step_seconds / 2.0).rates()
   third = @plus(second, step_seconds / 2.0).rates()
@@ -46,12 +46,12 @@ pub inline fn Pose.next(self) -> Pose {
 }
 
 // Whether the lower arm went over the top between two poses that are a step apart.
-pub inline fn is_flip(before: Pose, after: Pose) -> Bool {
+pub fn is_flip(before: Pose, after: Pose) -> Bool {
   after.lower.down < 0.0 and (before.lower.right < 0.0) != (after.lower.right < 0.0)
 }
 
 // How fast each of the pose's six numbers is changing, from Lagrange's equations.
-inline fn Pose.rates(self) -> Pose {
+fn Pose.rates(self) -> Pose {
   bend_sine = @upper.right * @lower.down - @upper.down * @lower.right
   bend_cosine = @upper.down * @lower.down + @upper.right * @lower.right
   upper_torque = -@lower.spin * @lower.spin * bend_sine - 2.0 * gravity * @upper.right
@@ -63,15 +63,15 @@ inline fn Pose.rates(self) -> Pose {
   }
 }
 
-inline fn Arm.rates(self, acceleration: F64) -> Arm {
+fn Arm.rates(self, acceleration: F64) -> Arm {
   Arm { right: @down * @spin, down: -@right * @spin, spin: acceleration }
 }
 
-inline fn Pose.plus(self, rates: Pose, time: F64) -> Pose {
+fn Pose.plus(self, rates: Pose, time: F64) -> Pose {
   Pose { upper: @upper.plus(rates.upper, time), lower: @lower.plus(rates.lower, time) }
 }
 
-inline fn Arm.plus(self, rates: Arm, time: F64) -> Arm {
+fn Arm.plus(self, rates: Arm, time: F64) -> Arm {
   Arm {
     right: @right + rates.right * time,
     down: @down + rates.down * time,
@@ -80,7 +80,7 @@ inline fn Arm.plus(self, rates: Arm, time: F64) -> Arm {
 }
 
 // A step stretches an arm very slightly. One round of Newton's method takes that out.
-inline fn Arm.at_full_length(self) -> Arm {
+fn Arm.at_full_length(self) -> Arm {
   shrink = 1.5 - 0.5 * (@right * @right + @down * @down)
   Arm { right: @right * shrink, down: @down * shrink, spin: @spin }
 }

@@ -1,0 +1,38 @@
+fn fate_at(upper: F64, lower: F64) -> Fate { fate_of(Release.from_degrees(upper, lower)) }
+
+test "the energy runs out where 2 cos(upper) + cos(lower) is 1" {
+  // With the arms in line, that's at acos(1/3), or 70.5288°.
+  expect fate_at(70.528, 70.528) == :too_low and fate_at(70.529, 70.529) != :too_low
+  expect fate_at(-89.999, 0.0) == :too_low and fate_at(-90.001, 0.0) != :too_low
+  expect fate_at(0.0, 179.9) == :too_low and fate_at(1.0, 179.9) != :too_low
+}
+
+test "a release with just enough energy outlasts the test, and isn't called too low" {
+  expect fate_at(71.0, 71.0) == :outlasts
+}
+
+test "a release that's too low doesn't flip in twice the test's time" (release: Release) {
+  if fate_of(release) != :too_low { return }
+  var pose = Pose.at_rest(release)
+  for _ in 0..2 * test_steps {
+    expect not is_flip(pose, pose.next())
+    pose = pose.next()
+  }
+}
+
+test "a release and its mirror image have the same fate" (release: Release) {
+  expect fate_of(release) == fate_of(Release { upper: -release.upper, lower: -release.lower })
+}
+
+// The times are from a separate program, which used the textbook's equations and steps of 0.1 ms.
+test "a flip is dated to the step in which it happens" {
+  (upper, lower, time) = each(
+    (-100.0, 170.0, 0.4003),
+    (135.0, 30.0, 1.4890),
+    (90.0, -90.0, 1.4599),
+    (150.0, -60.0, 2.1529),
+    (160.0, 20.0, 2.9687),
+    (120.0, 120.0, 6.8907),
+  )
+  expect fate_at(upper, lower) is :flips(step) and seconds(step - 1) < time <= seconds(step)
+}
