@@ -1,5 +1,5 @@
 // The test that each point of the map is put to, and what can come of it.
-import ./pendulum { Pose, is_flip, steps_per_second }
+import ./pendulum { Pose, is_flip, stepped, steps_per_second }
 import ./release { Release }
 
 pub const test_seconds = 30
@@ -30,7 +30,7 @@ pub proof fn every_flip_is_that_high(pose: Pose) {
 pub spec fn pose_after(release: Release, steps: Int) -> Pose {
   decreases steps
 
-  if steps <= 0 { Pose.at_rest(release) } else { pose_after(release, steps - 1).next() }
+  if steps <= 0 { Pose.at_rest(release) } else { stepped(pose_after(release, steps - 1)) }
 }
 
 pub spec fn flips_at(release: Release, step: Int) -> Bool {

@@ -1,5 +1,5 @@
 // How a double pendulum moves. It has two arms of one meter, equal weights at their ends, and no
-// friction. The map, the replays and the figures all move it by the one function `Pose.next`.
+// friction. The map, the replays and the figures all move it by the same step.
 import ./release { Angle, Release, radians }
 
 pub const steps_per_second = 120
@@ -34,8 +34,22 @@ pub fn Point.distance_to(self, other: Point) -> F64 {
   (@right - other.right).hypot(@down - other.down)
 }
 
-// The pose one step later, by the classic Runge-Kutta method.
+// The pose one step later.
 pub fn Pose.next(self) -> Pose {
+  claim identical(result, stepped(self))
+
+  @next_inline()
+}
+
+// Proofs only need to know that a step always gives the same answer, so this hides its arithmetic.
+pub spec fn stepped(pose: Pose) -> Pose {
+  opaque
+
+  pose.next_inline()
+}
+
+// The step itself, by the classic Runge-Kutta method. A loop needs it inline to be vectorized.
+pub inline fn Pose.next_inline(self) -> Pose {
   first = @rates()
   second = @plus(first, step_seconds / 2.0).rates()
   third = @plus(second, step_seconds / 2.0).rates()
@@ -46,12 +60,12 @@ pub fn Pose.next(self) -> Pose {
 }
 
 // Whether the lower arm went over the top between two poses that are a step apart.
-pub fn is_flip(before: Pose, after: Pose) -> Bool {
+pub inline fn is_flip(before: Pose, after: Pose) -> Bool {
   after.lower.down < 0.0 and (before.lower.right < 0.0) != (after.lower.right < 0.0)
 }
 
 // How fast each of the pose's six numbers is changing, from Lagrange's equations.
-fn Pose.rates(self) -> Pose {
+inline fn Pose.rates(self) -> Pose {
   bend_sine = @upper.right * @lower.down - @upper.down * @lower.right
   bend_cosine = @upper.down * @lower.down + @upper.right * @lower.right
   upper_torque = -@lower.spin * @lower.spin * bend_sine - 2.0 * gravity * @upper.right
@@ -63,15 +77,15 @@ fn Pose.rates(self) -> Pose {
   }
 }
 
-fn Arm.rates(self, acceleration: F64) -> Arm {
+inline fn Arm.rates(self, acceleration: F64) -> Arm {
   Arm { right: @down * @spin, down: -@right * @spin, spin: acceleration }
 }
 
-fn Pose.plus(self, rates: Pose, time: F64) -> Pose {
+inline fn Pose.plus(self, rates: Pose, time: F64) -> Pose {
   Pose { upper: @upper.plus(rates.upper, time), lower: @lower.plus(rates.lower, time) }
 }
 
-fn Arm.plus(self, rates: Arm, time: F64) -> Arm {
+inline fn Arm.plus(self, rates: Arm, time: F64) -> Arm {
   Arm {
     right: @right + rates.right * time,
     down: @down + rates.down * time,
@@ -80,7 +94,7 @@ fn Arm.plus(self, rates: Arm, time: F64) -> Arm {
 }
 
 // A step stretches an arm very slightly. One round of Newton's method takes that out.
-fn Arm.at_full_length(self) -> Arm {
+inline fn Arm.at_full_length(self) -> Arm {
   shrink = 1.5 - 0.5 * (@right * @right + @down * @down)
   Arm { right: @right * shrink, down: @down * shrink, spin: @spin }
 }

@@ -1,0 +1,14 @@
+import ./fate { fate_of }
+
+test "a batch gives what its releases give one at a time" (releases: List<Release>) {
+  expect fates_of(releases) == releases.map(release => fate_of(release))
+}
+
+test "lanes that are used again give the same fates, of all three kinds" {
+  releases =
+    List.filled_by(400, i => Release.from_degrees(F64(i % 20) * 9.3, F64(i / 20) * 17.9 - 170.0))
+  fates = fates_of(releases)
+  expect fates == releases.map(release => fate_of(release))
+  expect fates.has(:too_low) and fates.has(:outlasts)
+  expect fates.any(fate => fate is :flips(step) and step > test_steps / 2)
+}
