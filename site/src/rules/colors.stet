@@ -1,0 +1,60 @@
+// The map's colors. Flips are a sea, which is darkest where they come soonest, and the releases
+// that outlast the test are its golden islands.
+import ./fate { Fate, Step, seconds, test_seconds }
+
+pub data Color { red: u8, green: u8, blue: u8 }
+
+pub const too_low_color = Color { red: 48, green: 52, blue: 58 }
+pub const outlasts_color = Color { red: 255, green: 190, blue: 70 }
+
+pub fn color_of(fate: Fate) -> Color {
+  // No other fate can be taken for either of the two that don't flip.
+  claim (result == too_low_color) == (fate is :too_low)
+  claim (result == outlasts_color) == (fate is :outlasts)
+
+  match fate {
+    :too_low => too_low_color
+    :outlasts => outlasts_color
+    :flips(step) => sea_color(share_of_scale(seconds(step)))
+  }
+}
+
+// The scale of flip times is logarithmic, and any that are sooner than this share its first color.
+const soonest_seconds = 0.3
+
+// How far along the scale a time is, from 0 to 1.
+pub fn share_of_scale(time: F64) -> F64 {
+  ((time / soonest_seconds).ln() / (F64(test_seconds) / soonest_seconds).ln()).clamp(0.0, 1.0)
+}
+
+// Every color of the sea has more blue in it than the other two fates have.
+type SeaColor = Color where it.blue > 70
+
+const sea: List<SeaColor> = [
+  Color { red: 8, green: 10, blue: 72 },
+  Color { red: 38, green: 18, blue: 110 },
+  Color { red: 104, green: 38, blue: 168 },
+  Color { red: 44, green: 84, blue: 214 },
+  Color { red: 16, green: 150, blue: 214 },
+  Color { red: 52, green: 208, blue: 200 },
+  Color { red: 214, green: 250, blue: 240 },
+]
+
+pub fn sea_color(share: F64) -> SeaColor {
+  position = (share * F64((sea.size - 1) * 256)).to_int_clamped(0, (sea.size - 1) * 256 - 1)
+  (from, to, weight) = (sea[position / 256], sea[position / 256 + 1], position % 256)
+  Color {
+    red: mix(from.red, to.red, weight),
+    green: mix(from.green, to.green, weight),
+    blue: mix(from.blue, to.blue, weight),
+  }
+}
+
+fn mix(from: u8, to: u8, weight: Int) -> u8 {
+  require 0 <= weight <= 256
+  claim result >= min(from, to)
+
+  u8((Int(from) * (256 - weight) + Int(to) * weight) / 256)
+}
+
+pub fn Color.css(self) -> Text { "rgb({@red} {@green} {@blue})" }

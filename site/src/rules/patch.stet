@@ -1,0 +1,91 @@
+// A patch is what's learned by testing each point of a tile: its colors, and where neighboring
+// points disagree.
+import ./batch { fates_of }
+import ./colors { color_of }
+import ./fate { Fate }
+import ./release { Release }
+import ./tile { Quarter, Tile, tile_points }
+
+const half_tile = tile_points / 2
+
+// For each quarter of a tile, how many of its points disagree with a neighbor.
+pub type Disputes = [u16; 4]
+
+// The pixels are in reading order, as a canvas wants them, with four bytes for each.
+pub data Patch { pixels: List<u8>, disputes: Disputes }
+
+export fn survey(tile: Tile) -> Patch {
+  grid = Grid.of(tile)
+  Patch { pixels: grid.pixels(), disputes: grid.disputes() }
+}
+
+// Fates of different kinds disagree, and so do flips of which one is over a fifth later.
+pub fn disagree(a: Fate, b: Fate) -> Bool {
+  claim if (a is :too_low) != (b is :too_low) or (a is :outlasts) != (b is :outlasts) { result }
+  claim if a == b { not result }
+
+  if a is :flips(one) and b is :flips(other) { return 5 * max(one, other) > 6 * min(one, other) }
+  a != b
+}
+
+// A grid has the tile's points and a rim of one more all round. Without the rim, nobody would
+// notice a coast that runs between two tiles.
+const grid_points = tile_points + 2
+
+data Grid { fates: List<Fate> } where fates.size == grid_points * grid_points
+
+fn Grid.of(tile: Tile) -> Grid {
+  var releases = List<Release>()
+  for row in -1..=tile_points {
+    for column in -1..=tile_points { releases.push(tile.release_at(column, row)) }
+  }
+
+  Grid { fates: fates_of(releases) }
+}
+
+fn Grid.at(self, column: Int, row: Int) -> Fate { @fates[(row + 1) * grid_points + column + 1] }
+
+fn Grid.is_disputed(self, column: Int, row: Int) -> Bool {
+  here = @at(column, row)
+  disagree(here, @at(column - 1, row))
+    or disagree(here, @at(column + 1, row))
+    or disagree(here, @at(column, row - 1))
+    or disagree(here, @at(column, row + 1))
+}
+
+fn Grid.disputes(self) -> Disputes {
+  [
+    @disputes_in(0, 0),
+    @disputes_in(half_tile, 0),
+    @disputes_in(0, half_tile),
+    @disputes_in(half_tile, half_tile),
+  ]
+}
+
+fn Grid.disputes_in(self, first_column: Int, first_row: Int) -> u16 {
+  require 0 <= first_column <= half_tile, 0 <= first_row <= half_tile
+  claim (result == 0) == every i in 0..half_tile * half_tile {
+    not @is_disputed(first_column + i % half_tile, first_row + i / half_tile)
+  }
+
+  var count: u16 = 0
+  for i in 0..half_tile * half_tile {
+    if @is_disputed(first_column + i % half_tile, first_row + i / half_tile) { count += 1 }
+  }
+
+  count
+}
+
+// Points that are too low are left clear, for the page to hatch.
+fn Grid.pixels(self) -> List<u8> {
+  var pixels = List<u8>()
+  for row in reverse 0..tile_points {
+    for column in 0..tile_points {
+      fate = @at(column, row)
+      color = color_of(fate)
+      pixels.extend([color.red, color.green, color.blue, if fate is :too_low { 0 } else { 255 }])
+    }
+  }
+
+  pixels
+}

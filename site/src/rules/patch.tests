@@ -1,0 +1,40 @@
+import ./fate { fate_of }
+
+expect not disagree(:flips(100), :flips(120)) and disagree(:flips(100), :flips(121))
+expect disagree(:flips(3600), :outlasts) and disagree(:too_low, :outlasts)
+
+test "disagreement is mutual" (a: Fate, b: Fate) { expect disagree(a, b) == disagree(b, a) }
+
+// A calm grid, in which one point flips.
+fn grid_with_flip_at(column: Int, row: Int) -> Grid {
+  var fates = List.filled(34 * 34, Fate.outlasts)
+  fates[(row + 1) * 34 + column + 1] = :flips(50)
+  Grid { fates }
+}
+
+test "a lone point and its four neighbors are counted in their own quarters" {
+  expect grid_with_flip_at(20, 3).disputes() == [0, 5, 0, 0]
+  expect grid_with_flip_at(3, 20).disputes() == [0, 0, 5, 0]
+  expect grid_with_flip_at(15, 15).disputes() == [3, 1, 1, 0]
+}
+
+test "a disagreement with the next tile is noticed" {
+  expect grid_with_flip_at(-1, 4).disputes() == [1, 0, 0, 0]
+  expect grid_with_flip_at(30, 32).disputes() == [0, 0, 0, 1]
+}
+
+test "the middle of the map is clear, and has no disputes" {
+  patch = survey(Tile { level: 3, column: 4, row: 4 })
+  expect patch.disputes == [0, 0, 0, 0]
+  expect patch.pixels.chunks(4).all(pixel => pixel[3] == 0)
+}
+
+test "each pixel has its own release's color, with the lower angle growing upward" {
+  // This tile runs from 90° to 180° across, and from -90° to 0° upward, in steps of 2.8125°.
+  patch = survey(Tile { level: 2, column: 3, row: 1 })
+  for i in 0..1024 by 7 {
+    release = Release.from_degrees(91.40625 + 2.8125 * F64(i % 32), -1.40625 - 2.8125 * F64(i / 32))
+    color = color_of(fate_of(release))
+    expect patch.pixels[4 * i..4 * i + 4] == [color.red, color.green, color.blue, 255]
+  }
+}
