@@ -1,0 +1,144 @@
+// What's known of the map so far, and which tile to survey next.
+import ./camera { Viewport }
+import ./patch { Disputes }
+import ./release { half_turn }
+import ./tile { Level, Tile, deepest_level, tile_points, tile_width }
+
+// Detail stops once a point is no wider than this many pixels. That's raised for a very large
+// frame, to keep the number of points within reach.
+const finest_point = 1.45
+const largest_area = 1.2e6
+
+// A view starts from tiles this many levels above its finest, so it never waits for those above.
+const levels_of_detail = 4
+
+pub fn finest_level(viewport: Viewport) -> Level {
+  coarsening = max(1.0, (viewport.frame.width * viewport.frame.height / largest_area).sqrt())
+  wanted_width = viewport.per_pixel() * finest_point * coarsening * F64(tile_points)
+  (tile_width(0) / wanted_width).log2().ceil().to_int_clamped(0, deepest_level)
+}
+
+fn first_level(viewport: Viewport) -> Level { max(finest_level(viewport) - levels_of_detail, 0) }
+
+pub fn tiles_in_view(viewport: Viewport, level: Level) -> List<Tile> {
+  claim every tile in result { tile.level == level }
+
+  (left, right) = (viewport.upper_at(0.0), viewport.upper_at(viewport.frame.width))
+  (bottom, top) = (viewport.lower_at(viewport.frame.height), viewport.lower_at(0.0))
+  var tiles = List<Tile>()
+  for row in index_at(level, bottom)..=index_at(level, top) {
+    for column in index_at(level, left)..=index_at(level, right) {
+      tiles.push(Tile { level, column, row })
+    }
+  }
+
+  tiles
+}
+
+fn index_at(level: Level, place: F64) -> Int {
+  ((place + F64(half_turn)) / tile_width(level)).to_int_clamped(0, (1 << level) - 1)
+}
+
+// Every tile that a view needs, at all of its levels, with the coarsest first.
+pub fn tiles_needed(viewport: Viewport) -> List<Tile> {
+  var tiles = List<Tile>()
+  for level in first_level(viewport)..=finest_level(viewport) {
+    tiles.append(tiles_in_view(viewport, level))
+  }
+
+  tiles
+}
+
+pub type Atlas {
+  pub readonly known: Map<Tile, Disputes> = Map(),
+  pub readonly under_way: Set<Tile> = Set(),
+}
+
+pub fn Atlas.new() -> Atlas { Atlas {} }
+
+// Why a tile is worth surveying.
+pub type Reason =
+  | first_look                 // It's as coarse as this view needs.
+  | disagreement(points: Int)  // That many of its parent's points here disagree with a neighbor.
+  | agreement
+
+// There's none if the tile is done or under way, or has to wait for its parent.
+pub fn Atlas.reason_for(self, tile: Tile, coarsest: Level) -> Reason? {
+  claim if @known.has(tile) or @under_way.has(tile) { result is none }
+  claim if result is some(:agreement) { @disputes_at(tile) == 0 }
+  claim if result is some(:disagreement(points)) { points > 0 and @disputes_at(tile) == points }
+
+  if @known.has(tile) or @under_way.has(tile) { return none }
+  if tile.level <= coarsest { return :first_look }
+  points = try @disputes_at(tile)
+  if points > 0 { :disagreement(points) } else { :agreement }
+}
+
+// What the tile's parent found in the quarter that it covers.
+fn Atlas.disputes_at(self, tile: Tile) -> Int? {
+  if tile.level == 0 { return none }
+  (try @known.get(tile.ancestor(tile.level - 1)))[tile.quarter()]
+}
+
+// A disagreement counts by its length on the map, so coarse ones are settled before fine ones.
+table urgency(reason: Reason, level: Level) -> Int {
+  :first_look           | _ => 1 << 60
+  :disagreement(points) | _ => points << (deepest_level - level)
+  :agreement            | _ => 0
+}
+
+// Chooses the next of the tiles that a view needs.
+pub fn Atlas.next_of(self, needed: [Tile]) -> Tile? {
+  spec coarsest = coarsest_of(needed)
+
+  // There's work for as long as any tile can be surveyed, and it's never work that was done.
+  claim (result is none) == every tile in needed { @reason_for(tile, coarsest) is none }
+  claim if result is some(tile) {
+    needed.has(tile) and not @known.has(tile) and not @under_way.has(tile)
+  }
+
+  // Detail goes where neighbors agree only if no place where they disagree is ready for it.
+  claim if result is some(tile) and @reason_for(tile, coarsest) is some(:agreement) {
+    every other in needed { @reason_for(other, coarsest) is none | some(:agreement) }
+  }
+
+  var best: Tile? = none, highest = -1
+  for at, tile in needed {
+    invariant if best is some(chosen) {
+      needed.has(chosen)
+        and @reason_for(chosen, coarsest) is some(why)
+        and highest == urgency(why, chosen.level)
+    } else {
+      highest == -1
+    }
+
+    invariant every other in needed[..at] {
+      if @reason_for(other, coarsest) is some(why) { urgency(why, other.level) <= highest }
+    }
+
+    reason = @reason_for(tile, coarsest_of(needed)) else continue
+    if urgency(reason, tile.level) > highest {
+      (best, highest) = (tile, urgency(reason, tile.level))
+    }
+  }
+
+  best
+}
+
+fn coarsest_of(needed: [Tile]) -> Level { needed.first()?.level else 0 }
+
+pub fn Atlas.begin(edit self, tile: Tile) { @under_way.add(tile) }
+
+pub fn Atlas.finish(edit self, tile: Tile, disputes: Disputes) {
+  @under_way.swap_remove(tile)
+  @known[tile] = disputes
+}
+
+// The most detailed tile that's known and that covers this one.
+pub fn Atlas.best_cover(self, tile: Tile) -> Tile? {
+  for level in reverse 0..=tile.level {
+    if @known.has(tile.ancestor(level)) { return tile.ancestor(level) }
+  }
+
+  none
+}

@@ -1,0 +1,69 @@
+import ./camera { Camera, Frame, narrowest_span, whole_map }
+
+const frame = Frame { width: 1000.0, height: 800.0 }
+const small = Viewport { camera: whole_map, frame: Frame { width: 200.0, height: 200.0 } }
+const top = Tile { level: 0, column: 0, row: 0 }
+
+// The whole map is 720 pixels across, which takes 512 points.
+expect finest_level(Viewport { camera: whole_map, frame }) == 4
+expect tiles_needed(Viewport { camera: whole_map, frame }).size == 1 + 4 + 16 + 64 + 256
+
+test "only the tiles that reach into the frame are in view" {
+  // This shows 75° to 125° across, and 10° to 50° upward. A tile is 45° wide.
+  viewport = Viewport { camera: Camera(100e9, 30e9, 40e9), frame }
+  places = tiles_in_view(viewport, 3).map(tile => (tile.column, tile.row))
+  expect places == [(5, 4), (6, 4), (5, 5), (6, 5)]
+}
+
+test "a view needs a bounded number of tiles, on any screen and at any zoom" (depth: u8) {
+  (width, height) = each((1.0, 1.0), (390.0, 400.0), (3840.0, 2160.0), (5000.0, 300.0))
+  camera = Camera(1e9, 1e9, F64(narrowest_span) * 1.075.powi(depth))
+  expect 1 <= tiles_needed(Viewport { camera, frame: Frame { width, height } }).size < 4000
+}
+
+// Surveys all that a view needs, and returns the order. Only `coast` has disputes in it.
+fn order_of_work(viewport: Viewport, coast: Map<Tile, Disputes>) -> List<Tile> {
+  var atlas = Atlas(), order = List<Tile>()
+  needed = tiles_needed(viewport)
+  while atlas.next_of(needed) is some(tile) {
+    atlas.finish(tile, coast.get(tile) else [0; 4])
+    order.push(tile)
+  }
+
+  order
+}
+
+test "detail follows a disagreement to the finest level before it goes anywhere else" {
+  var coast = Map<Tile, Disputes>()
+  coast[top] = [0, 2, 0, 9]
+  coast[Tile { level: 1, column: 1, row: 1 }] = [0, 0, 3, 0]
+  order = order_of_work(small, coast).map(tile => (tile.level, tile.column, tile.row))
+  expect order[..5] == [(0, 0, 0), (1, 1, 1), (1, 1, 0), (2, 2, 3), (1, 0, 0)]
+  expect order.size == 1 + 4 + 16
+}
+
+test "a deep view is finished without the levels far above it" {
+  viewport = Viewport { ..small, camera: Camera(100e9, 30e9, 1e6) }
+  order = order_of_work(viewport, Map())
+  expect order.all(tile => tile.level >= 16)
+  expect tiles_in_view(viewport, finest_level(viewport)).all(tile => order.has(tile))
+}
+
+test "two workers never get the same tile, and a child waits for its parent" {
+  var atlas = Atlas()
+  atlas.begin(top)
+  expect atlas.next_of(tiles_needed(small)) is none
+  atlas.finish(top, [1, 0, 0, 0])
+  atlas.begin(Tile { level: 1, column: 0, row: 0 })
+  expect atlas.next_of(tiles_needed(small)) == Tile { level: 1, column: 1, row: 0 }
+}
+
+test "a tile that isn't known is covered by its nearest known ancestor" {
+  var atlas = Atlas()
+  wanted = Tile { level: 3, column: 5, row: 2 }
+  expect atlas.best_cover(wanted) is none
+  for tile in [top, Tile { level: 1, column: 1, row: 0 }, wanted] {
+    atlas.finish(tile, [0; 4])
+    expect atlas.best_cover(wanted) == tile
+  }
+}
