@@ -6,8 +6,8 @@ import ./tile { Level, Tile, deepest_level, tile_points, tile_width }
 
 // Detail stops once a point is no wider than this many pixels. That's raised for a very large
 // frame, to keep the number of points within reach.
-const finest_point = 1.45
-const largest_area = 1.2e6
+const finest_point = 1.3
+const largest_area = 1.0e6
 
 // A view starts from tiles this many levels above its finest, so it never waits for those above.
 const levels_of_detail = 4

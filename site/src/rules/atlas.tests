@@ -1,12 +1,12 @@
 import ./camera { Camera, Frame, narrowest_span, whole_map }
 
 const frame = Frame { width: 1000.0, height: 800.0 }
-const small = Viewport { camera: whole_map, frame: Frame { width: 200.0, height: 200.0 } }
+const small = Viewport { camera: whole_map, frame: Frame { width: 160.0, height: 160.0 } }
 const top = Tile { level: 0, column: 0, row: 0 }
 
-// The whole map is 720 pixels across, which takes 512 points.
-expect finest_level(Viewport { camera: whole_map, frame }) == 4
-expect tiles_needed(Viewport { camera: whole_map, frame }).size == 1 + 4 + 16 + 64 + 256
+// The whole map is 720 pixels across, which takes 1,024 points, since 512 would be too wide.
+expect finest_level(Viewport { camera: whole_map, frame }) == 5
+expect tiles_needed(Viewport { camera: whole_map, frame }).size == 4 + 16 + 64 + 256 + 1024
 
 test "only the tiles that reach into the frame are in view" {
   // This shows 75° to 125° across, and 10° to 50° upward. A tile is 45° wide.

@@ -32,11 +32,11 @@ type SeaColor = Color where it.blue > 70
 
 const sea: List<SeaColor> = [
   Color { red: 8, green: 10, blue: 72 },
-  Color { red: 38, green: 18, blue: 110 },
-  Color { red: 104, green: 38, blue: 168 },
-  Color { red: 44, green: 84, blue: 214 },
-  Color { red: 16, green: 150, blue: 214 },
-  Color { red: 52, green: 208, blue: 200 },
+  Color { red: 32, green: 16, blue: 96 },
+  Color { red: 70, green: 30, blue: 132 },
+  Color { red: 32, green: 62, blue: 160 },
+  Color { red: 16, green: 120, blue: 184 },
+  Color { red: 44, green: 186, blue: 190 },
   Color { red: 214, green: 250, blue: 240 },
 ]
 

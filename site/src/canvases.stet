@@ -1,0 +1,21 @@
+// What the page's canvases have in common.
+import browser
+
+// Sizes a canvas to the screen's own pixels, so that it's sharp, and returns its pen. The canvas is
+// left blank, and the pen draws in those pixels.
+pub fn blank_pen(canvas: HTMLCanvasElement) -> CanvasRenderingContext2D? {
+  width = sharp_pixels(F64(canvas.client_width))
+  height = sharp_pixels(F64(canvas.client_height))
+  if canvas.width != width or canvas.height != height {
+    canvas.width = width
+    canvas.height = height
+  }
+
+  pen = try canvas.get_context("2d")
+  pen.clear_rect(0, 0, width, height)
+  pen
+}
+
+fn sharp_pixels(length: F64) -> Int {
+  (length * window.device_pixel_ratio).round().to_int_clamped(1, 16384)
+}

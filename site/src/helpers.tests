@@ -1,0 +1,28 @@
+import test_tabs { BrowserTab, TestColor, becomes_true, css, open_blank_tab }
+
+import ./rules/colors { Color }
+
+pub const map = css("#map")
+
+// The map's box is 448 by 400 pixels, so at first a pixel is a degree and (224, 200) is the middle.
+// A small map and few frames keep the tests quick.
+pub fn open_page(address: Str = "/") -> BrowserTab {
+  tab = open_blank_tab()
+  tab.resize(800, 400)
+  tab.set_frame_rate(10)
+  tab.visit(address)
+  tab
+}
+
+pub fn finish_map(tab: BrowserTab) {
+  expect becomes_true(60s, () => tab.count(css(".progress")) == 0)
+}
+
+pub fn solid(color: Color) -> TestColor {
+  TestColor { r: color.red, g: color.green, b: color.blue, a: 255 }
+}
+
+// The hatching is gray, in two shades.
+pub fn is_hatched(color: TestColor) -> Bool {
+  color.a == 255 and 48 <= color.r <= 72 and color.r < color.g < color.b <= color.r + 10
+}
