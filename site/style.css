@@ -20,6 +20,8 @@ body { background: var(--night) }
   background: var(--night);
 }
 
+.chart { display: grid; grid-template: minmax(0, 1fr) auto / minmax(0, 1fr); min-height: 0 }
+
 .panel {
   display: flex;
   flex-direction: column;

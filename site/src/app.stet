@@ -1,12 +1,16 @@
 import site
 
+import ./crew { Crew, OtherCores }
+import ./legend { Legend }
 import ./map_view { MapView }
 
 const config = site.Config { base: "./", wasm: ["site/src/rules/patch"] }
 
+with Crew = OtherCores {}
+
 view Page() {
   <main class="explorer dark">
-    <MapView/>
+    <div class="chart"><MapView/><Legend/></div>
     <aside class="panel">
       <header>
         <h1>"Map of Every Swing"</h1>

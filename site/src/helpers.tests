@@ -1,6 +1,8 @@
 import test_tabs { BrowserTab, TestColor, becomes_true, css, open_blank_tab }
 
+import ./crew { Crew }
 import ./rules/colors { Color }
+import ./rules/tile { Tile }
 
 pub const map = css("#map")
 
@@ -8,7 +10,7 @@ pub const map = css("#map")
 // A small map and few frames keep the tests quick.
 pub fn open_page(address: Str = "/") -> BrowserTab {
   tab = open_blank_tab()
-  tab.resize(800, 400)
+  tab.resize(800, 456)
   tab.set_frame_rate(10)
   tab.visit(address)
   tab
@@ -25,4 +27,14 @@ pub fn solid(color: Color) -> TestColor {
 // The hatching is gray, in two shades.
 pub fn is_hatched(color: TestColor) -> Bool {
   color.a == 255 and 48 <= color.r <= 72 and color.r < color.g < color.b <= color.r + 10
+}
+
+pub fn magnification(tab: BrowserTab) -> Text { tab.texts(css(".magnification")).join("") }
+
+// Surveying takes most of a test's time, so tests that don't look at the map's colors leave it out.
+pub data NoCrew {}
+
+pub NoCrew is Crew {
+  fn size(self) -> Int { 0 }
+  fn survey(self, _tile: Tile) -> Crew.survey { panic("there's nobody to survey it") }
 }

@@ -1,19 +1,45 @@
 // The map, and what's drawn over it.
 import browser
+import extra/zoomable/buttons { Buttons }
 
+import ./map_input
 import ./map_picture { paint_map }
 import ./navigation
+import ./rules/camera { Viewport, narrowest_span, whole_map }
+import ./rules/release { angle_text }
+import ./rules/ruler { marks }
 import ./surveyor
 
 pub view MapView() {
   <section class="map" aria-label="Map">
     <canvas
       id="map"
-      role="img"
-      aria-label="Map of releases"
+      role="application"
+      tabindex="0"
+      aria-label="Map of releases. The arrow keys move it, and plus and minus zoom."
+      class.dragging={map_input.is_dragging}
       on.mount={await keep_painted(element)}
+      on.pointerdown={map_input.press(event)}
+      on.pointermove={map_input.move(event)}
+      on.pointerup={map_input.lift(event)}
+      on.pointercancel={map_input.cancel(event)}
+      on.wheel={map_input.turn_wheel(event)}
+      on.keydown={map_input.press_key(event)}
     ></canvas>
-    <Progress/>
+    if navigation.viewport is some(viewport) { <Rulers viewport={viewport}/> }
+    <div class="gauges">
+      if surveyor.percent_done < 100 {
+        <p class="progress">"Adding detail… {surveyor.percent_done}%"</p>
+      }
+      <p class="magnification">"Zoom ×{magnification_text(navigation.camera.magnification())}"</p>
+    </div>
+    <div class="zoom">
+      <Buttons
+        can_zoom_in={navigation.camera.whole_span() > narrowest_span}
+        can_zoom_out={navigation.camera != whole_map}
+        on.zoom={navigation.zoom(value)}
+      />
+    </div>
   </section>
 }
 
@@ -29,8 +55,26 @@ fn keep_painted(canvas: HTMLCanvasElement) {
   }
 }
 
-view Progress() {
-  if surveyor.percent_done < 100 {
-    <p class="progress">"Adding detail… {surveyor.percent_done}%"</p>
-  }
+fn magnification_text(times: F64) -> Text {
+  if times < 10.0 { "{times.round_to(1)}" } else { times.round().to_int_clamped().with_commas() }
+}
+
+view Rulers(viewport: Viewport) {
+  // The closer the view, the more digits each label needs room for.
+  live least_gap = (60.0 + 7.0 * viewport.camera.magnification().log10()) * viewport.per_pixel()
+  live uppers = marks(viewport.upper_at(0.0), viewport.upper_at(viewport.frame.width), @least_gap)
+  live lowers = marks(viewport.lower_at(viewport.frame.height), viewport.lower_at(0.0), @least_gap)
+
+  <div class="ruler across" aria-hidden="true">
+    for angle in @uppers {
+      <span style.left="{viewport.x_of(F64(angle))}px">"{angle_text(angle)}°"</span>
+    }
+    <b>"Upper arm →"</b>
+  </div>
+  <div class="ruler upward" aria-hidden="true">
+    for angle in @lowers {
+      <span style.top="{viewport.y_of(F64(angle))}px">"{angle_text(angle)}°"</span>
+    }
+    <b>"↑ Lower arm"</b>
+  </div>
 }

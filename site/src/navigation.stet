@@ -1,7 +1,10 @@
 // Where the explorer is looking.
-import ./rules/camera { Camera, Frame, Viewport, whole_map }
+import extra/gestures { Motion }
 
-var camera = whole_map
+import ./rules/camera { Camera, Frame, Viewport, whole_map }
+import ./rules/flight { Flight }
+
+pub var camera = whole_map
 
 // There's none until the map's box has been measured.
 var frame: Frame? = none
@@ -10,4 +13,42 @@ pub live viewport = @frame.map(size => Viewport { camera: @camera, frame: size }
 
 pub fn resize(width: F64, height: F64) {
   if width >= 1.0 and height >= 1.0 { @frame = Frame { width, height } }
+}
+
+pub fn follow(motion: Motion) {
+  before = @viewport else return
+  fly_to.stop()
+  dragged = Viewport { ..before, camera: before.panned(motion.dx, motion.dy) }
+  @camera = dragged.zoomed(motion.x, motion.y, motion.scale)
+}
+
+// Glides in or out about a place in the frame.
+pub fn zoom_at(x: F64, y: F64, factor: F64) {
+  if @viewport is some(viewport) { fly_to(viewport.zoomed(x, y, factor)) }
+}
+
+// The same about the frame's middle. Presses that come quickly add up.
+pub fn zoom(factor: F64) {
+  frame_size = @frame else return
+  from = Viewport { camera: if fly_to.running { @destination } else { @camera }, frame: frame_size }
+  fly_to(from.zoomed(frame_size.width / 2.0, frame_size.height / 2.0, factor))
+}
+
+var destination = whole_map
+
+pub action fly_to(target: Camera) {
+  restart if running
+
+  @destination = target
+  if not Window.matches_media("(prefers-reduced-motion: reduce)") {
+    flight = Flight(@camera, target)
+    start = await Window.next_frame()
+    loop {
+      share = (await Window.next_frame() - start) / 1000.0 / flight.seconds()
+      if share >= 1.0 { break }
+      @camera = flight.at(share)
+    }
+  }
+
+  @camera = target
 }

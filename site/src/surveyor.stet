@@ -1,13 +1,10 @@
 // Keeps the device's other cores busy with the tiles that the view needs, and holds their pictures.
 import browser
-import worker
 
+import ./crew { Crew }
 import ./navigation
 import ./rules/atlas { Atlas, tiles_needed }
-import ./rules/patch
 import ./rules/tile { Tile, tile_points }
-
-const most_workers = 8
 
 pub var atlas = Atlas()
 pub var pictures = Map<Tile, ImageBitmap>()
@@ -20,8 +17,7 @@ live next_tile = @atlas.next_of(@needed)
 pub live percent_done = 100 * @needed.count(tile => @atlas.known.has(tile)) / max(@needed.size, 1)
 
 task hire_workers {
-  // One core is left for the page itself.
-  for _ in 0..(navigator.hardware_concurrency - 1.0).to_int_clamped(1, most_workers) { work() }
+  for _ in 0..Crew.size() { work() }
 }
 
 action work() {
@@ -33,17 +29,10 @@ action work() {
     await until @next_tile is not none
     tile = @next_tile else continue
     @atlas.begin(tile)
-    found = await survey(tile)
+    :done(found) = await Crew.survey(tile) else return
     pen.put_image_data(ImageData(found.pixels, tile_points, tile_points), 0, 0)
     @pictures[tile] = easel.transfer_to_image_bitmap()
     @atlas.finish(tile, found.disputes)
     @tiles_finished += 1
   }
-}
-
-// If a worker can't be started, the page does the work itself, a tile to a frame.
-fn survey(tile: Tile) -> patch.Patch {
-  if await worker.run(() => patch.survey(tile)) is some(found) { return found }
-  _ = await Window.next_frame()
-  patch.survey(tile)
 }

@@ -1,0 +1,26 @@
+.legend {
+  display: flex;
+  flex-wrap: wrap;
+  align-items: center;
+  align-content: center;
+  justify-content: center;
+  gap: 2px 24px;
+  min-height: 56px;
+  margin: 0;
+  padding: 0 16px;
+  border-top: 1px solid var(--line);
+  list-style: none;
+  font-size: 12px;
+  white-space: nowrap;
+}
+
+li { display: flex; align-items: center; gap: 8px; margin: 0 }
+li > i { width: 14px; height: 14px; border-radius: 3px }
+
+.too-low > i {
+  background-image: repeating-linear-gradient(135deg, #fff3 0 1px, transparent 1px 4px);
+}
+
+.scale { position: relative; display: flex; width: 192px; height: 10px; margin: 2px 12px 14px 0 }
+.scale i { flex: 1 }
+.scale small { position: absolute; top: 10px; translate: -50%; font-size: 10px; color: var(--muted-foreground) }
