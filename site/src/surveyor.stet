@@ -6,6 +6,10 @@ import ./navigation
 import ./rules/atlas { Atlas, tiles_needed }
 import ./rules/tile { Tile, tile_points }
 
+// A tile's picture takes 4 KB, and a view needs fewer than 4,000 of them.
+const most_tiles = 10_000
+const tiles_kept = 4000
+
 pub var atlas = Atlas()
 pub var pictures = Map<Tile, ImageBitmap>()
 pub var tiles_finished = 0
@@ -34,5 +38,15 @@ action work() {
     @pictures[tile] = easel.transfer_to_image_bitmap()
     @atlas.finish(tile, found.disputes)
     @tiles_finished += 1
+    if @pictures.size > most_tiles { forget_old() }
+  }
+}
+
+fn forget_old() {
+  @atlas.forget_old(@needed, tiles_kept)
+  for tile in @pictures.keys() {
+    if not @atlas.known.has(tile) and @pictures.swap_remove(tile) is some(picture) {
+      picture.close()
+    }
   }
 }

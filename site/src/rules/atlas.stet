@@ -80,10 +80,10 @@ fn Atlas.disputes_at(self, tile: Tile) -> Int? {
   (try @known.get(tile.ancestor(tile.level - 1)))[tile.quarter()]
 }
 
-// A disagreement counts by its length on the map, so coarse ones are settled before fine ones.
+// Coarse disagreements are settled before fine ones, and among equals the most disputed goes first.
 table urgency(reason: Reason, level: Level) -> Int {
-  :first_look           | _ => 1 << 60
-  :disagreement(points) | _ => points << (deepest_level - level)
+  :first_look           | _ => 1_000_000
+  :disagreement(points) | _ => 1000 * (deepest_level - level) + points
   :agreement            | _ => 0
 }
 
@@ -132,6 +132,16 @@ pub fn Atlas.begin(edit self, tile: Tile) { @under_way.add(tile) }
 pub fn Atlas.finish(edit self, tile: Tile, disputes: Disputes) {
   @under_way.swap_remove(tile)
   @known[tile] = disputes
+}
+
+// Forgets all but the newest `kept` tiles, apart from those that are needed now and the coarsest
+// few, which stand in for everything.
+pub fn Atlas.forget_old(edit self, needed: [Tile], kept: Size) {
+  claim every tile in needed { @known.has(tile) == old @known.has(tile) }
+
+  tiles = @known.keys()
+  spared = Set.of(tiles[max(tiles.size - kept, 0)..] + needed)
+  @known.retain((tile, _) => tile.level <= 2 or spared.has(tile))
 }
 
 // The most detailed tile that's known and that covers this one.

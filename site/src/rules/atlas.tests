@@ -67,3 +67,18 @@ test "a tile that isn't known is covered by its nearest known ancestor" {
     expect atlas.best_cover(wanted) == tile
   }
 }
+
+test "a small coarse disagreement is settled before a large fine one" {
+  var coast = Map<Tile, Disputes>()
+  coast[top] = [1, 0, 0, 2]
+  coast[Tile { level: 1, column: 1, row: 1 }] = [256; 4]
+  expect order_of_work(small, coast)[..4].map(tile => tile.level) == [0, 1, 1, 2]
+}
+
+test "old tiles are forgotten, unless they're needed or coarse" {
+  var atlas = Atlas()
+  tiles = [top] + List.filled_by(6, column => Tile { level: 5, column, row: 0 })
+  for tile in tiles { atlas.finish(tile, [0; 4]) }
+  atlas.forget_old([tiles[2]], 2)
+  expect atlas.known.keys() == [top, tiles[2], tiles[5], tiles[6]]
+}
