@@ -1,0 +1,60 @@
+// A spot is what's under the cursor: one exact release, and a small circle of others round it.
+import json { Json }
+
+import ./camera { Span }
+import ./release { Angle, Release, half_turn }
+
+pub const flock_size = 15
+
+// The span is that of the view in which it was chosen, and sets the size of the circle.
+pub data Spot { release: Release, span: Span }
+pub Spot is Json
+
+// The circle's radius.
+pub fn Spot.reach(self) -> Int { @span / 100 }
+
+// In hundredths of the reach.
+data Offset { across: Int, upward: Int }
+  where -100 <= across <= 100
+    and -100 <= upward <= 100
+    and across * across + upward * upward <= 10_000
+
+// The middle, a ring of five and a ring of nine.
+const offsets: [Offset; flock_size] = [
+  Offset { across: 0, upward: 0 },
+  Offset { across: 50, upward: 0 },
+  Offset { across: 15, upward: 48 },
+  Offset { across: -40, upward: 29 },
+  Offset { across: -40, upward: -29 },
+  Offset { across: 15, upward: -48 },
+  Offset { across: 93, upward: 34 },
+  Offset { across: 49, upward: 86 },
+  Offset { across: -17, upward: 97 },
+  Offset { across: -76, upward: 64 },
+  Offset { across: -99, upward: 0 },
+  Offset { across: -76, upward: -64 },
+  Offset { across: -17, upward: -97 },
+  Offset { across: 49, upward: -86 },
+  Offset { across: 93, upward: -34 },
+]
+
+pub fn Spot.samples(self) -> List<Release> {
+  claim result.size == 15 and result[0] == @release
+  claim every sample in result {
+    (sample.upper - @release.upper).abs() <= @reach()
+      and (sample.lower - @release.lower).abs() <= @reach()
+  }
+
+  offsets.map(offset => Release {
+    upper: shifted(@release.upper, offset.across, @reach()),
+    lower: shifted(@release.lower, offset.upward, @reach()),
+  })
+}
+
+fn shifted(angle: Angle, hundredths: Int, reach: Int) -> Angle {
+  require -100 <= hundredths <= 100, 0 <= reach <= half_turn
+  claim (result - angle).abs() <= reach
+  claim if hundredths == 0 { result == angle }
+
+  (angle + hundredths * reach / 100).clamp(-half_turn, half_turn)
+}
