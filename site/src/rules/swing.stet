@@ -1,5 +1,7 @@
 // One pendulum in the middle of its swing.
-import ./fate { Fate, fate_of, flips_at, has_energy_to_flip, has_no_flip_before, pose_after, test_steps }
+import ./fate {
+  Fate, fate_of, flips_at, has_energy_to_flip, has_no_flip_before, pose_after, test_steps,
+}
 import ./pendulum { Pose, is_flip }
 import ./release { Release }
 

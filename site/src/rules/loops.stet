@@ -1,0 +1,101 @@
+// Swings that repeat. If both arms ever stop at the same instant, the pendulum has to retrace its
+// path to the start, and then do it all again. Its tip draws one clean figure.
+import ./fate { fate_of, seconds, test_steps }
+import ./pendulum { Pose }
+import ./release { Release, nearest_angle }
+import ./spot { Spot }
+
+// How many seconds the swing takes to repeat, if it does so within the test.
+pub fn period_of(release: Release) -> F64? {
+  rest = try lulls(release, test_steps / 2).first_where(lull => lull.miss.abs() < still)
+  2.0 * rest.seconds
+}
+
+// A search widens through these many of a spot's reaches. The last is about a third of the view.
+const search_reaches = [4, 12, 36]
+
+// Looks near a spot for a release that repeats and doesn't flip.
+pub fn find_loop(spot: Spot) -> Release? {
+  claim if result is some(found) {
+    is_calm_loop(found) and gap(found, spot.release) <= 36 * spot.reach()
+  }
+
+  for reaches in search_reaches {
+    if loop_within(spot, reaches * spot.reach()) is some(found) { return found }
+  }
+
+  none
+}
+
+// Prefers the loop that repeats soonest.
+fn loop_within(spot: Spot, distance: Int) -> Release? {
+  claim if result is some(found) { is_calm_loop(found) and gap(found, spot.release) <= distance }
+
+  for lull in lulls(spot.release, test_steps / 2) {
+    found = home_in(spot, lull, distance) else continue
+    if gap(found, spot.release) <= distance and is_calm_loop(found) { return found }
+  }
+
+  none
+}
+
+fn is_calm_loop(release: Release) -> Bool {
+  fate_of(release) is not :flips(_) and period_of(release) is not none
+}
+
+fn gap(a: Release, b: Release) -> Int { max((a.upper - b.upper).abs(), (a.lower - b.lower).abs()) }
+
+// A moment at which the arms are as slow as they get for a while. Take their two spins as a point
+// that moves on a plane. The miss is how far to one side of zero it passes, as a share of the
+// furthest that it has been.
+data Lull { seconds: F64, miss: F64 }
+
+// A lull that misses by less than this counts as a stop.
+const still = 1e-4
+
+fn lulls(release: Release, steps: Int) -> List<Lull> {
+  var found = List<Lull>(), pose = Pose.at_rest(release), fastest = 0.0
+  for step in 0..steps {
+    (x, y) = (pose.upper.spin, pose.lower.spin)
+    pose = pose.next()
+    (dx, dy) = (pose.upper.spin - x, pose.lower.spin - y)
+    fastest = max(fastest, x.hypot(y))
+    nearest_at = -(x * dx + y * dy) / (dx * dx + dy * dy)
+    if 0.0 < nearest_at <= 1.0 {
+      miss = (x * dy - y * dx) / dx.hypot(dy) / fastest
+      found.push(Lull { seconds: seconds(step) + nearest_at * seconds(1), miss })
+    }
+  }
+
+  found
+}
+
+// Moves the release by Newton's method, until a lull becomes a stop.
+fn home_in(spot: Spot, first_lull: Lull, distance: Int) -> Release? {
+  var release = spot.release, lull = first_lull
+  nudge = F64(max(spot.reach() / 1000, 10))
+  for _ in 0..10 {
+    if lull.miss.abs() < still / 20.0 { return release }
+    across = ((try same_lull(moved(release, nudge, 0.0), lull)).miss - lull.miss) / nudge
+    upward = ((try same_lull(moved(release, 0.0, nudge), lull)).miss - lull.miss) / nudge
+    stride = -lull.miss / (across * across + upward * upward)
+    release = moved(release, stride * across, stride * upward)
+    if gap(release, spot.release) > distance { return none }
+    lull = try same_lull(release, lull)
+  }
+
+  none
+}
+
+// The lull that a nearby release has at about the same time.
+fn same_lull(release: Release, lull: Lull) -> Lull? {
+  steps = ((lull.seconds + 0.25) / seconds(1)).to_int_clamped(0, test_steps)
+  lulls(release, steps).min_by(other => (other.seconds - lull.seconds).abs())
+}
+
+fn moved(release: Release, across: F64, upward: F64) -> Release {
+  Release {
+    upper: nearest_angle(F64(release.upper) + across),
+    lower: nearest_angle(F64(release.lower) + upward),
+  }
+}

@@ -1,0 +1,42 @@
+import ./pendulum { Point }
+import ./release { degree }
+
+fn spot_at(upper: F64, lower: F64, span: Int) -> Spot {
+  Spot { release: Release.from_degrees(upper, lower), span: span * degree }
+}
+
+test "small swings in the two modes repeat when theory says" {
+  // The periods are 2π / √(g (2 ∓ √2)).
+  expect period_of(Release.from_degrees(0.1, 0.141421356)) is some(slow)
+    and slow.is_near(2.621, 0.001)
+  expect period_of(Release.from_degrees(0.1, -0.141421356)) is some(fast)
+    and fast.is_near(1.0857, 0.001)
+}
+
+expect period_of(Release.from_degrees(100.0, 75.0)) is none
+expect period_of(Release.from_degrees(0.0, 0.0)) is none
+
+fn tip_after(release: Release, time: F64) -> Point {
+  var pose = Pose.at_rest(release)
+  for _ in 0..(time * 120.0).round().to_int_clamped() { pose = pose.next() }
+  pose.tip()
+}
+
+test "a loop that's found brings the tip back to its start" {
+  spot = each(spot_at(100.0, 75.0, 100), spot_at(100.0, 75.0, 10), spot_at(175.0, 9.8, 10))
+  found = find_loop(spot) else panic("there's a loop near here")
+  period = period_of(found) else panic("a loop has a period")
+  expect tip_after(found, period).distance_to(tip_after(found, 0.0)) < 0.002
+  expect tip_after(found, period / 2.0).distance_to(tip_after(found, 0.0)) > 0.1
+}
+
+test "a wide search finds the island's simplest loop, and a second search stays there" {
+  spot = spot_at(100.0, 75.0, 100)
+  found = find_loop(spot) else panic("there's a loop near here")
+  expect period_of(found) is some(period) and 3.0 < period < 3.1
+  expect find_loop(Spot { ..spot, release: found }) == found
+}
+
+test "there's no loop in the open sea, or at rest" {
+  expect find_loop(each(spot_at(150.0, -60.0, 10), spot_at(0.0, 0.0, 10))) is none
+}
