@@ -3,6 +3,7 @@ import site
 import ./crew { Crew, OtherCores }
 import ./legend { Legend }
 import ./map_view { MapView }
+import ./stage { Stage }
 
 const config = site.Config { base: "./", wasm: ["site/src/rules/patch"] }
 
@@ -16,6 +17,7 @@ view Page() {
         <h1>"Map of Every Swing"</h1>
         <p>"Every point is a different way to let go of a double pendulum."</p>
       </header>
+      <Stage/>
     </aside>
   </main>
 }

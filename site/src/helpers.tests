@@ -38,3 +38,31 @@ pub NoCrew is Crew {
   fn size(self) -> Int { 0 }
   fn survey(self, _tile: Tile) -> Crew.survey { panic("there's nobody to survey it") }
 }
+
+// Moves the cursor to these angles, while the whole map is in view.
+pub fn hover_at(tab: BrowserTab, upper: F64, lower: F64) {
+  tab.point_at(map, 224.0 + upper, 200.0 - lower)
+}
+
+pub fn click_at(tab: BrowserTab, upper: F64, lower: F64) {
+  hover_at(tab, upper, lower)
+  tab.pointer_down()
+  tab.pointer_up()
+}
+
+pub fn leave_map(tab: BrowserTab) { tab.hover(css("h1")) }
+
+pub fn text_of(tab: BrowserTab, selector: Str) -> Text { tab.texts(css(selector)).join(" | ") }
+
+// The stage's color at a place that's given in meters from the pivot.
+pub fn stage_color(tab: BrowserTab, right: F64, down: F64) -> TestColor {
+  box = tab.bounding_box(css("#stage"))
+  per_meter = box.height / 4.3
+  tab.color_at(
+    css("#stage"),
+    box.width / 2.0 + right * per_meter,
+    box.height / 2.0 + down * per_meter,
+  )
+}
+
+pub const white = TestColor { r: 255, g: 255, b: 255, a: 255 }

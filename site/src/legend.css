@@ -15,9 +15,10 @@
 }
 
 li { display: flex; align-items: center; gap: 8px; margin: 0 }
-li > i { width: 14px; height: 14px; border-radius: 3px }
 
-.too-low > i {
+.swatch { flex: none; width: var(--swatch, 14px); height: var(--swatch, 14px); border-radius: 3px }
+
+.hatched {
   background-image: repeating-linear-gradient(135deg, #fff3 0 1px, transparent 1px 4px);
 }
 

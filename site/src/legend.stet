@@ -1,6 +1,6 @@
 // What the map's colors mean.
-import ./rules/colors { outlasts_color, sea_color, share_of_scale, too_low_color, Color }
-import ./rules/fate { test_seconds }
+import ./rules/colors { Color, color_of, sea_color, share_of_scale }
+import ./rules/fate { Fate, test_seconds }
 
 const shades = 48
 
@@ -15,11 +15,15 @@ pub view Legend() {
         }
       </div>
     </li>
-    <li><Swatch color={outlasts_color}/>"Outlasts the {test_seconds} s test"</li>
-    <li class="too-low"><Swatch color={too_low_color}/>"Too little energy to flip"</li>
+    <li><FateSwatch fate={:outlasts}/>"Outlasts the {test_seconds} s test"</li>
+    <li><FateSwatch fate={:too_low}/>"Too little energy to flip"</li>
   </ul>
 }
 
-view Swatch(color: Color) {
-  <i style.background-color="rgb({color.red} {color.green} {color.blue})"></i>
+pub view FateSwatch(fate: Fate) {
+  <Swatch color={color_of(fate)} class="swatch" class.hatched={fate is :too_low}/>
+}
+
+view Swatch(color: Color, ...i) {
+  <i ... style.background-color="rgb({color.red} {color.green} {color.blue})"></i>
 }

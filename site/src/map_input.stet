@@ -2,6 +2,7 @@
 import extra/gestures
 
 import ./navigation
+import ./probe
 
 var pointers = gestures.Pointers.new()
 var taps = gestures.Taps.new()
@@ -13,6 +14,8 @@ pub fn press(event: PointerEvent) {
 }
 
 pub fn move(event: PointerEvent) {
+  // A finger has no cursor, so it chooses by tapping.
+  if not event.touch { probe.point_at(event.x, event.y) }
   if @pointers.move(event) is some(motion) {
     @is_dragging = true
     navigation.follow(motion)
@@ -22,7 +25,13 @@ pub fn move(event: PointerEvent) {
 pub fn lift(event: PointerEvent) {
   is_tap = @pointers.lift(event)
   if @pointers.count() == 0 { @is_dragging = false }
-  if is_tap and @taps.is_double(event) { navigation.zoom_at(event.x, event.y, 4.0) }
+  if not is_tap { return }
+  choose_at(event.x, event.y)
+  if @taps.is_double(event) { navigation.zoom_at(event.x, event.y, 4.0) }
+}
+
+fn choose_at(x: F64, y: F64) {
+  if probe.spot_at(x, y) is some(spot) { probe.choose(spot) }
 }
 
 pub fn cancel(event: PointerEvent) {
@@ -32,12 +41,15 @@ pub fn cancel(event: PointerEvent) {
 
 pub fn turn_wheel(event: PointerEvent) {
   event.prevent_default()
+  probe.point_at(event.x, event.y)
   navigation.follow(gestures.wheel(event, always_zooms: true))
 }
 
+// For someone who's using the keys, the middle of the frame is the cursor.
 pub fn press_key(event: KeyEvent) {
   frame = navigation.viewport?.frame else return
   motion = gestures.key(event, frame.width, frame.height) else return
   event.prevent_default()
   navigation.follow(motion)
+  choose_at(frame.width / 2.0, frame.height / 2.0)
 }

@@ -4,7 +4,9 @@ import extra/zoomable/buttons { Buttons }
 
 import ./map_input
 import ./map_picture { paint_map }
+import ./markers { Markers }
 import ./navigation
+import ./probe
 import ./rules/camera { Viewport, narrowest_span, whole_map }
 import ./rules/release { angle_text }
 import ./rules/ruler { marks }
@@ -23,10 +25,14 @@ pub view MapView() {
       on.pointermove={map_input.move(event)}
       on.pointerup={map_input.lift(event)}
       on.pointercancel={map_input.cancel(event)}
+      on.pointerleave={probe.stop_pointing()}
       on.wheel={map_input.turn_wheel(event)}
       on.keydown={map_input.press_key(event)}
     ></canvas>
-    if navigation.viewport is some(viewport) { <Rulers viewport={viewport}/> }
+    if navigation.viewport is some(viewport) {
+      <Markers viewport={viewport}/>
+      <Rulers viewport={viewport}/>
+    }
     <div class="gauges">
       if surveyor.percent_done < 100 {
         <p class="progress">"Adding detail… {surveyor.percent_done}%"</p>

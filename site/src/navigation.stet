@@ -40,7 +40,7 @@ pub action fly_to(target: Camera) {
   restart if running
 
   @destination = target
-  if not Window.matches_media("(prefers-reduced-motion: reduce)") {
+  if not prefers_stillness() {
     flight = Flight(@camera, target)
     start = await Window.next_frame()
     loop {
@@ -52,3 +52,5 @@ pub action fly_to(target: Camera) {
 
   @camera = target
 }
+
+pub fn prefers_stillness() -> Bool { Window.matches_media("(prefers-reduced-motion: reduce)") }

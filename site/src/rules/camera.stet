@@ -73,6 +73,12 @@ pub fn Viewport.release_at(self, x: F64, y: F64) -> Release? {
   Release { upper: nearest_angle(upper), lower: nearest_angle(lower) }
 }
 
+// There's none if it's outside the frame.
+pub fn Viewport.pixel_of(self, release: Release) -> (F64, F64)? {
+  (x, y) = (@x_of(F64(release.upper)), @y_of(F64(release.lower)))
+  if 0.0 <= x <= @frame.width and 0.0 <= y <= @frame.height { (x, y) } else { none }
+}
+
 pub fn Viewport.panned(self, dx: F64, dy: F64) -> Camera {
   Camera(@camera.upper - dx * @per_pixel(), @camera.lower + dy * @per_pixel(), @camera.span)
 }

@@ -1,0 +1,27 @@
+// What marks places on the map. The pointer goes through all of it, to the map.
+import ./probe
+import ./rules/camera { Viewport }
+import ./rules/spot { Spot }
+
+pub view Markers(viewport: Viewport) {
+  <div class="markers" aria-hidden="true">
+    <Ring viewport={viewport} spot={probe.chosen} is_chosen/>
+    if probe.hovered is some(spot) { <Ring viewport={viewport} spot={spot}/> }
+  </div>
+}
+
+// The circle that a spot's pendulums come from. One that's too small or too large to be of use is
+// drawn at the nearest size that is.
+view Ring(viewport: Viewport, spot: Spot, is_chosen: Bool = false) {
+  live radius = (F64(spot.reach()) / viewport.per_pixel()).clamp(4.0, 40.0)
+
+  if viewport.pixel_of(spot.release) is some((x, y)) {
+    <div
+      class="ring"
+      class.chosen={is_chosen}
+      style.left="{x}px"
+      style.top="{y}px"
+      style.width="{2.0 * @radius}px"
+    ></div>
+  }
+}

@@ -1,0 +1,72 @@
+// Which spot of the map is being watched, and its pendulums.
+import ./navigation
+import ./rules/fate { fate_of }
+import ./rules/flock { Flock }
+import ./rules/loops { period_of }
+import ./rules/release { Release, degree }
+import ./rules/spot { Spot }
+
+const first_spot = Spot {
+  release: Release.from_degrees(108.048420855, 84.53278246),
+  span: 60 * degree,
+}
+
+// The spot that was last clicked. It's the one to watch whenever the cursor is off the map.
+pub var chosen = first_spot
+
+// In pixels from the map's top left corner.
+pub var cursor: (F64, F64)? = none
+
+pub live hovered = if @cursor is some((x, y)) { spot_at(x, y) } else { none }
+pub live spot = @hovered else @chosen
+pub live fate = fate_of(@spot.release)
+pub live period = if @fate is :flips(_) { none } else { period_of(@spot.release) }
+
+pub var flock = Flock(first_spot)
+pub var is_paused = navigation.prefers_stillness()
+pub var is_fast = false
+
+pub fn spot_at(x: F64, y: F64) -> Spot? {
+  viewport = try navigation.viewport
+  Spot { release: try viewport.release_at(x, y), span: viewport.camera.whole_span() }
+}
+
+pub fn point_at(x: F64, y: F64) { @cursor = (x, y) }
+
+pub fn stop_pointing() { @cursor = none }
+
+// A choice is shown even if the cursor is resting on the map, until that moves again.
+pub fn choose(choice: Spot) {
+  @chosen = choice
+  @cursor = none
+  @flock = Flock(choice)
+}
+
+pub fn replay() {
+  @flock = Flock(@spot)
+  @is_paused = false
+}
+
+pub fn toggle_pause() { @is_paused = not @is_paused }
+
+pub fn toggle_speed() { @is_fast = not @is_fast }
+
+task follow_spot {
+  restart on @spot
+
+  @flock = Flock(@spot)
+}
+
+task swing {
+  run while not @is_paused
+
+  var last_frame = await Window.next_frame()
+  loop {
+    now = await Window.next_frame()
+
+    // A hidden tab gets no frames, so a long gap counts as a short one.
+    seconds = min(now - last_frame, 120.0) / 1000.0
+    last_frame = now
+    @flock.advance(if @is_fast { 4.0 * seconds } else { seconds })
+  }
+}

@@ -1,0 +1,32 @@
+.stage {
+  position: relative;
+  flex: none;
+  height: clamp(15rem, 42vh, 28rem);
+  border: 1px solid var(--line);
+  border-radius: 12px;
+  background: var(--night);
+  font-size: 12px;
+  font-variant-numeric: tabular-nums;
+}
+
+canvas { display: block; width: 100%; height: calc(100% - 36px) }
+p { margin: 0 }
+
+.harmony, .clock, .controls, .tally { position: absolute }
+.harmony { top: 8px; left: 12px; font-weight: 600 }
+.clock { top: 8px; right: 12px; color: var(--muted-foreground) }
+.controls { bottom: 4px; left: 4px; display: flex }
+.controls [aria-pressed="true"] { color: var(--gold) }
+
+.tally { right: 12px; bottom: 8px; text-align: right; color: var(--muted-foreground) }
+.dots { display: flex; gap: 2px; margin-top: 2px }
+
+.dots span {
+  --swatch: 100%;
+  display: flex;
+  width: 10px;
+  height: 10px;
+  overflow: hidden;
+  border: 1px solid #56628a;
+  border-radius: 50%;
+}

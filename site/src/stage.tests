@@ -1,0 +1,84 @@
+import test_tabs { css, open_blank_tab, wait }
+
+import ./crew { Crew }
+import ./helpers { NoCrew, click_at, hover_at, leave_map, open_page, stage_color, text_of, white }
+import ./rules/camera { widest_span }
+import ./rules/fate { fate_of }
+import ./rules/release { Release }
+import ./rules/spot { Spot }
+
+with test_tabs
+with Crew = NoCrew {}
+
+// The places in these tests are from a separate program, which used the textbook's equations.
+test "the white pendulum starts at the cursor's angles, and swings from there" {
+  tab = open_page()
+  tab.click("Pause")
+  hover_at(tab, 150.0, -60.0)
+  wait(200ms)
+  expect stage_color(tab, 0.5, -0.866) == white and stage_color(tab, -0.366, -0.366) == white
+  click_at(tab, 150.0, -60.0)
+  tab.click("Play")
+  wait(1s)
+  tab.click("Pause")
+  expect text_of(tab, ".clock") == "1.0 s"
+  expect stage_color(tab, 0.763, 1.205) == white and stage_color(tab, -0.366, -0.366) != white
+}
+
+test "in the chaos they scatter and flip, and in the lowland they stay together" {
+  tab = open_page()
+  hover_at(tab, 120.0, 120.0)
+  expect text_of(tab, ".harmony, .tally") == "Swinging together | 0 of 15 flipped"
+  expect tab.count(css(".dots span")) == 15 and tab.count(css(".dots i")) == 0
+  wait(20s)
+  samples = Spot { release: Release.from_degrees(120.0, 120.0), span: widest_span }.samples()
+  expect samples.count(sample => fate_of(sample) is :flips(step) and step <= 20 * 120) == 14
+  expect text_of(tab, ".harmony, .tally") == "Scattered | 14 of 15 flipped"
+  expect tab.count(css(".dots i")) == 14
+
+  hover_at(tab, 5.0, 7.0)
+  wait(5s)
+  expect text_of(tab, ".harmony, .tally") == "Swinging together | 0 of 15 flipped"
+  expect tab.count(css(".dots .hatched")) == 15
+}
+
+test "off the map, the pendulums go back to the spot that was clicked" {
+  tab = open_page()
+  tab.click("Pause")
+  click_at(tab, 90.0, 0.0)
+  hover_at(tab, -90.0, 0.0)
+  wait(200ms)
+  expect stage_color(tab, -1.0, 1.0) == white and tab.count(css(".ring")) == 2
+  leave_map(tab)
+  wait(200ms)
+  expect stage_color(tab, 1.0, 1.0) == white and stage_color(tab, -1.0, 1.0).a == 0
+  ring = tab.bounding_box(css(".ring"))
+  expect (ring.x, ring.y, ring.width) == (310.0, 196.0, 8.0)
+}
+
+test "the clock obeys pause, replay and speed, and stands still while the tab is hidden" {
+  tab = open_page()
+  wait(1s)
+  tab.click("Replay")
+  wait(2s)
+  tab.click("Pause")
+  wait(1s)
+  expect text_of(tab, ".clock") == "2.0 s"
+  tab.click("Replay")
+  tab.click("4× speed")
+  wait(1s)
+  expect text_of(tab, ".clock") == "4.0 s"
+  tab.hide()
+  wait(1m)
+  tab.show()
+  wait(100ms)
+  expect text_of(tab, ".clock").starts_with("4.")
+}
+
+test "for someone who wants less motion, nothing moves until it's asked to" {
+  tab = open_blank_tab()
+  tab.set_reduced_motion(true)
+  tab.visit("/")
+  wait(1s)
+  expect text_of(tab, ".clock") == "0.0 s" and tab.is_visible("Play")
+}
