@@ -34,3 +34,6 @@ body { background: var(--night) }
 
 .panel h1 { font-size: 1.5rem; font-weight: 500 }
 .panel header p { margin: 2px 0 0; color: var(--muted-foreground) }
+
+/* Notices go over the map, where they don't cover any buttons. */
+.toasts { --toasts-inset: auto auto 88px 32px }

@@ -1,8 +1,10 @@
 import site
+import widgets/toasts
 
 import ./crew { Crew, OtherCores }
 import ./legend { Legend }
 import ./map_view { MapView }
+import ./readout { Readout }
 import ./stage { Stage }
 
 const config = site.Config { base: "./", wasm: ["site/src/rules/patch"] }
@@ -18,6 +20,8 @@ view Page() {
         <p>"Every point is a different way to let go of a double pendulum."</p>
       </header>
       <Stage/>
+      <Readout/>
     </aside>
+    <toasts.ToastList/>
   </main>
 }

@@ -66,3 +66,11 @@ pub fn stage_color(tab: BrowserTab, right: F64, down: F64) -> TestColor {
 }
 
 pub const white = TestColor { r: 255, g: 255, b: 255, a: 255 }
+
+pub fn angles(tab: BrowserTab) -> (Text, Text) { (tab.value("Upper arm"), tab.value("Lower arm")) }
+
+pub fn enter_angles(tab: BrowserTab, upper: Str, lower: Str) {
+  tab.type("Upper arm", upper)
+  tab.type("Lower arm", lower)
+  tab.press("enter")
+}

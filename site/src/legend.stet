@@ -1,6 +1,7 @@
 // What the map's colors mean.
 import ./rules/colors { Color, color_of, sea_color, share_of_scale }
 import ./rules/fate { Fate, test_seconds }
+import ./rules/wording { headline }
 
 const shades = 48
 
@@ -15,8 +16,8 @@ pub view Legend() {
         }
       </div>
     </li>
-    <li><FateSwatch fate={:outlasts}/>"Outlasts the {test_seconds} s test"</li>
-    <li><FateSwatch fate={:too_low}/>"Too little energy to flip"</li>
+    <li><FateSwatch fate={:outlasts}/>{headline(:outlasts)}</li>
+    <li><FateSwatch fate={:too_low}/>{headline(:too_low)}</li>
   </ul>
 }
 

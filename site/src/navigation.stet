@@ -3,6 +3,7 @@ import extra/gestures { Motion }
 
 import ./rules/camera { Camera, Frame, Viewport, whole_map }
 import ./rules/flight { Flight }
+import ./rules/release { Release }
 
 pub var camera = whole_map
 
@@ -32,6 +33,12 @@ pub fn zoom(factor: F64) {
   frame_size = @frame else return
   from = Viewport { camera: if fly_to.running { @destination } else { @camera }, frame: frame_size }
   fly_to(from.zoomed(frame_size.width / 2.0, frame_size.height / 2.0, factor))
+}
+
+pub fn bring_into_view(release: Release) {
+  if @viewport is some(viewport) and viewport.pixel_of(release) is none {
+    fly_to(Camera.over(release, @camera.whole_span()))
+  }
 }
 
 var destination = whole_map

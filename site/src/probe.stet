@@ -1,8 +1,11 @@
 // Which spot of the map is being watched, and its pendulums.
+import widgets/toasts
+import worker
+
 import ./navigation
 import ./rules/fate { fate_of }
 import ./rules/flock { Flock }
-import ./rules/loops { period_of }
+import ./rules/loops { find_loop, period_of }
 import ./rules/release { Release, degree }
 import ./rules/spot { Spot }
 
@@ -22,6 +25,8 @@ pub live spot = @hovered else @chosen
 pub live fate = fate_of(@spot.release)
 pub live period = if @fate is :flips(_) { none } else { period_of(@spot.release) }
 
+pub live can_close_loop = @fate is not :flips(_) and @period is none
+
 pub var flock = Flock(first_spot)
 pub var is_paused = navigation.prefers_stillness()
 pub var is_fast = false
@@ -40,6 +45,27 @@ pub fn choose(choice: Spot) {
   @chosen = choice
   @cursor = none
   @flock = Flock(choice)
+}
+
+// Chooses an exact release, and brings it into view.
+pub fn go_to(release: Release) {
+  choose(Spot { release, span: navigation.camera.whole_span() })
+  navigation.bring_into_view(release)
+}
+
+// Moves to a nearby release whose swing repeats.
+pub action close_loop() {
+  skip if running
+
+  (start, chosen_before) = (@spot, @chosen)
+  found = await worker.run(() => find_loop(start)) else find_loop(start)
+  if @chosen != chosen_before { return }
+  if found is some(release) {
+    choose(Spot { ..start, release })
+    navigation.bring_into_view(release)
+  } else {
+    toasts.show("No loop closes near here. Try deeper inside an island.")
+  }
 }
 
 pub fn replay() {

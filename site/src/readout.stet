@@ -1,0 +1,68 @@
+// The watched spot's angles and fate, and what can be done with it.
+import icons { Icon }
+import widgets/toasts
+
+import ./legend { FateSwatch }
+import ./probe
+import ./rules/release { Angle, Release, angle_text, parse_angle }
+import ./rules/wording { explanation, headline }
+
+pub view Readout() {
+  live release = probe.spot.release
+
+  <section class="readout" aria-label="Release">
+    <div class="angles">
+      <AngleField
+        label="Upper arm"
+        angle={@release.upper}
+        on.enter={probe.go_to(Release { ..@release, upper: value })}
+      />
+      <AngleField
+        label="Lower arm"
+        angle={@release.lower}
+        on.enter={probe.go_to(Release { ..@release, lower: value })}
+      />
+    </div>
+    <div class="fate">
+      <FateSwatch fate={probe.fate}/>
+      <h2>{headline(probe.fate)}</h2>
+      <p>{explanation(probe.fate, probe.period)}</p>
+    </div>
+    <div class="actions">
+      <button disabled={not probe.can_close_loop} on.click={probe.close_loop()}>
+        <Icon name={icons.infinity}/>"Find a loop"
+      </button>
+    </div>
+  </section>
+}
+
+view AngleField(label: Str, angle: Angle, on.enter: Angle) {
+  // What's being typed is kept apart, so that a cursor that strays over the map can't wipe it.
+  var draft: Text? = none
+
+  fn commit() {
+    text = @draft.take() else return
+    if parse_angle(text) is some(typed) {
+      on.enter(typed)
+    } else {
+      toasts.show("An angle is a number of degrees from -180 to 180.", kind: :error)
+    }
+  }
+
+  <label>
+    {label}
+    <span class="input">
+      <input
+        aria-label={label}
+        autocomplete="off"
+        spellcheck="false"
+        value={@draft else angle_text(angle)}
+        on.input={@draft = value}
+        on.keydown.enter={commit()}
+        on.keydown.escape={@draft = none}
+        on.blur={commit()}
+      />
+      <span class="unit">"°"</span>
+    </span>
+  </label>
+}

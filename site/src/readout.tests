@@ -1,0 +1,85 @@
+import test_tabs { css, wait }
+
+import ./crew { Crew }
+import ./helpers {
+  NoCrew, angles, click_at, enter_angles, hover_at, leave_map, map, open_page, text_of,
+}
+
+with test_tabs
+with Crew = NoCrew {}
+
+test "it gives the angles and the fate under the cursor" {
+  tab = open_page()
+  hover_at(tab, 150.0, -60.0)
+  expect angles(tab) == ("150", "-60") and text_of(tab, ".fate h2") == "Flips after 2.16 s"
+  hover_at(tab, 100.0, 75.0)
+  expect text_of(tab, ".fate")
+    == "Outlasts the 30 s test It has the energy, so it might still flip later."
+  hover_at(tab, 70.0, 70.0)
+  expect text_of(tab, ".fate h2") == "Too little energy to flip"
+}
+
+test "a drag, or a click in the margin, chooses nothing" {
+  tab = open_page()
+  click_at(tab, 150.0, -60.0)
+  click_at(tab, 190.0, 0.0)
+  hover_at(tab, 10.0, 10.0)
+  tab.pointer_down()
+  hover_at(tab, 50.0, 10.0)
+  tab.pointer_up()
+  leave_map(tab)
+  expect angles(tab) == ("150", "-60")
+}
+
+test "a tap chooses, and so do the arrow keys" {
+  tab = open_page()
+  tab.finger_down(map, 324.0, 125.0)
+  tab.finger_up()
+  expect angles(tab) == ("100", "75")
+  tab.press_in(map, "up")
+  expect angles(tab) == ("0", "40")
+}
+
+test "typed angles are kept to the last digit, and brought into view" {
+  tab = open_page()
+  for _ in 0..3 { tab.click("Zoom in") }
+  wait(1s)
+  enter_angles(tab, "135.000000001", "30")
+  expect angles(tab) == ("135.000000001", "30") and text_of(tab, ".fate h2") == "Flips after 1.49 s"
+  wait(3s)
+  ring = tab.bounding_box(css(".ring"))
+  expect (ring.x.round(), ring.y.round()) == (220.0, 196.0)
+}
+
+test "an angle that's off the map is refused, and Escape drops a half-typed one" {
+  tab = open_page()
+  click_at(tab, 150.0, -60.0)
+  enter_angles(tab, "181", "-60")
+  expect tab.is_visible("An angle is a number of degrees from -180 to 180.")
+  tab.type("Upper arm", "12")
+  hover_at(tab, 10.0, 10.0)
+  expect angles(tab) == ("12", "10")
+  tab.press("escape")
+  leave_map(tab)
+  expect angles(tab) == ("150", "-60")
+}
+
+test "on an island, it finds a swing that repeats" {
+  tab = open_page()
+  click_at(tab, 150.0, -60.0)
+  expect tab.is_disabled("Find a loop")
+  click_at(tab, 100.0, 75.0)
+  tab.click("Find a loop")
+  wait(1s)
+  expect text_of(tab, ".fate p") == "Repeats every 3.03 s, tracing one clean figure."
+  expect angles(tab) != ("100", "75") and tab.is_disabled("Find a loop")
+}
+
+test "where there's no loop, it says so and stays put" {
+  tab = open_page()
+  click_at(tab, 0.0, 0.0)
+  tab.click("Find a loop")
+  wait(1s)
+  expect tab.is_visible("No loop closes near here. Try deeper inside an island.")
+  expect angles(tab) == ("0", "0")
+}

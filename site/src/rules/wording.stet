@@ -1,0 +1,23 @@
+// How the page puts a swing's outcome into words.
+import ./fate { Fate, seconds, test_seconds }
+
+pub fn headline(fate: Fate) -> Text {
+  match fate {
+    :too_low => "Too little energy to flip"
+    :outlasts => "Outlasts the {test_seconds} s test"
+    :flips(step) => "Flips after {seconds(step).to_fixed(2)} s"
+  }
+}
+
+pub fn period_text(period: F64) -> Text { "Repeats every {period.to_fixed(2)} s" }
+
+pub fn explanation(fate: Fate, period: F64?) -> Text {
+  if period is some(time) { return "{period_text(time)}, tracing one clean figure." }
+  match fate {
+    :too_low => "It could swing forever and never get over the top."
+    :outlasts => "It has the energy, so it might still flip later."
+    :flips(_) => "That's when its lower arm first goes over the top."
+  }
+}
+
+expect headline(:flips(259)) == "Flips after 2.16 s"
