@@ -7,6 +7,7 @@
   --panel: #0d1220;
   --line: #232b40;
   --gold: #ffbe46;
+  --pin: #ff7aa8;
   --font-size: 14px;
   --font-heading: "Iowan Old Style", "Palatino Linotype", Palatino, Georgia, serif;
 }

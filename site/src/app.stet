@@ -1,6 +1,7 @@
 import site
 import widgets/toasts
 
+import ./collection { Collection }
 import ./crew { Crew, OtherCores }
 import ./legend { Legend }
 import ./map_view { MapView }
@@ -21,6 +22,7 @@ view Page() {
       </header>
       <Stage/>
       <Readout/>
+      <Collection/>
     </aside>
     <toasts.ToastList/>
   </main>

@@ -2,6 +2,7 @@
 import extra/gestures
 
 import ./navigation
+import ./pinboard
 import ./probe
 
 var pointers = gestures.Pointers.new()
@@ -26,8 +27,14 @@ pub fn lift(event: PointerEvent) {
   is_tap = @pointers.lift(event)
   if @pointers.count() == 0 { @is_dragging = false }
   if not is_tap { return }
-  choose_at(event.x, event.y)
-  if @taps.is_double(event) { navigation.zoom_at(event.x, event.y, 4.0) }
+  viewport = navigation.viewport else return
+  if @taps.is_double(event) {
+    navigation.zoom_at(event.x, event.y, 4.0)
+  } else if pinboard.marker_at(viewport, event.x, event.y) is some(pin) {
+    probe.visit(pin.spot)
+  } else {
+    choose_at(event.x, event.y)
+  }
 }
 
 fn choose_at(x: F64, y: F64) {

@@ -1,10 +1,16 @@
 // What marks places on the map. The pointer goes through all of it, to the map.
+import ./pinboard
 import ./probe
 import ./rules/camera { Viewport }
 import ./rules/spot { Spot }
 
 pub view Markers(viewport: Viewport) {
   <div class="markers" aria-hidden="true">
+    for pin in pinboard.pins {
+      if viewport.pixel_of(pin.spot.release) is some((x, y)) {
+        <div class="pin" style.left="{x}px" style.top="{y}px">"{pin.number}"</div>
+      }
+    }
     <Ring viewport={viewport} spot={probe.chosen} is_chosen/>
     if probe.hovered is some(spot) { <Ring viewport={viewport} spot={spot}/> }
   </div>

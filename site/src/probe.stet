@@ -1,8 +1,9 @@
 // Which spot of the map is being watched, and its pendulums.
-import widgets/toasts
 import worker
+import widgets/toasts
 
 import ./navigation
+import ./rules/camera { Camera }
 import ./rules/fate { fate_of }
 import ./rules/flock { Flock }
 import ./rules/loops { find_loop, period_of }
@@ -66,6 +67,16 @@ pub action close_loop() {
   } else {
     toasts.show("No loop closes near here. Try deeper inside an island.")
   }
+}
+
+// Makes the watched spot the chosen one, and lets its swing go on.
+pub fn keep(watched: Spot) { @chosen = watched }
+
+// Goes back to a spot as it was seen, and plays its swing from the start.
+pub fn visit(place: Spot) {
+  choose(place)
+  @is_paused = false
+  navigation.fly_to(Camera.over(place.release, place.span))
 }
 
 pub fn replay() {

@@ -3,6 +3,7 @@ import icons { Icon }
 import widgets/toasts
 
 import ./legend { FateSwatch }
+import ./pinboard
 import ./probe
 import ./rules/release { Angle, Release, angle_text, parse_angle }
 import ./rules/wording { explanation, headline }
@@ -31,6 +32,14 @@ pub view Readout() {
     <div class="actions">
       <button disabled={not probe.can_close_loop} on.click={probe.close_loop()}>
         <Icon name={icons.infinity}/>"Find a loop"
+      </button>
+      <button
+        class="primary"
+        disabled={pinboard.playing is not none}
+        on.click={pinboard.pin_watched_spot()}
+      >
+        <Icon name={icons.map_pin}/>
+        if pinboard.playing is none { "Pin this swing" } else { "Pinned" }
       </button>
     </div>
   </section>

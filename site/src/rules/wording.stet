@@ -20,4 +20,22 @@ pub fn explanation(fate: Fate, period: F64?) -> Text {
   }
 }
 
+// The same in a few words, for under a figure.
+pub fn caption(fate: Fate, period: F64?) -> Text {
+  if period is some(time) { return "Repeats in {time.to_fixed(1)} s" }
+  match fate {
+    :too_low => "Too low to flip"
+    :outlasts => "Outlasts the test"
+    :flips(step) => "Flips at {seconds(step).to_fixed(1)} s"
+  }
+}
+
+// What a new pin is called.
+pub table kind_name(fate: Fate, period: F64?) -> Literal {
+  _         | some(_) => "Loop"
+  :too_low  | _       => "Lowland"
+  :outlasts | _       => "Island"
+  :flips(_) | _       => "Tumble"
+}
+
 expect headline(:flips(259)) == "Flips after 2.16 s"

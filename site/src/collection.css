@@ -1,0 +1,24 @@
+section { display: grid; gap: 8px; padding-top: 12px; border-top: 1px solid var(--line); outline: none }
+h2 { margin: 0; font-size: 1.1rem; font-weight: 500 }
+.hint { margin: 0; font-size: 13px; color: var(--muted-foreground) }
+
+ul {
+  display: grid;
+  grid-template-columns: repeat(auto-fill, minmax(6rem, 1fr));
+  gap: 8px;
+  margin: 0;
+  padding: 0;
+  list-style: none;
+}
+
+.tile { position: relative; margin: 0; border: 1px solid var(--line); border-radius: 10px; background: var(--night) }
+.tile:hover { border-color: #56628a }
+.tile.playing { border-color: var(--gold) }
+
+.replay { display: block; width: 100%; padding: 6px; border-radius: 10px; text-align: center }
+.replay b, .replay small { display: block; overflow: hidden; text-overflow: ellipsis; white-space: nowrap }
+.replay b { font-size: 12px; font-weight: 600; line-height: 16px; height: 16px }
+.replay small { font-size: 11px; color: var(--muted-foreground) }
+
+.number { position: absolute; top: 5px; left: 8px; font-size: 11px; font-weight: 700; color: var(--pin) }
+.more { position: absolute; top: 0; right: 0; color: var(--muted-foreground) }

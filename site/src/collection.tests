@@ -1,0 +1,104 @@
+import test_tabs { BrowserTab, css, in_row, wait }
+
+import ./crew { Crew }
+import ./helpers {
+  NoCrew, angles, click_at, enter_angles, magnification, open_page, stage_color, text_of, white,
+}
+import ./rules/release { Release }
+import ./rules/swing { Swing }
+
+with test_tabs
+with Crew = NoCrew {}
+
+fn pin_at(tab: BrowserTab, upper: F64, lower: F64) {
+  click_at(tab, upper, lower)
+  tab.click("Pin this swing")
+}
+
+fn cards(tab: BrowserTab) -> List<Text> { tab.texts(css(".collection li")) }
+
+test "each pin gets a card, with its own figure, and a marker on the map" {
+  tab = open_page()
+  expect tab.is_visible(css(".collection .hint"))
+  pin_at(tab, 100.0, 75.0)
+  expect tab.is_disabled("Pinned") and not tab.is_visible(css(".collection .hint"))
+  pin_at(tab, 150.0, -60.0)
+  pin_at(tab, -20.0, 30.0)
+  expect cards(tab)
+    == ["3 Lowland Too low to flip", "2 Tumble Flips at 2.2 s", "1 Island Outlasts the test"]
+  expect tab.attribute(in_row("Tumble", css(".replay path")), "d")
+    == Figure.of(Release.from_degrees(150.0, -60.0)).path
+  marker = tab.bounding_box(css(".pin", text: "2"))
+  expect (marker.x + 10.0, marker.y + 27.0) == (374.0, 260.0)
+}
+
+test "after a reload, a pin has its exact angles and replays the same wild swing" {
+  tab = open_page()
+  enter_angles(tab, "120.000000001", "119.999999999")
+  tab.click("Pin this swing")
+  tab.click("Replay")
+  wait(25s)
+  tab.click("Pause")
+  var swing = Swing(Release { upper: 120_000_000_001, lower: 119_999_999_999 })
+  for _ in 0..25 * 120 { swing.step() }
+  tip = swing.pose.tip()
+  before = text_of(tab, ".stage")
+  expect stage_color(tab, tip.right, tip.down) == white
+
+  tab.reload()
+  tab.click("Replay pin 1")
+  wait(25s)
+  tab.click("Pause")
+  expect angles(tab) == ("120.000000001", "119.999999999")
+  expect stage_color(tab, tip.right, tip.down) == white and text_of(tab, ".stage") == before
+}
+
+test "a pin goes back to the zoom at which it was placed" {
+  tab = open_page()
+  for _ in 0..2 { tab.click("Zoom in") }
+  wait(1s)
+  pin_at(tab, 40.0, 40.0)
+  tab.click("Show all")
+  wait(1s)
+  tab.click("Replay pin 1")
+  wait(1s)
+  expect magnification(tab) == "Zoom ×4" and angles(tab) == ("10", "10")
+}
+
+test "a click on a marker replays its pin, and doesn't choose what's under it" {
+  tab = open_page()
+  pin_at(tab, 100.0, 75.0)
+  click_at(tab, -50.0, 0.0)
+  wait(1s)
+  click_at(tab, 103.0, 92.0)
+  expect angles(tab) == ("100", "75") and text_of(tab, ".clock") == "0.0 s"
+}
+
+test "a removal can be undone" {
+  tab = open_page()
+  pin_at(tab, 100.0, 75.0)
+  pin_at(tab, 150.0, -60.0)
+  tab.click("Remove pin 1")
+  expect text_of(tab, ".pin") == "2"
+  tab.click("Undo")
+  tab.reload()
+  expect text_of(tab, ".pin") == "1 | 2"
+}
+
+test "two tabs share one board" {
+  (first, second) = (open_page(), open_page())
+  pin_at(first, 100.0, 75.0)
+  pin_at(second, 150.0, -60.0)
+  first.click("Remove pin 1")
+  pin_at(second, -20.0, 30.0)
+  first.click("Undo")
+  expect text_of(first, ".pin") == "1 | 2 | 3" and text_of(second, ".pin") == "1 | 2 | 3"
+}
+
+test "saved pins that are damaged don't stop the page" {
+  tab = open_page()
+  tab.store(:local, "map-of-every-swing.pins", `{"pins":[{"number":1}]}`)
+  tab.reload()
+  pin_at(tab, 100.0, 75.0)
+  expect cards(tab) == ["1 Island Outlasts the test"]
+}

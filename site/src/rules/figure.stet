@@ -1,0 +1,74 @@
+// The figure that a pendulum's tip traces.
+import ./fate { Fate, fate_of, seconds, test_steps }
+import ./loops { period_of }
+import ./pendulum { Point }
+import ./release { Release }
+import ./swing { Swing }
+
+// The path is in SVG's notation, and fills a square of `figure_size`.
+pub data Figure { fate: Fate, period: F64?, path: Text }
+
+pub const figure_size = 1000
+const margin = 60.0
+
+pub fn Figure.of(release: Release) -> Figure {
+  fate = fate_of(release)
+  period = if fate is :flips(_) { none } else { period_of(release) }
+  Figure { fate, period, path: path_through(tips(release, steps_to_trace(fate, period))) }
+}
+
+// A figure ends with the flip or the test. A loop's ends halfway, since it then retraces its path.
+fn steps_to_trace(fate: Fate, period: F64?) -> Int {
+  if fate is :flips(step) { return step }
+  if period is some(time) {
+    (time / 2.0 / seconds(1)).round().to_int_clamped(1, test_steps)
+  } else {
+    test_steps
+  }
+}
+
+fn tips(release: Release, steps: Int) -> List<Point> {
+  var swing = Swing(release)
+  var points: List<Point> = [swing.pose.tip()]
+  for _ in 0..steps {
+    swing.step()
+    points.push(swing.pose.tip())
+  }
+
+  points
+}
+
+// Scales the points to fit the square, and centers them in it.
+fn path_through(points: [Point]) -> Text {
+  (left, right) = bounds(points.map(point => point.right))
+  (top, bottom) = bounds(points.map(point => point.down))
+  scale = (F64(figure_size) - 2.0 * margin) / max(max(right - left, bottom - top), 1e-12)
+  middle = F64(figure_size) / 2.0
+  corners = points.map(point => {
+    x = middle + (point.right - (left + right) / 2.0) * scale
+    y = middle + (point.down - (top + bottom) / 2.0) * scale
+    "{x.round_to(1)} {y.round_to(1)}"
+  })
+
+  "M{corners.join("L")}"
+}
+
+fn bounds(values: [F64]) -> (F64, F64) {
+  var low = F64.infinity(), high = -F64.infinity()
+  for value in values { (low, high) = (min(low, value), max(high, value)) }
+  (low, high)
+}
+
+// A loop is one bold line. Any other figure crosses itself too often for that.
+pub fn Figure.line_width(self) -> F64 {
+  if @period is some(time) and time < 12.0 { 5.0 } else { 2.5 }
+}
+
+pub fn Figure.svg_file(self) -> Text {
+  """
+    <svg xmlns="http://www.w3.org/2000/svg" viewBox="0 0 {figure_size} {figure_size}">
+      <rect width="100%" height="100%" fill="#070a14"/>
+      <path fill="none" stroke="#ffbe46" stroke-width="{@line_width()}" stroke-linejoin="round" d="{@path}"/>
+    </svg>
+    """
+}
