@@ -1,5 +1,5 @@
-section { display: grid; gap: 8px; padding-top: 12px; border-top: 1px solid var(--line); outline: none }
-h2 { margin: 0; font-size: 1.1rem; font-weight: 500 }
+section { outline: none }
+section :global([role="tabpanel"]) { margin: 0; padding: 10px 0 0 }
 .hint { margin: 0; font-size: 13px; color: var(--muted-foreground) }
 
 ul {
@@ -20,5 +20,5 @@ ul {
 .replay b { font-size: 12px; font-weight: 600; line-height: 16px; height: 16px }
 .replay small { font-size: 11px; color: var(--muted-foreground) }
 
-.number { position: absolute; top: 5px; left: 8px; font-size: 11px; font-weight: 700; color: var(--pin) }
+.number { position: absolute; top: 5px; left: 8px; font-size: 11px; font-weight: 700; color: var(--pin); pointer-events: none }
 .more { position: absolute; top: 0; right: 0; color: var(--muted-foreground) }

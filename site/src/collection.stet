@@ -1,49 +1,93 @@
-// The figures that the explorer has pinned.
+// The figures that the explorer has pinned, and those of some islands that are known already.
 import icons { Icon }
+import widgets/tabs
 
 import ./figure_view { FigurePicture }
+import ./pin_dialog { PinDialog }
 import ./pinboard
 import ./probe
 import ./rules/figure { Figure }
-import ./rules/pins { Pin }
+import ./rules/landmarks { landmarks }
+import ./rules/spot { Spot }
 import ./rules/wording { caption }
 
+type Shelf = known | pinned
+
 pub view Collection() {
-  <section class="collection" aria-labelledby="collection-title" tabindex="-1">
-    <h2 id="collection-title">"Your figures"</h2>
-    if pinboard.pins.is_empty() {
-      <p class="hint">
-        "Click a golden island and pin it. The figure that its pendulum traces is kept here."
-      </p>
-    } else {
-      <ul>
-        for pin in pinboard.pins.reversed() { <Card pin={pin}/> }
-      </ul>
-    }
+  var shelf = Shelf.known
+
+  // A pin that comes or goes is worth seeing.
+  task show_pins {
+    run while not pinboard.pins.is_empty()
+    restart on pinboard.pins.size
+
+    @shelf = :pinned
+  }
+
+  <section class="collection" aria-label="Figures" tabindex="-1">
+    <tabs.Tabs
+      id="shelf"
+      aria-label="Figures"
+      items={Shelf.all}
+      selected={@shelf}
+      on.select={@shelf = value}
+    >
+      view label(shown) {
+        if shown == :known { "Known islands" } else { "Your figures ({pinboard.pins.size})" }
+      }
+    </tabs.Tabs>
+    <tabs.Panel id="shelf">
+      if @shelf == :known { <KnownIslands/> } else { <Pins/> }
+    </tabs.Panel>
   </section>
 }
 
-view Card(pin: Pin) {
-  live release = pin.spot.release
+view KnownIslands() {
+  <ul>
+    for landmark in landmarks {
+      <Card spot={landmark.spot} name={landmark.name} label="Visit {landmark.name}"></Card>
+    }
+  </ul>
+}
+
+view Pins() {
+  var opened: Int? = none
+
+  if pinboard.pins.first_where(pin => pin.number == @opened) is some(pin) {
+    <PinDialog pin={pin} on.close={@opened = none}/>
+  }
+  if pinboard.pins.is_empty() {
+    <p class="hint">
+      "Click a golden island and pin it. The figure that its pendulum traces is kept here."
+    </p>
+  } else {
+    <ul class="pins">
+      for pin in pinboard.pins.reversed() {
+        <Card spot={pin.spot} name={pin.name} label="Replay pin {pin.number}">
+          <span class="number">"{pin.number}"</span>
+          <button
+            class="ghost icon small more"
+            aria-label="Open pin {pin.number}"
+            on.click={@opened = pin.number}
+          >
+            <Icon name={icons.maximize_2}/>
+          </button>
+        </Card>
+      }
+    </ul>
+  }
+}
+
+view Card(spot: Spot, name: Str, label: Str, children: view()) {
+  live release = spot.release
   live figure = Figure.of(@release)
 
-  <li class="tile" class.playing={pinboard.playing?.number == pin.number}>
-    <button
-      class="plain replay"
-      aria-label="Replay pin {pin.number}"
-      on.click={probe.visit(pin.spot)}
-    >
-      <span class="number">"{pin.number}"</span>
+  <li class="tile" class.playing={probe.spot.release == @release}>
+    <button class="plain replay" aria-label={label} on.click={probe.visit(spot)}>
       <FigurePicture figure={@figure}/>
-      <b>{pin.name}</b>
+      <b>{name}</b>
       <small>{caption(@figure.fate, @figure.period)}</small>
     </button>
-    <button
-      class="ghost icon small more"
-      aria-label="Remove pin {pin.number}"
-      on.click={pinboard.remove(pin)}
-    >
-      <Icon name={icons.x}/>
-    </button>
+    children()
   </li>
 }

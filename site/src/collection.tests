@@ -15,17 +15,24 @@ fn pin_at(tab: BrowserTab, upper: F64, lower: F64) {
   tab.click("Pin this swing")
 }
 
-fn cards(tab: BrowserTab) -> List<Text> { tab.texts(css(".collection li")) }
+fn remove_pin(tab: BrowserTab, number: Int) {
+  tab.click("Open pin {number}")
+  tab.click("Remove pin")
+}
+
+fn cards(tab: BrowserTab) -> List<Text> { tab.texts(css(".pins li")) }
 
 test "each pin gets a card, with its own figure, and a marker on the map" {
   tab = open_page()
+  tab.click("Your figures (0)")
   expect tab.is_visible(css(".collection .hint"))
+  tab.click("Known islands")
   pin_at(tab, 100.0, 75.0)
   expect tab.is_disabled("Pinned") and not tab.is_visible(css(".collection .hint"))
   pin_at(tab, 150.0, -60.0)
   pin_at(tab, -20.0, 30.0)
   expect cards(tab)
-    == ["3 Lowland Too low to flip", "2 Tumble Flips at 2.2 s", "1 Island Outlasts the test"]
+    == ["Lowland Too low to flip 3", "Tumble Flips at 2.2 s 2", "Island Outlasts the test 1"]
   expect tab.attribute(in_row("Tumble", css(".replay path")), "d")
     == Figure.of(Release.from_degrees(150.0, -60.0)).path
   marker = tab.bounding_box(css(".pin", text: "2"))
@@ -78,7 +85,7 @@ test "a removal can be undone" {
   tab = open_page()
   pin_at(tab, 100.0, 75.0)
   pin_at(tab, 150.0, -60.0)
-  tab.click("Remove pin 1")
+  remove_pin(tab, 1)
   expect text_of(tab, ".pin") == "2"
   tab.click("Undo")
   tab.reload()
@@ -89,7 +96,7 @@ test "two tabs share one board" {
   (first, second) = (open_page(), open_page())
   pin_at(first, 100.0, 75.0)
   pin_at(second, 150.0, -60.0)
-  first.click("Remove pin 1")
+  remove_pin(first, 1)
   pin_at(second, -20.0, 30.0)
   first.click("Undo")
   expect text_of(first, ".pin") == "1 | 2 | 3" and text_of(second, ".pin") == "1 | 2 | 3"
@@ -100,5 +107,41 @@ test "saved pins that are damaged don't stop the page" {
   tab.store(:local, "map-of-every-swing.pins", `{"pins":[{"number":1}]}`)
   tab.reload()
   pin_at(tab, 100.0, 75.0)
-  expect cards(tab) == ["1 Island Outlasts the test"]
+  expect cards(tab) == ["Island Outlasts the test 1"]
+}
+
+test "a known island can be visited, and pinned" {
+  tab = open_page()
+  expect text_of(tab, ".playing") == "Wings Repeats in 9.0 s"
+  tab.click("Visit Tweezers")
+  wait(3s)
+  expect angles(tab) == ("175.14388674", "9.678172341") and magnification(tab) == "Zoom ×80"
+  tab.click("Pin this swing")
+  expect cards(tab) == ["Loop Repeats in 4.5 s 1"] and tab.is_visible("Your figures (1)")
+}
+
+test "an opened pin gives its angles, and can be named and saved as a picture" {
+  tab = open_page()
+  pin_at(tab, 100.0, 75.0)
+  pin_at(tab, 150.0, -60.0)
+  tab.click("Open pin 2")
+  expect text_of(tab, "dialog p") == "Released at 150°, -60° | Flips after 2.16 s."
+  tab.type("Name", "Big <whip>")
+  tab.click("Save as SVG")
+  [file] = tab.downloads() else panic("there's one download")
+  expect file.name == "swing-2.svg"
+  expect file.text().contains(`d="` + Figure.of(Release.from_degrees(150.0, -60.0)).path + `"`)
+  tab.press("escape")
+  expect tab.count(css("dialog")) == 0
+  tab.reload()
+  expect text_of(tab, ".pins b") == "Big <whip> | Island"
+}
+
+test "a pin that another tab removes takes its dialog with it" {
+  (first, second) = (open_page(), open_page())
+  pin_at(first, 100.0, 75.0)
+  first.click("Open pin 1")
+  expect first.count(css("dialog")) == 1
+  remove_pin(second, 1)
+  expect first.count(css("dialog")) == 0
 }

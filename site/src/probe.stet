@@ -6,17 +6,13 @@ import ./navigation
 import ./rules/camera { Camera }
 import ./rules/fate { fate_of }
 import ./rules/flock { Flock }
+import ./rules/landmarks { landmarks }
 import ./rules/loops { find_loop, period_of }
-import ./rules/release { Release, degree }
+import ./rules/release { Release }
 import ./rules/spot { Spot }
 
-const first_spot = Spot {
-  release: Release.from_degrees(108.048420855, 84.53278246),
-  span: 60 * degree,
-}
-
 // The spot that was last clicked. It's the one to watch whenever the cursor is off the map.
-pub var chosen = first_spot
+pub var chosen = landmarks[0].spot
 
 // In pixels from the map's top left corner.
 pub var cursor: (F64, F64)? = none
@@ -28,7 +24,7 @@ pub live period = if @fate is :flips(_) { none } else { period_of(@spot.release)
 
 pub live can_close_loop = @fate is not :flips(_) and @period is none
 
-pub var flock = Flock(first_spot)
+pub var flock = Flock(landmarks[0].spot)
 pub var is_paused = navigation.prefers_stillness()
 pub var is_fast = false
 
