@@ -16,25 +16,37 @@ body { background: var(--night) }
 
 .explorer {
   display: grid;
-  grid-template-columns: minmax(0, 1fr) clamp(22rem, 31.25vw, 30rem);
+  grid-template:
+    "chart header" auto
+    "chart panel" minmax(0, 1fr)
+    / minmax(0, 1fr) clamp(22rem, 31.25vw, 30rem);
   height: 100dvh;
   background: var(--night);
 }
 
-.chart { display: grid; grid-template: minmax(0, 1fr) auto / minmax(0, 1fr); min-height: 0 }
+.explorer > header, .panel { border-left: 1px solid var(--line); background: var(--panel) }
 
-.panel {
-  display: flex;
-  flex-direction: column;
-  gap: 14px;
-  padding: 16px 20px 24px;
-  overflow-y: auto;
-  border-left: 1px solid var(--line);
-  background: var(--panel);
+.explorer > header {
+  grid-area: header;
+  display: grid;
+  grid-template-columns: 1fr auto;
+  align-items: center;
+  padding: 10px 12px 10px 20px;
 }
 
-.panel h1 { font-size: 1.5rem; font-weight: 500 }
-.panel header p { margin: 2px 0 0; color: var(--muted-foreground) }
+.explorer h1 { margin: 0; font-size: 1.5rem; font-weight: 500 }
+.explorer > header > p { grid-column: 1 / -1; margin: 0; font-size: 13px; color: var(--muted-foreground) }
+
+.chart { grid-area: chart; display: grid; grid-template: minmax(0, 1fr) auto / minmax(0, 1fr) }
+
+.panel {
+  grid-area: panel;
+  display: flex;
+  flex-direction: column;
+  gap: 12px;
+  padding: 0 20px 20px;
+  overflow-y: auto;
+}
 
 /* Notices go over the map, where they don't cover any buttons. */
 .toasts { --toasts-inset: auto auto 88px 32px }

@@ -1,8 +1,12 @@
+// A map of every way to let go of a double pendulum. Its rules are in rules/.
 import site
 import widgets/toasts
+import widgets/tooltips
 
 import ./collection { Collection }
+import ./commands { run_shortcut }
 import ./crew { Crew, OtherCores }
+import ./help { Help }
 import ./legend { Legend }
 import ./map_view { MapView }
 import ./readout { Readout }
@@ -13,17 +17,21 @@ const config = site.Config { base: "./", wasm: ["site/src/rules/patch"] }
 with Crew = OtherCores {}
 
 view Page() {
-  <main class="explorer dark">
+  <main class="explorer dark" on.keydown={run_shortcut(event)}>
+    <header>
+      <h1>"Map of Every Swing"</h1>
+      <Help/>
+      <p>
+        "Each point lets go of a double pendulum differently. Point or tap to watch, and zoom in to find calm islands."
+      </p>
+    </header>
     <div class="chart"><MapView/><Legend/></div>
-    <aside class="panel">
-      <header>
-        <h1>"Map of Every Swing"</h1>
-        <p>"Every point is a different way to let go of a double pendulum."</p>
-      </header>
+    <div class="panel">
       <Stage/>
       <Readout/>
       <Collection/>
-    </aside>
+    </div>
     <toasts.ToastList/>
+    <tooltips.Tooltips/>
   </main>
 }

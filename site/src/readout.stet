@@ -7,6 +7,7 @@ import ./pinboard
 import ./probe
 import ./rules/release { Angle, Release, angle_text, parse_angle }
 import ./rules/wording { explanation, headline }
+import ./sharing
 
 pub view Readout() {
   live release = probe.spot.release
@@ -40,6 +41,15 @@ pub view Readout() {
       >
         <Icon name={icons.map_pin}/>
         if pinboard.playing is none { "Pin this swing" } else { "Pinned" }
+      </button>
+      <button
+        class="icon"
+        aria-label="Copy a link"
+        data-tip="Copy a link"
+        data-tip-keys="C"
+        on.click={sharing.copy_link()}
+      >
+        <Icon name={icons.link}/>
       </button>
     </div>
   </section>

@@ -1,7 +1,7 @@
 .stage {
   position: relative;
   flex: none;
-  height: clamp(15rem, 42vh, 28rem);
+  height: clamp(15rem, 38vh, 28rem);
   border: 1px solid var(--line);
   border-radius: 12px;
   background: var(--night);

@@ -1,0 +1,29 @@
+// The keyboard's shortcuts. They act on the swing under the cursor, so it needn't be clicked first.
+import widgets/shortcuts { Command }
+
+import ./pinboard
+import ./probe
+import ./sharing
+
+pub type Order = pin | find_loop | replay | pause | copy_link
+
+pub const commands: List<Command<Order>> = [
+  Command { id: :pin, label: "Pin the swing under the cursor", keys: "p" },
+  Command { id: :find_loop, label: "Find a loop nearby", keys: "l" },
+  Command { id: :replay, label: "Replay from the start", keys: "r" },
+  Command { id: :pause, label: "Pause or play", keys: "k" },
+  Command { id: :copy_link, label: "Copy a link", keys: "c" },
+]
+
+var listener = shortcuts.Listener()
+
+pub fn run_shortcut(event: KeyEvent) {
+  order = @listener.press(event, commands) else return
+  match order {
+    :pin => pinboard.pin_watched_spot()
+    :find_loop => if probe.can_close_loop { probe.close_loop() }
+    :replay => probe.replay()
+    :pause => probe.toggle_pause()
+    :copy_link => sharing.copy_link()
+  }
+}
