@@ -12,7 +12,8 @@
   --font-heading: "Iowan Old Style", "Palatino Linotype", Palatino, Georgia, serif;
 }
 
-body { background: var(--night) }
+html, body { background: var(--night) }
+.explorer :is(.input, input:not(.input *)) { border-color: #56628a; background: var(--night) }
 
 .explorer {
   display: grid;
@@ -50,3 +51,14 @@ body { background: var(--night) }
 
 /* Notices go over the map, where they don't cover any buttons. */
 .toasts { --toasts-inset: auto auto 88px 32px }
+
+/* On a phone, the map and the pendulums share the first screen, and the rest is scrolled to. */
+@media (max-width: 720px) and (orientation: portrait) {
+  .explorer { grid-template: "header" auto "chart" min(100vw + 3rem, 54svh) "panel" auto / minmax(0, 1fr); height: auto }
+  .explorer > header, .panel { border-left: 0 }
+  .explorer > header { padding: 4px 4px 8px 14px }
+  .explorer h1 { font-size: 1.25rem }
+  .explorer > header > p { padding-right: 10px; font-size: 12px; line-height: 1.3 }
+  .panel { padding: 10px 14px 24px; overflow: visible }
+  .toasts { --toasts-inset: auto 12px 12px 12px }
+}

@@ -22,7 +22,7 @@ view Page() {
       <h1>"Map of Every Swing"</h1>
       <Help/>
       <p>
-        "Each point lets go of a double pendulum differently. Point or tap to watch, and zoom in to find calm islands."
+        "Every point is one release of a double pendulum. Point to watch, click to choose, and zoom in to find calm islands."
       </p>
     </header>
     <div class="chart"><MapView/><Legend/></div>

@@ -1,70 +1,24 @@
-import test_tabs { css, wait }
+import test_tabs { css, open_blank_tab }
 
-import ./helpers {
-  NoCrew, angles, click_at, enter_angles, hover_at, leave_map, magnification, open_page, text_of,
-}
+import ./helpers { NoCrew, angles, open_page }
 
 with test_tabs
-with Crew = NoCrew {}
 
-test "a copied link opens the same swing at the same zoom" {
-  tab = open_page()
-  tab.click("Zoom in")
-  wait(1s)
-  enter_angles(tab, "-12.000000001", "64.5")
-  tab.click("Copy a link")
-  (_, some(query)) = (tab.copied() else "").cut('?') else panic("the link has a query")
-  friend = open_page("/?{query}")
-  wait(3s)
-  expect angles(friend) == ("-12.000000001", "64.5") and magnification(friend) == "Zoom ×2"
+test "on a phone, the map and the pendulums fit the first screen" with Crew = NoCrew {} {
+  tab = open_blank_tab()
+  tab.add_touch_screen()
+  tab.resize(390, 800)
+  tab.visit("/")
+  expect not tab.overflows_horizontally(css("html"))
+  stage = tab.bounding_box(css(".stage"))
+  expect tab.bounding_box(css("#map")).height > 350.0 and stage.y + stage.height <= 800.0
+
+  tab.tap("Visit Moth")
+  expect angles(tab).0 == "54.351669937" and tab.bounding_box(css("#stage")).y > -1.0
 }
 
-test "a damaged link says so" {
-  tab = open_page("/?swing=12_oops")
-  expect tab.is_visible("That link doesn't lead to a swing, so here's the whole map.")
-  expect magnification(tab) == "Zoom ×1"
-}
-
-test "P pins what's under the cursor once, and its swing goes on" {
+test "nothing panics, whatever is pressed" with Crew = NoCrew {} {
+  set_time_limit(120s)
   tab = open_page()
-  hover_at(tab, 100.0, 75.0)
-  wait(1s)
-  tab.press("p")
-  tab.press("p")
-  leave_map(tab)
-  expect angles(tab) == ("100", "75") and text_of(tab, ".pin") == "1"
-  expect text_of(tab, ".clock") == "1.0 s"
-}
-
-test "the other shortcuts do what the guide says, but not in a field" {
-  tab = open_page()
-  hover_at(tab, 100.0, 75.0)
-  tab.press("l")
-  wait(1s)
-  expect text_of(tab, ".fate p").starts_with("Repeats every 3.03 s")
-  tab.press("r")
-  tab.press("k")
-  wait(1s)
-  expect text_of(tab, ".clock") == "0.0 s"
-  tab.press("c")
-  expect tab.copied() is not none
-  tab.press_in("Upper arm", "p")
-  expect tab.count(css(".pin")) == 0
-}
-
-test "a loop that's found late doesn't replace a newer choice" {
-  tab = open_page()
-  click_at(tab, 100.0, 75.0)
-  tab.press("l")
-  click_at(tab, -20.0, 30.0)
-  wait(1s)
-  expect angles(tab) == ("-20", "30")
-}
-
-test "the guide opens and closes" {
-  tab = open_page()
-  tab.click("How it works")
-  expect tab.has_text(css("dialog"), "Pin the swing under the cursor")
-  tab.click("Close")
-  expect tab.count(css("dialog")) == 0
+  tab.run_random_steps(80)
 }

@@ -82,8 +82,14 @@ view Card(spot: Spot, name: Str, label: Str, children: view()) {
   live release = spot.release
   live figure = Figure.of(@release)
 
+  // On a small screen, the pendulums may have been scrolled out of sight.
+  fn visit() {
+    probe.visit(spot)
+    Window.scroll_into_view("stage")
+  }
+
   <li class="tile" class.playing={probe.spot.release == @release}>
-    <button class="plain replay" aria-label={label} on.click={probe.visit(spot)}>
+    <button class="plain replay" aria-label={label} on.click={visit()}>
       <FigurePicture figure={@figure}/>
       <b>{name}</b>
       <small>{caption(@figure.fate, @figure.period)}</small>

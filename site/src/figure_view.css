@@ -11,4 +11,4 @@ path {
   vector-effect: non-scaling-stroke;
 }
 
-.dense { stroke-width: calc(0.6px * var(--boldness, 1)) }
+.dense { stroke-width: calc(0.7px * var(--boldness, 1)) }

@@ -8,6 +8,6 @@ pub view FigurePicture(figure: Figure) {
     class.flips={figure.fate is :flips(_)}
     class.low={figure.fate is :too_low}
   >
-    <path d={figure.path} class.dense={figure.line_width() < 4.0}/>
+    <path d={figure.path} class.dense={figure.is_dense}/>
   </svg>
 }

@@ -25,3 +25,7 @@ li { display: flex; align-items: center; gap: 8px; margin: 0 }
 .scale { position: relative; display: flex; width: 192px; height: 10px; margin: 2px 12px 14px 0 }
 .scale i { flex: 1 }
 .scale small { position: absolute; top: 10px; translate: -50%; font-size: 10px; color: var(--muted-foreground) }
+
+@media (max-width: 720px) {
+  .legend { gap: 0 14px; padding: 4px 8px; font-size: 11px }
+}

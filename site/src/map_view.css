@@ -42,3 +42,7 @@ canvas.dragging { cursor: grabbing }
 .upward b { top: 8px; left: calc(100% + 4px) }
 
 .zoom { position: absolute; right: 2px; bottom: 38px }
+
+@media (max-width: 720px) {
+  .zoom > :global(*) { flex-direction: column }
+}

@@ -65,11 +65,22 @@ fn magnification_text(times: F64) -> Text {
   if times < 10.0 { "{times.round_to(1)}" } else { times.round().to_int_clamped().with_commas() }
 }
 
+const ruler_width = 18.0
+
 view Rulers(viewport: Viewport) {
-  // The closer the view, the more digits each label needs room for.
-  live least_gap = (60.0 + 7.0 * viewport.camera.magnification().log10()) * viewport.per_pixel()
-  live uppers = marks(viewport.upper_at(0.0), viewport.upper_at(viewport.frame.width), @least_gap)
-  live lowers = marks(viewport.lower_at(viewport.frame.height), viewport.lower_at(0.0), @least_gap)
+  // The closer the view, the more digits each label needs room for, in pixels.
+  live room = 60.0 + 7.0 * viewport.camera.magnification().log10()
+  live least_gap = @room * viewport.per_pixel()
+
+  // A label that's cut off could be misread, so there are none near the ends.
+  live inset = @room / 2.0 - 12.0
+  live uppers =
+    marks(viewport.upper_at(@inset), viewport.upper_at(viewport.frame.width - @inset), @least_gap)
+  live lowers = marks(
+    viewport.lower_at(viewport.frame.height - @inset - ruler_width),
+    viewport.lower_at(@inset),
+    @least_gap,
+  )
 
   <div class="ruler across" aria-hidden="true">
     for angle in @uppers {

@@ -10,4 +10,3 @@ p { grid-column: 2; margin: 0; font-size: 13px; color: var(--muted-foreground) }
 
 .actions { display: flex; gap: 8px }
 .actions button:not(.icon) { flex: 1 }
-.unit { padding-right: 8px }

@@ -81,7 +81,7 @@ view AngleField(label: Str, angle: Angle, on.enter: Angle) {
         on.keydown.escape={@draft = none}
         on.blur={commit()}
       />
-      <span class="unit">"°"</span>
+      <span>"°"</span>
     </span>
   </label>
 }

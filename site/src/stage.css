@@ -30,3 +30,12 @@ p { margin: 0 }
   border: 1px solid #56628a;
   border-radius: 50%;
 }
+
+/* Where there's room, the pendulums stay in sight while the figures scroll under them. */
+@media (min-width: 721px) and (min-height: 700px) {
+  .stage { position: sticky; z-index: 1; top: 0; box-shadow: 0 -8px 0 8px var(--panel), 0 0 0 8px var(--panel) }
+}
+
+@media (max-width: 720px) {
+  .stage { height: 16rem }
+}

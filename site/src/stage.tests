@@ -28,7 +28,7 @@ test "the white pendulum starts at the cursor's angles, and swings from there" {
 test "in the chaos they scatter and flip, and in the lowland they stay together" {
   tab = open_page()
   hover_at(tab, 120.0, 120.0)
-  expect text_of(tab, ".harmony, .tally") == "Swinging together | 0 of 15 flipped"
+  expect text_of(tab, ".harmony, .tally") == "All fifteen together | 0 of 15 flipped"
   expect tab.count(css(".dots span")) == 15 and tab.count(css(".dots i")) == 0
   wait(20s)
   samples = Spot { release: Release.from_degrees(120.0, 120.0), span: widest_span }.samples()
@@ -38,7 +38,7 @@ test "in the chaos they scatter and flip, and in the lowland they stay together"
 
   hover_at(tab, 5.0, 7.0)
   wait(5s)
-  expect text_of(tab, ".harmony, .tally") == "Swinging together | 0 of 15 flipped"
+  expect text_of(tab, ".harmony, .tally") == "All fifteen together | 0 of 15 flipped"
   expect tab.count(css(".dots .hatched")) == 15
 }
 

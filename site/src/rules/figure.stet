@@ -5,8 +5,9 @@ import ./pendulum { Point }
 import ./release { Release }
 import ./swing { Swing }
 
-// The path is in SVG's notation, and fills a square of `figure_size`.
-pub data Figure { fate: Fate, period: F64?, path: Text }
+// The path is in SVG's notation, and fills a square of `figure_size`. A dense one is long,
+// and crosses itself too often for a bold line.
+pub data Figure { fate: Fate, period: F64?, path: Text, is_dense: Bool }
 
 pub const figure_size = 1000
 const margin = 60.0
@@ -14,7 +15,8 @@ const margin = 60.0
 pub fn Figure.of(release: Release) -> Figure {
   fate = fate_of(release)
   period = if fate is :flips(_) { none } else { period_of(release) }
-  Figure { fate, period, path: path_through(tips(release, steps_to_trace(fate, period))) }
+  steps = steps_to_trace(fate, period)
+  Figure { fate, period, path: path_through(tips(release, steps)), is_dense: seconds(steps) > 8.0 }
 }
 
 // A figure ends with the flip or the test. A loop's ends halfway, since it then retraces its path.
@@ -59,16 +61,12 @@ fn bounds(values: [F64]) -> (F64, F64) {
   (low, high)
 }
 
-// A loop is one bold line. Any other figure crosses itself too often for that.
-pub fn Figure.line_width(self) -> F64 {
-  if @period is some(time) and time < 12.0 { 5.0 } else { 2.5 }
-}
-
 pub fn Figure.svg_file(self) -> Text {
+  line_width = if @is_dense { 2 } else { 5 }
   """
     <svg xmlns="http://www.w3.org/2000/svg" viewBox="0 0 {figure_size} {figure_size}">
       <rect width="100%" height="100%" fill="#070a14"/>
-      <path fill="none" stroke="#ffbe46" stroke-width="{@line_width()}" stroke-linejoin="round" d="{@path}"/>
+      <path fill="none" stroke="#ffbe46" stroke-width="{line_width}" stroke-linejoin="round" d="{@path}"/>
     </svg>
     """
 }

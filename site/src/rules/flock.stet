@@ -51,7 +51,7 @@ fn spread(swings: [Swing], point: Point) -> F64 {
 }
 
 pub table Harmony | label: Str {
-  together        | "Swinging together"
+  together        | "All fifteen together"
   drifting        | "Drifting apart"
   scattered       | "Scattered"
 }

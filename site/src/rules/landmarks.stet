@@ -12,7 +12,7 @@ fn landmark(name: Str, upper: F64, lower: F64, span_degrees: Int) -> Landmark {
 }
 
 pub const landmarks: List<Landmark> = [
-  landmark("Wings", 82.392354252, 150.827316035, 10),
+  landmark("Wings", 82.392354252, 150.827316035, 16),
   landmark("Tweezers", 175.14388674, 9.678172341, 5),
   landmark("Lotus", 117.85950312, 102.744225273, 3),
   landmark("Mask", 118.393039205, 141.627593712, 3),

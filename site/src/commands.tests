@@ -1,0 +1,51 @@
+import test_tabs { css, wait }
+
+import ./crew { Crew }
+import ./helpers { NoCrew, angles, click_at, hover_at, leave_map, open_page, text_of }
+
+with test_tabs
+with Crew = NoCrew {}
+
+test "P pins what's under the cursor once, and its swing goes on" {
+  tab = open_page()
+  hover_at(tab, 100.0, 75.0)
+  wait(1s)
+  tab.press("p")
+  tab.press("p")
+  leave_map(tab)
+  expect angles(tab) == ("100", "75") and text_of(tab, ".pin") == "1"
+  expect text_of(tab, ".clock") == "1.0 s"
+}
+
+test "the other shortcuts do what the guide says, but not in a field" {
+  tab = open_page()
+  hover_at(tab, 100.0, 75.0)
+  tab.press("l")
+  wait(1s)
+  expect text_of(tab, ".fate p").starts_with("Repeats every 3.03 s")
+  tab.press("r")
+  tab.press("k")
+  wait(1s)
+  expect text_of(tab, ".clock") == "0.0 s"
+  tab.press("c")
+  expect tab.copied() is not none
+  tab.press_in("Upper arm", "p")
+  expect tab.count(css(".pin")) == 0
+}
+
+test "a loop that's found late doesn't replace a newer choice" {
+  tab = open_page()
+  click_at(tab, 100.0, 75.0)
+  tab.press("l")
+  click_at(tab, -20.0, 30.0)
+  wait(1s)
+  expect angles(tab) == ("-20", "30")
+}
+
+test "the guide opens and closes" {
+  tab = open_page()
+  tab.click("How it works")
+  expect tab.has_text(css("dialog"), "Pin the swing under the cursor")
+  tab.click("Close")
+  expect tab.count(css("dialog")) == 0
+}
