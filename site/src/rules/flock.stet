@@ -8,7 +8,7 @@ import ./swing { Swing }
 pub type Flock {
   pub readonly swings: List<Swing>,
   pub readonly trail: Deque<Point> = Deque(),  // Where the first one's tip has been lately.
-  widest_spread: F64 = 0.0,
+  widest_spread: F64 = 0.0,  // The furthest that any tip has been from the first, in meters.
   steps_owed: F64 = 0.0,  // The part of a step that was left over from the last frame.
 }
   claim @swings.size == flock_size
@@ -40,14 +40,9 @@ fn Flock.step(edit self) {
   tip = @lead().pose.tip()
   @trail.push_back(tip)
   if @trail.size > test_steps { _ = @trail.pop_front() }
-  @widest_spread = max(@widest_spread, spread(@swings, tip))
-}
-
-// How far the tips are from a point, on average.
-fn spread(swings: [Swing], point: Point) -> F64 {
-  var total = 0.0
-  for swing in swings { total += swing.pose.tip().distance_to(point) }
-  total / F64(swings.size)
+  for swing in @swings {
+    @widest_spread = max(@widest_spread, swing.pose.tip().distance_to(tip))
+  }
 }
 
 pub table Harmony | label: Str {
@@ -58,9 +53,9 @@ pub table Harmony | label: Str {
 
 // This goes by the widest that they've been, so it doesn't flicker as they pass each other.
 pub fn Flock.harmony(self) -> Harmony {
-  if @widest_spread < 0.3 {
+  if @widest_spread < 0.5 {
     :together
-  } else if @widest_spread < 1.0 {
+  } else if @widest_spread < 2.0 {
     :drifting
   } else {
     :scattered

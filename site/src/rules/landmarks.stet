@@ -16,6 +16,6 @@ pub const landmarks: List<Landmark> = [
   landmark("Tweezers", 175.14388674, 9.678172341, 5),
   landmark("Lotus", 117.85950312, 102.744225273, 3),
   landmark("Mask", 118.393039205, 141.627593712, 3),
-  landmark("Scissors", 131.776169585, -83.261132988, 3),
+  landmark("Scissors", 131.776169585, -83.261132988, 2),
   landmark("Moth", 54.351669937, -110.16999078, 10),
 ]
