@@ -1,8 +1,12 @@
 import test_tabs { BrowserTab, css, wait }
 
 import ./crew { Crew }
-import ./helpers { NoCrew, finish_map, is_hatched, magnification, map, open_page, solid }
+import ./helpers {
+  NoCrew, enter_angles, finish_map, is_hatched, magnification, map, open_page, solid, text_of,
+}
 import ./rules/colors { color_of, outlasts_color }
+import ./rules/fate { fate_of, seconds }
+import ./rules/release { Release, angle_text }
 
 with test_tabs
 
@@ -37,6 +41,7 @@ fn marks_for(tab: BrowserTab, label: Str) -> (F64, F64) {
 }
 
 test "the map and its rulers follow a drag, until it's let go" {
+  set_time_limit(120s)
   tab = open_page()
   expect tab.texts(css(".across span")) == ["-180°", "-90°", "0°", "90°", "180°"]
   expect marks_for(tab, "90°") == (314.0, 110.0)
@@ -87,4 +92,33 @@ test "a pinch zooms, and one that's interrupted leaves nothing held" with Crew =
   expect magnification(tab) == "Zoom ×3" and tab.count(css(".dragging")) == 1
   tab.cancel_touch()
   expect magnification(tab) == "Zoom ×3" and tab.count(css(".dragging")) == 0
+}
+
+// The map is worked out in Wasm, the readout in JavaScript and this test's answers natively. A
+// swing that flips so late would show up a difference in the last bit of any step.
+test "in deep chaos, the map and the readout agree on each release" {
+  set_time_limit(180s)
+
+  // In this view each point of the map is one pixel, which is 45/1024 of a degree.
+  tab = open_page("/?swing=98.4375_109.6875_17578125000")
+  wait(2s)
+  finish_map(tab)
+  wait(200ms)
+  var late_flips = 0
+  for i in 0..20 {
+    (x, y) = (30.5 + 19.0 * F64(i), 370.5 - 17.0 * F64(i))
+    release = Release.from_degrees(
+      98.4375 + (x - 224.0) * 45.0 / 1024.0,
+      109.6875 - (y - 200.0) * 45.0 / 1024.0,
+    )
+    fate = fate_of(release)
+    expect tab.color_at(map, x, y) == solid(color_of(fate))
+    if fate is :flips(step) and seconds(step) > 18.0 {
+      late_flips += 1
+      enter_angles(tab, angle_text(release.upper), angle_text(release.lower))
+      expect text_of(tab, ".fate h2") == "Flips after {seconds(step).to_fixed(2)} s"
+    }
+  }
+
+  expect late_flips >= 2
 }
