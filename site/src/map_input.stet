@@ -52,11 +52,11 @@ pub fn turn_wheel(event: PointerEvent) {
   navigation.follow(gestures.wheel(event, always_zooms: true))
 }
 
-// For someone who's using the keys, the middle of the frame is the cursor.
+// For someone who's using the arrow keys, the middle of the frame is the cursor.
 pub fn press_key(event: KeyEvent) {
   frame = navigation.viewport?.frame else return
   motion = gestures.key(event, frame.width, frame.height) else return
   event.prevent_default()
   navigation.follow(motion)
-  choose_at(frame.width / 2.0, frame.height / 2.0)
+  if motion.scale == 1.0 { choose_at(frame.width / 2.0, frame.height / 2.0) }
 }

@@ -15,7 +15,12 @@ import ./rules/spot { Spot }
 pub var chosen = landmarks[0].spot
 
 // In pixels from the map's top left corner.
-pub var cursor: (F64, F64)? = none
+var cursor: (F64, F64)? = none
+
+// Where the cursor was at the last choice. It has to move this far before it's followed again, so
+// that an unsteady hand doesn't undo a click.
+var parked_at: (F64, F64)? = none
+const parking_radius = 6.0
 
 pub live hovered = if @cursor is some((x, y)) { spot_at(x, y) } else { none }
 pub live spot = @hovered else @chosen
@@ -33,14 +38,24 @@ pub fn spot_at(x: F64, y: F64) -> Spot? {
   Spot { release: try viewport.release_at(x, y), span: viewport.camera.whole_span() }
 }
 
-pub fn point_at(x: F64, y: F64) { @cursor = (x, y) }
+pub fn point_at(x: F64, y: F64) {
+  if @parked_at is some((from_x, from_y)) and (x - from_x).hypot(y - from_y) < parking_radius {
+    return
+  }
 
-pub fn stop_pointing() { @cursor = none }
+  @parked_at = none
+  @cursor = (x, y)
+}
 
-// A choice is shown even if the cursor is resting on the map, until that moves again.
+pub fn stop_pointing() {
+  @parked_at = none
+  @cursor = none
+}
+
+// A choice is shown even if the cursor is resting on the map.
 pub fn choose(choice: Spot) {
   @chosen = choice
-  @cursor = none
+  if @cursor is not none { @parked_at = @cursor.take() }
   @flock = Flock(choice)
 }
 

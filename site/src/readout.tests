@@ -83,3 +83,16 @@ test "where there's no loop, it says so and stays put" {
   expect tab.is_visible("No loop closes near here. Try deeper inside an island.")
   expect angles(tab) == ("0", "0")
 }
+
+test "a choice outlasts an unsteady hand and the zoom keys, but not a real move" {
+  tab = open_page()
+  click_at(tab, 100.0, 75.0)
+  hover_at(tab, 102.0, 77.0)
+  expect angles(tab) == ("100", "75")
+  hover_at(tab, 110.0, 75.0)
+  hover_at(tab, 102.0, 77.0)
+  expect angles(tab) == ("102", "77")
+  leave_map(tab)
+  tab.press_in(map, "+")
+  expect angles(tab) == ("100", "75")
+}
