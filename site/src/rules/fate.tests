@@ -11,13 +11,23 @@ test "a release with just enough energy outlasts the test, and isn't called too 
   expect fate_at(71.0, 71.0) == :outlasts
 }
 
-test "a release that's too low doesn't flip in twice the test's time" (release: Release) {
-  if fate_of(release) != :too_low { return }
+fn expect_no_flip(release: Release) {
   var pose = Pose.at_rest(release)
   for _ in 0..2 * test_steps {
     expect not is_flip(pose, pose.next())
     pose = pose.next()
   }
+}
+
+test "a release that's too low doesn't flip in twice the test's time" (release: Release) {
+  if fate_of(release) == :too_low { expect_no_flip(release) }
+}
+
+test "nor does one that's only just too low" {
+  upper = F64(each(0..90))
+  lower = (1.0 - 2.0 * upper.to_radians().cos()).acos().to_degrees() - 0.0001
+  expect fate_at(upper, lower) == :too_low
+  expect_no_flip(Release.from_degrees(upper, lower))
 }
 
 test "a release and its mirror image have the same fate" (release: Release) {
