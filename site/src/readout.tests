@@ -12,6 +12,7 @@ test "it gives the angles and the fate under the cursor" {
   tab = open_page()
   hover_at(tab, 150.0, -60.0)
   expect angles(tab) == ("150", "-60") and text_of(tab, ".fate h2") == "Flips after 2.16 s"
+  expect tab.attribute(css(".fate i"), "style") == "background-color: rgb(48, 48, 147);"
   hover_at(tab, 100.0, 75.0)
   expect text_of(tab, ".fate")
     == "Outlasts the 30 s test It has the energy, so it might still flip later."

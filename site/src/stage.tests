@@ -6,6 +6,7 @@ import ./rules/camera { widest_span }
 import ./rules/fate { fate_of }
 import ./rules/release { Release }
 import ./rules/spot { Spot }
+import ./rules/swing { Swing }
 
 with test_tabs
 with Crew = NoCrew {}
@@ -23,6 +24,10 @@ test "the white pendulum starts at the cursor's angles, and swings from there" {
   tab.click("Pause")
   expect text_of(tab, ".clock") == "1.0 s"
   expect stage_color(tab, 0.763, 1.205) == white and stage_color(tab, -0.366, -0.366) != white
+
+  // Its golden trail goes through where the tip was at half a second.
+  trail = stage_color(tab, 0.363, 0.281)
+  expect trail.a > 0 and trail.r > trail.g > trail.b and stage_color(tab, -0.363, 0.281).a == 0
 }
 
 test "in the chaos they scatter and flip, and in the lowland they stay together" {
@@ -35,6 +40,11 @@ test "in the chaos they scatter and flip, and in the lowland they stay together"
   expect samples.count(sample => fate_of(sample) is :flips(step) and step <= 20 * 120) == 14
   expect text_of(tab, ".harmony, .tally") == "Scattered | 14 of 15 flipped"
   expect tab.count(css(".dots i")) == 14
+  for sample in samples {
+    var swing = Swing(sample)
+    for _ in 0..20 * 120 { swing.step() }
+    expect stage_color(tab, swing.pose.tip().right, swing.pose.tip().down).a > 128
+  }
 
   hover_at(tab, 5.0, 7.0)
   wait(5s)
