@@ -4,10 +4,10 @@
   align-items: center;
   align-content: center;
   justify-content: center;
-  gap: 2px 24px;
+  gap: 2px 18px;
   min-height: 56px;
   margin: 0;
-  padding: 0 16px;
+  padding: 0 8px;
   border-top: 1px solid var(--line);
   list-style: none;
   font-size: 12px;
@@ -22,7 +22,7 @@ li { display: flex; align-items: center; gap: 8px; margin: 0 }
   background-image: repeating-linear-gradient(135deg, #fff3 0 1px, transparent 1px 4px);
 }
 
-.scale { position: relative; display: flex; width: 192px; height: 10px; margin: 2px 12px 14px 0 }
+.scale { position: relative; display: flex; width: 180px; height: 10px; margin: 2px 12px 14px 0 }
 .scale i { flex: 1 }
 .scale small { position: absolute; top: 10px; translate: -50%; font-size: 10px; color: var(--muted-foreground) }
 

@@ -49,8 +49,8 @@ fn paint_reach(pen: CanvasRenderingContext2D) {
 }
 
 fn paint_trail(pen: CanvasRenderingContext2D, trail: Deque<Point>) {
-  pen.stroke_style = "rgb(255 190 70 / 0.7)"
-  pen.line_width = 0.014
+  pen.stroke_style = "rgb(255 190 70 / 0.85)"
+  pen.line_width = 0.018
   pen.begin_path()
   for point in trail { pen.line_to(point.right, point.down) }
   pen.stroke()
