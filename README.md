@@ -43,8 +43,8 @@ then detail where there's disagreement, from coarse to fine, and last of all det
   that's known or under way is never chosen, and some tile is chosen for as long as any is ready.
 - Proved: a quarter of a tile counts as agreeing exactly when none of its points disagrees with a
   neighbor, and fates of different kinds always disagree.
-- Only tested: which tiles are in view, matching each to its quarter of its parent, and the order
-  among disagreements.
+- Only tested: finding a point's neighbors, which tiles are in view, matching each to its quarter of
+  its parent, and the order among disagreements.
 
 **Fifteen pendulums come from under the cursor.**
 - Proved: a spot has fifteen, which have all taken the same number of steps. The first has the

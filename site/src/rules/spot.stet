@@ -41,8 +41,8 @@ const offsets: [Offset; flock_size] = [
 pub fn Spot.samples(self) -> List<Release> {
   claim result.size == 15 and result[0] == @release
   claim every sample in result {
-    (sample.upper - @release.upper).abs() <= @reach()
-      and (sample.lower - @release.lower).abs() <= @reach()
+    (sample.upper - @release.upper).abs() <= @span / 100
+      and (sample.lower - @release.lower).abs() <= @span / 100
   }
 
   offsets.map(offset => Release {
