@@ -20,6 +20,16 @@ fn remove_pin(tab: BrowserTab, number: Int) {
   tab.click("Remove pin")
 }
 
+// Opens the page in a browser that holds one pin from an earlier visit.
+fn open_with_saved_pin(name: Str, upper: Int, lower: Int) -> BrowserTab {
+  spot = `{"release":{"upper":` + "{upper}" + `,"lower":` + "{lower}" + `},"span":400000000000}`
+  board = `{"pins":[{"number":1,"name":"` + name + `","spot":` + spot + `}],"last_number":1}`
+  tab = open_page()
+  tab.store(:local, "map-of-every-swing.pins", board)
+  tab.reload()
+  tab
+}
+
 fn cards(tab: BrowserTab) -> List<Text> { tab.texts(css(".pins li")) }
 
 test "each pin gets a card, with its own figure, and a marker on the map" {
@@ -58,6 +68,15 @@ test "after a reload, a pin has its exact angles and replays the same wild swing
   tab.click("Pause")
   expect angles(tab) == ("120.000000001", "119.999999999")
   expect stage_color(tab, tip.right, tip.down) == white and text_of(tab, ".stage") == before
+}
+
+test "a pin from an earlier visit replays the swing that it always has" {
+  tab = open_with_saved_pin("Tumble", 120_000_000_001, 119_999_999_999)
+  tab.click("Replay pin 1")
+  wait(30s)
+  tab.click("Pause")
+  expect text_of(tab, ".fate h2") == "Flips after 6.89 s" and text_of(tab, ".clock") == "30.0 s"
+  expect stage_color(tab, -0.545932, 0.052223) == white
 }
 
 test "a pin goes back to the zoom at which it was placed" {

@@ -73,7 +73,7 @@ test "on an island, it finds a swing that repeats" {
   tab.click("Find a loop")
   wait(1s)
   expect text_of(tab, ".fate p") == "Repeats every 3.03 s, tracing one clean figure."
-  expect angles(tab) != ("100", "75") and tab.is_disabled("Find a loop")
+  expect angles(tab) == ("99.101771027", "77.207873391") and tab.is_disabled("Find a loop")
 }
 
 test "where there's no loop, it says so and stays put" {

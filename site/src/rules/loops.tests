@@ -37,6 +37,16 @@ test "a wide search finds the island's simplest loop, and a second search stays 
   expect find_loop(Spot { ..spot, release: found }) == found
 }
 
+test "a search of the whole map keeps finding the same loops" {
+  (upper, lower, found) = each(
+    (4.0, 178.0, Release { upper: 6_019_450_410, lower: 176_629_562_782 }),
+    (31.0, 136.0, Release { upper: 31_125_465_408, lower: 136_296_551_368 }),
+    (58.0, 94.0, Release { upper: 58_687_672_746, lower: 98_736_714_392 }),
+    (112.0, 91.0, Release { upper: 114_171_310_589, lower: 85_187_372_654 }),
+  )
+  expect find_loop(spot_at(upper, lower, 400)) == found
+}
+
 test "there's no loop in the open sea, or at rest" {
   expect find_loop(each(spot_at(150.0, -60.0, 10), spot_at(0.0, 0.0, 10))) is none
 }

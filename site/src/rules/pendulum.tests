@@ -67,3 +67,11 @@ test "passing over the top is a flip, from either side, and passing underneath i
   expect not is_flip(pose_at[0], pose_at[0])
   expect not is_flip(pose_at[2], pose_at[3])
 }
+
+// A saved pin holds only its angles. This swing is wild enough to show any change to the
+// arithmetic.
+test "a wild swing ends the test where it always has" {
+  tip = after(Release { upper: 120_000_000_001, lower: 119_999_999_999 }, 30 * steps_per_second)
+    .tip()
+  expect (tip.right.to_fixed(6), tip.down.to_fixed(6)) == ("-0.545932", "0.052223")
+}
