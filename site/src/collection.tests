@@ -156,6 +156,19 @@ test "an opened pin gives its angles, and can be named and saved as a picture" {
   expect text_of(tab, ".pins b") == "Big <whip> | Island"
 }
 
+test "a saved pin that's named Loop, but isn't one, keeps its name and shows the whole test" {
+  tab = open_with_saved_pin("Loop", 83_027_066_338, -64_325_474_198)
+  expect cards(tab) == ["Loop Outlasts the test 1"]
+  path = tab.attribute(css(".pins .replay path"), "d") else panic("a card has a figure")
+  expect path.bytes.count(byte => byte == 'L') == 30 * 120
+  tab.click("Open pin 1")
+  expect text_of(tab, "dialog p")
+    == "Released at 83.027066338°, -64.325474198° | Outlasts the 30 s test."
+  tab.click("Save as SVG")
+  [file] = tab.downloads() else panic("there's one download")
+  expect file.text().contains(`d="` + path + `"`)
+}
+
 test "a pin that another tab removes takes its dialog with it" {
   (first, second) = (open_page(), open_page())
   pin_at(first, 100.0, 75.0)

@@ -76,6 +76,19 @@ test "on an island, it finds a swing that repeats" {
   expect angles(tab) == ("99.101771027", "77.207873391") and tab.is_disabled("Find a loop")
 }
 
+test "a swing that stops dead, but later misses its start, is shown like any other" {
+  tab = open_page()
+
+  // The second is back at its start after one period of 12 seconds, but not after two.
+  (upper, lower) = each(("83.027066338", "-64.325474198"), ("47.78523344", "168.280841864"))
+  enter_angles(tab, upper, lower)
+  expect text_of(tab, ".fate")
+    == "Outlasts the 30 s test It has the energy, so it might still flip later."
+  expect not tab.is_disabled("Find a loop")
+  tab.click("Pin this swing")
+  expect text_of(tab, ".pins li") == "Island Outlasts the test 1"
+}
+
 test "where there's no loop, it says so and stays put" {
   tab = open_page()
   click_at(tab, 0.0, 0.0)

@@ -1,5 +1,6 @@
 import ./pendulum { Point }
 import ./release { degree }
+import ./swing { Swing }
 
 fn spot_at(upper: F64, lower: F64, span: Int) -> Spot {
   Spot { release: Release.from_degrees(upper, lower), span: span * degree }
@@ -28,6 +29,27 @@ test "a loop that's found brings the tip back to its start" {
   period = period_of(found) else panic("a loop has a period")
   expect tip_after(found, period).distance_to(tip_after(found, 0.0)) < 0.002
   expect tip_after(found, period / 2.0).distance_to(tip_after(found, 0.0)) > 0.1
+}
+
+// The furthest that the stage shows the tip from its start, at any whole period of the test.
+fn worst_return(release: Release, period: F64) -> F64 {
+  var swing = Swing(release), worst = 0.0
+  start = swing.pose.tip()
+  while swing.steps < 3600 {
+    swing.step()
+    time = F64(swing.steps) / 120.0
+    nearest_return = (time / period).round() * period
+    if 0.0 < nearest_return <= 30.0 and (time - nearest_return).abs() <= 1.0 / 240.0 {
+      worst = max(worst, swing.pose.tip().distance_to(start))
+    }
+  }
+
+  worst
+}
+
+test "a search passes over a swing that only seems to repeat, and goes on to one that does" {
+  found = find_loop(spot_at(83.0, -64.0, 400)) else panic("there's a loop near here")
+  expect period_of(found) is some(period) and worst_return(found, period) <= 0.05
 }
 
 test "a wide search finds the island's simplest loop, and a second search stays there" {
