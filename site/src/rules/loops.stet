@@ -1,14 +1,27 @@
 // Swings that repeat. If both arms ever stop at the same instant, the pendulum has to retrace its
 // path to the start, and then do it all again. Its tip draws one clean figure.
-import ./fate { fate_of, seconds, test_steps }
+import ./fate { fate_of, pose_after, seconds, test_steps }
 import ./pendulum { Pose }
 import ./release { Release, nearest_angle }
 import ./spot { Spot }
 
 // How many seconds the swing takes to repeat, if it does so within the test.
 pub fn period_of(release: Release) -> F64? {
+  claim if result is some(period) { repeats(release, period) }
+
   rest = try lulls(release, test_steps / 2).first_where(lull => lull.miss.abs() < still)
   2.0 * rest.seconds
+}
+
+// At each whole period within the test, the replay's nearest step has the tip within 5 cm of its
+// start. A period is longer than a step, so there are fewer laps than steps.
+spec fn repeats(release: Release, period: F64) -> Bool {
+  start = pose_after(release, 0).tip()
+  every lap in 1..=test_steps {
+    time = F64(lap) * period
+    step = (time * 120.0).round().to_int_clamped(0, test_steps)
+    if time <= 30.0 { pose_after(release, step).tip().distance_to(start) <= 0.05 }
+  }
 }
 
 // A search widens through these many of a spot's reaches. The last is about a third of the view.

@@ -52,6 +52,21 @@ test "a search passes over a swing that only seems to repeat, and goes on to one
   expect period_of(found) is some(period) and worst_return(found, period) <= 0.05
 }
 
+// Each line of starts crosses the lowland, its golden shore and the sea.
+test "wherever a search starts, what it finds comes back at every period of the test" {
+  (upper, span) = (F64(each(10, 40, 70, 100)), each(400, 10))
+  var loops = 0
+  for lower in -170..=170 by 20 {
+    start = spot_at(upper, F64(lower), span)
+    if fate_of(start.release) is :flips(_) { continue }
+    found = find_loop(start) else continue
+    expect period_of(found) is some(period) and worst_return(found, period) <= 0.05
+    loops += 1
+  }
+
+  expect loops > 0
+}
+
 test "a wide search finds the island's simplest loop, and a second search stays there" {
   spot = spot_at(100.0, 75.0, 100)
   found = find_loop(spot) else panic("there's a loop near here")
