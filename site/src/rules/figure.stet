@@ -3,7 +3,7 @@ import ./fate { Fate, fate_of, seconds, test_steps }
 import ./loops { period_of }
 import ./pendulum { Point }
 import ./release { Release }
-import ./swing { Swing }
+import ./swing { tips }
 
 // The path is in SVG's notation, and fills a square of `figure_size`. A dense one is long,
 // and crosses itself too often for a bold line.
@@ -27,17 +27,6 @@ fn steps_to_trace(fate: Fate, period: F64?) -> Int {
   } else {
     test_steps
   }
-}
-
-fn tips(release: Release, steps: Int) -> List<Point> {
-  var swing = Swing(release)
-  var points: List<Point> = [swing.pose.tip()]
-  for _ in 0..steps {
-    swing.step()
-    points.push(swing.pose.tip())
-  }
-
-  points
 }
 
 // Scales the points to fit the square, and centers them in it.

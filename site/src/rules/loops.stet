@@ -1,16 +1,38 @@
 // Swings that repeat. If both arms ever stop at the same instant, the pendulum has to retrace its
-// path to the start, and then do it all again. Its tip draws one clean figure.
-import ./fate { fate_of, pose_after, seconds, test_steps }
-import ./pendulum { Pose }
+// path to the start, and then do it all again. Its tip draws one clean figure. But no stop is quite
+// exact, and the error can grow with each lap, so a loop also has to show in its replay that it
+// repeats.
+import ./fate { fate_of, pose_after, seconds, test_seconds, test_steps }
+import ./pendulum { Pose, steps_per_second }
 import ./release { Release, nearest_angle }
 import ./spot { Spot }
+import ./swing { tips }
 
 // How many seconds the swing takes to repeat, if it does so within the test.
 pub fn period_of(release: Release) -> F64? {
   claim if result is some(period) { repeats(release, period) }
 
   rest = try lulls(release, test_steps / 2).first_where(lull => lull.miss.abs() < still)
-  2.0 * rest.seconds
+  period = 2.0 * rest.seconds
+  if keeps_coming_back(release, period) { period } else { none }
+}
+
+// How far a loop's tip may be from its start after a whole number of periods, in meters.
+const widest_return = 0.05
+
+fn keeps_coming_back(release: Release, period: F64) -> Bool {
+  claim result == repeats(release, period)
+
+  path = tips(release, test_steps)
+  for lap in 1..=test_steps {
+    time = F64(lap) * period
+    step = (time * F64(steps_per_second)).round().to_int_clamped(0, test_steps)
+    if time <= F64(test_seconds) and not (path[step].distance_to(path[0]) <= widest_return) {
+      return false
+    }
+  }
+
+  true
 }
 
 // At each whole period within the test, the replay's nearest step has the tip within 5 cm of its

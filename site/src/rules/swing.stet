@@ -2,7 +2,7 @@
 import ./fate {
   Fate, fate_of, flips_at, has_energy_to_flip, has_no_flip_before, pose_after, test_steps,
 }
-import ./pendulum { Pose, is_flip }
+import ./pendulum { Point, Pose, is_flip }
 import ./release { Release }
 
 // Its pose follows from its release and its count of steps, and from nothing else. So a replay is
@@ -43,4 +43,19 @@ pub fn Swing.fate_so_far(self) -> Fate? {
   if not has_energy_to_flip(@release) { return :too_low }
   if @first_flip is some(step) and step <= test_steps { return :flips(step) }
   if @steps >= test_steps { :outlasts } else { none }
+}
+
+// Where the tip is at the start, and after each of this many steps.
+pub fn tips(release: Release, steps: Size) -> List<Point> {
+  claim result.size == steps + 1
+  claim every step, tip in result { identical(tip, pose_after(release, step).tip()) }
+
+  var swing = Swing(release)
+  var points: List<Point> = [swing.pose.tip()]
+  for _ in 0..steps {
+    swing.step()
+    points.push(swing.pose.tip())
+  }
+
+  points
 }
