@@ -47,9 +47,33 @@ fn worst_return(release: Release, period: F64) -> F64 {
   worst
 }
 
+// The furthest that the stage shows the tip from where it was at the same point of the first lap.
+fn worst_stray(release: Release, period: F64) -> F64 {
+  var swing = Swing(release), seen = List<Point>(), worst = 0.0
+  while swing.steps <= 3600 {
+    seen.push(swing.pose.tip())
+    laps = (F64(swing.steps) / 120.0 / period).floor()
+    first_lap_step = (F64(swing.steps) - laps * period * 120.0).round().to_int_clamped()
+    worst = max(worst, swing.pose.tip().distance_to(seen[first_lap_step]))
+    swing.step()
+  }
+
+  worst
+}
+
+test "a swing that goes astray after its last whole period isn't a loop" {
+  (release, period) = each(
+    (Release { upper: 82_849_760_014, lower: -66_943_832_813 }, 10.5233),
+    (Release { upper: 18_969_160_091, lower: -166_961_879_859 }, 17.3168),
+  )
+  expect worst_return(release, period) <= 0.05 and worst_stray(release, period) > 2.0
+  expect period_of(release) is none
+}
+
 test "a search passes over a swing that only seems to repeat, and goes on to one that does" {
   found = find_loop(spot_at(83.0, -64.0, 400)) else panic("there's a loop near here")
-  expect period_of(found) is some(period) and worst_return(found, period) <= 0.05
+  period = period_of(found) else panic("a loop has a period")
+  expect worst_return(found, period) <= 0.05 and worst_stray(found, period) <= 0.2
 }
 
 // Each line of starts crosses the lowland, its golden shore and the sea.
