@@ -3,14 +3,15 @@
 // exact, and the error can grow with each lap, so a loop also has to show in its replay that it
 // repeats.
 import ./fate { fate_of, pose_after, seconds, test_seconds, test_steps }
-import ./pendulum { Pose, steps_per_second }
+import ./pendulum { Point, Pose, steps_per_second }
 import ./release { Release, nearest_angle }
 import ./spot { Spot }
 import ./swing { tips }
 
 // How many seconds the swing takes to repeat, if it does so within the test.
 pub fn period_of(release: Release) -> F64? {
-  claim if result is some(period) { repeats(release, period) }
+  claim if result is some(period) { comes_back(release, period) }
+  claim if result is some(period) { never_strays(release, period) }
 
   rest = try lulls(release, test_steps / 2).first_where(lull => lull.miss.abs() < still)
   period = 2.0 * rest.seconds
@@ -21,7 +22,7 @@ pub fn period_of(release: Release) -> F64? {
 const widest_return = 0.05
 
 fn keeps_coming_back(release: Release, period: F64) -> Bool {
-  claim result == repeats(release, period)
+  claim result == comes_back(release, period)
 
   path = tips(release, test_steps)
   for lap in 1..=test_steps {
@@ -35,15 +36,28 @@ fn keeps_coming_back(release: Release, period: F64) -> Bool {
   true
 }
 
-// At each whole period within the test, the replay's nearest step has the tip within 5 cm of its
-// start. A period is longer than a step, so there are fewer laps than steps.
-spec fn repeats(release: Release, period: F64) -> Bool {
-  start = pose_after(release, 0).tip()
+// At each whole period within the test, the tip is within 5 cm of its start. A period is longer
+// than a step, so there are fewer laps than steps.
+spec fn comes_back(release: Release, period: F64) -> Bool {
   every lap in 1..=test_steps {
     time = F64(lap) * period
-    step = (time * 120.0).round().to_int_clamped(0, test_steps)
-    if time <= 30.0 { pose_after(release, step).tip().distance_to(start) <= 0.05 }
+    if time <= 30.0 {
+      replayed_tip(release, time).distance_to(replayed_tip(release, 0.0)) <= 0.05
+    }
   }
+}
+
+// At no moment of the test is the tip over 20 cm from where it was at that point of the first lap.
+spec fn never_strays(release: Release, period: F64) -> Bool {
+  every step in 0..=test_steps {
+    first_lap = replayed_tip(release, seconds(step).floor_mod(period))
+    pose_after(release, step).tip().distance_to(first_lap) <= 0.2
+  }
+}
+
+// Where a replay has the tip, at its nearest step to a time in the test.
+spec fn replayed_tip(release: Release, time: F64) -> Point {
+  pose_after(release, (time * 120.0).round().to_int_clamped(0, test_steps)).tip()
 }
 
 // A search widens through these many of a spot's reaches. The last is about a third of the view.

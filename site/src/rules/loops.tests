@@ -1,4 +1,3 @@
-import ./pendulum { Point }
 import ./release { degree }
 import ./swing { Swing }
 
@@ -77,14 +76,15 @@ test "a search passes over a swing that only seems to repeat, and goes on to one
 }
 
 // Each line of starts crosses the lowland, its golden shore and the sea.
-test "wherever a search starts, what it finds comes back at every period of the test" {
+test "wherever a search starts, what it finds repeats for the whole test" {
   (upper, span) = (F64(each(10, 40, 70, 100)), each(400, 10))
   var loops = 0
   for lower in -170..=170 by 20 {
     start = spot_at(upper, F64(lower), span)
     if fate_of(start.release) is :flips(_) { continue }
     found = find_loop(start) else continue
-    expect period_of(found) is some(period) and worst_return(found, period) <= 0.05
+    period = period_of(found) else panic("a loop has a period")
+    expect worst_return(found, period) <= 0.05 and worst_stray(found, period) <= 0.2
     loops += 1
   }
 
