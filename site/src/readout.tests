@@ -76,11 +76,13 @@ test "on an island, it finds a swing that repeats" {
   expect angles(tab) == ("99.101771027", "77.207873391") and tab.is_disabled("Find a loop")
 }
 
-test "a swing that stops dead, but later misses its start, is shown like any other" {
+test "a swing that stops dead, but doesn't repeat for the whole test, is shown like any other" {
   tab = open_page()
-
-  // The second is back at its start after one period of 12 seconds, but not after two.
-  (upper, lower) = each(("83.027066338", "-64.325474198"), ("47.78523344", "168.280841864"))
+  (upper, lower) = each(
+    ("83.027066338", "-64.325474198"),  // It leaves its figure after six periods.
+    ("47.78523344", "168.280841864"),   // It's back at its start at 12 seconds, but not at 24.
+    ("82.849760014", "-66.943832813"),  // It's back at both of its periods, and strays after that.
+  )
   enter_angles(tab, upper, lower)
   expect text_of(tab, ".fate")
     == "Outlasts the 30 s test It has the energy, so it might still flip later."
@@ -91,11 +93,14 @@ test "a swing that stops dead, but later misses its start, is shown like any oth
 
 test "where there's no loop, it says so and stays put" {
   tab = open_page()
-  click_at(tab, 0.0, 0.0)
+
+  // Near the second, there are only swings that seem to repeat.
+  (upper, lower) = each(("0", "0"), ("83", "-64"))
+  enter_angles(tab, upper, lower)
   tab.click("Find a loop")
   wait(1s)
   expect tab.is_visible("No loop closes near here. Try deeper inside an island.")
-  expect angles(tab) == ("0", "0")
+  expect angles(tab) == (upper, lower)
 }
 
 test "a choice outlasts an unsteady hand and the zoom keys, but not a real move" {

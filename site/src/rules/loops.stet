@@ -15,25 +15,35 @@ pub fn period_of(release: Release) -> F64? {
 
   rest = try lulls(release, test_steps / 2).first_where(lull => lull.miss.abs() < still)
   period = 2.0 * rest.seconds
-  if keeps_coming_back(release, period) { period } else { none }
+  if repeats(release, period) { period } else { none }
 }
 
-// How far a loop's tip may be from its start after a whole number of periods, in meters.
+// In meters, how far a loop's tip may be from its start at a whole period, and from its first lap
+// at any time. Whole periods aren't enough, since up to half of the test comes after the last of
+// them.
 const widest_return = 0.05
+const widest_stray = 0.2
 
-fn keeps_coming_back(release: Release, period: F64) -> Bool {
-  claim result == comes_back(release, period)
+fn repeats(release: Release, period: F64) -> Bool {
+  claim result == (comes_back(release, period) and never_strays(release, period))
 
   path = tips(release, test_steps)
   for lap in 1..=test_steps {
     time = F64(lap) * period
-    step = (time * F64(steps_per_second)).round().to_int_clamped(0, test_steps)
-    if time <= F64(test_seconds) and not (path[step].distance_to(path[0]) <= widest_return) {
-      return false
-    }
+    if not (time <= F64(test_seconds)) { continue }
+    if not (tip_at(path, time).distance_to(tip_at(path, 0.0)) <= widest_return) { return false }
+  }
+
+  for step, tip in path {
+    first_lap = tip_at(path, seconds(step).floor_mod(period))
+    if not (tip.distance_to(first_lap) <= widest_stray) { return false }
   }
 
   true
+}
+
+fn tip_at(path: [Point], time: F64) -> Point {
+  path[(time * F64(steps_per_second)).round().to_int_clamped(0, test_steps)]
 }
 
 // At each whole period within the test, the tip is within 5 cm of its start. A period is longer

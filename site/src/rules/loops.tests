@@ -60,6 +60,14 @@ fn worst_stray(release: Release, period: F64) -> F64 {
   worst
 }
 
+test "a loop may miss its start by a little under 5 cm, but not by a little over" {
+  under = Release { upper: 14_407_045_378, lower: 92_388_101_178 }
+  expect period_of(under) is some(period) and 0.045 < worst_return(under, period) <= 0.05
+  over = Release { upper: 16_996_115_352, lower: 96_314_139_048 }
+  expect 0.05 < worst_return(over, 2.74446) < 0.052 and worst_stray(over, 2.74446) <= 0.2
+  expect period_of(over) is none
+}
+
 test "a swing that goes astray after its last whole period isn't a loop" {
   (release, period) = each(
     (Release { upper: 82_849_760_014, lower: -66_943_832_813 }, 10.5233),
@@ -70,7 +78,8 @@ test "a swing that goes astray after its last whole period isn't a loop" {
 }
 
 test "a search passes over a swing that only seems to repeat, and goes on to one that does" {
-  found = find_loop(spot_at(83.0, -64.0, 400)) else panic("there's a loop near here")
+  // The first stop that it comes to has a period of 2.94 seconds, and misses its start by 1.6 m.
+  found = find_loop(spot_at(55.0, 121.0, 400)) else panic("there's a loop near here")
   period = period_of(found) else panic("a loop has a period")
   expect worst_return(found, period) <= 0.05 and worst_stray(found, period) <= 0.2
 }
