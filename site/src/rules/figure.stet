@@ -14,7 +14,7 @@ const margin = 60.0
 
 pub fn Figure.of(release: Release) -> Figure {
   fate = fate_of(release)
-  period = if fate is :flips(_) { none } else { period_of(release) }
+  period = period_of(release)
   steps = steps_to_trace(fate, period)
   Figure { fate, period, path: path_through(tips(release, steps)), is_dense: seconds(steps) > 8.0 }
 }

@@ -8,11 +8,13 @@ import ./release { Release, nearest_angle }
 import ./spot { Spot }
 import ./swing { tips }
 
-// How many seconds the swing takes to repeat, if it does so within the test.
+// How many seconds the swing takes to repeat, if it's a loop. Nothing else decides what a loop is.
 pub fn period_of(release: Release) -> F64? {
   claim if result is some(period) { comes_back(release, period) }
   claim if result is some(period) { never_strays(release, period) }
+  claim if result is not none { fate_of(release) is not :flips(_) }
 
+  if fate_of(release) is :flips(_) { return none }
   rest = try lulls(release, test_steps / 2).first_where(lull => lull.miss.abs() < still)
   period = 2.0 * rest.seconds
   if repeats(release, period) { period } else { none }
@@ -73,10 +75,10 @@ spec fn replayed_tip(release: Release, time: F64) -> Point {
 // A search widens through these many of a spot's reaches. The last is about a third of the view.
 const search_reaches = [4, 12, 36]
 
-// Looks near a spot for a release that repeats and doesn't flip.
+// Looks near a spot for a loop, and passes over swings that only seem to repeat.
 pub fn find_loop(spot: Spot) -> Release? {
   claim if result is some(found) {
-    is_calm_loop(found) and gap(found, spot.release) <= 36 * spot.reach()
+    is_loop(found) and gap(found, spot.release) <= 36 * spot.reach()
   }
 
   for reaches in search_reaches {
@@ -88,19 +90,17 @@ pub fn find_loop(spot: Spot) -> Release? {
 
 // Prefers the loop that repeats soonest.
 fn loop_within(spot: Spot, distance: Int) -> Release? {
-  claim if result is some(found) { is_calm_loop(found) and gap(found, spot.release) <= distance }
+  claim if result is some(found) { is_loop(found) and gap(found, spot.release) <= distance }
 
   for lull in lulls(spot.release, test_steps / 2) {
     found = home_in(spot, lull, distance) else continue
-    if gap(found, spot.release) <= distance and is_calm_loop(found) { return found }
+    if gap(found, spot.release) <= distance and is_loop(found) { return found }
   }
 
   none
 }
 
-fn is_calm_loop(release: Release) -> Bool {
-  fate_of(release) is not :flips(_) and period_of(release) is not none
-}
+fn is_loop(release: Release) -> Bool { period_of(release) is not none }
 
 fn gap(a: Release, b: Release) -> Int { max((a.upper - b.upper).abs(), (a.lower - b.lower).abs()) }
 
