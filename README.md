@@ -8,6 +8,7 @@ the 30-second test, and the hatched lowland hasn't the energy to flip at all.
   a spot, or type its angles. Off the map, the pendulums go back to the chosen spot.
 - **Drag** to pan. Scroll, pinch or double-click to zoom, up to 50 million times.
 - **Find a loop** moves from an island to a nearby swing that repeats, and so traces one clean figure.
+  It repeats for the 30 seconds of the test, and nothing is promised after that.
 - **Pin this swing** keeps its figure in this browser. Click its card or its marker to replay it, or
   open the card to name it, save it as SVG or remove it. Any swing can be pinned, calm or not.
 - The ⓘ button has a guide and the shortcuts, and the link button copies a link to the exact swing.
@@ -18,6 +19,14 @@ It's written in Stet, whose pages are experimental. It has been tried only in Ch
     stet prove          # proves the claims
     stet test           # runs the tests, which need Node 22.15 or later, and Chromium
     stet release        # writes the site to site/dist
+
+## An open question
+
+Is 20 cm the right limit on how far a loop may stray? The ticket asks that a loop be within 5 cm of
+its start at each whole period, and also that it repeat for the whole test. The first doesn't give
+the second: 82.849760014°, -66.943832813° is back at 10.5 s and 21.0 s, and then strays by 2.1 m. So
+such a swing isn't a loop either, and "Find a loop" passes over it. The limit is `widest_stray` in
+site/src/rules/loops.stet, and the claim `never_strays` has it too.
 
 ## The pendulum
 
@@ -60,11 +69,19 @@ of a degree, so nothing rounds them.
   Adding, renaming, removing or restoring one pin changes no other, and no release is pinned twice.
 - Only tested: the browser's storage, links, the figures, and the buttons that lead to all of this.
 
-It's also proved that the middle of the view stays on the map, and the zoom within its limits.
+**Whatever is called a loop repeats for the whole test.** A loop doesn't flip in the test, and brings
+both arms to a stop together, to within a ten-thousandth of their top speed. Its period is twice the
+time to its first stop. In its own replay, its tip is within 5 cm of its start at every whole period
+in the test, and is never over 20 cm from where it was at that point of its first lap. Times are
+taken at the nearest step. Any other swing is shown by its fate, even if its pin is named "Loop".
+Nothing is promised after the 30 seconds: Lotus is a loop, and flips at about 101 s.
+- Checked on every call, by replaying the swing. It's proved that a swing that flips in the test, or
+  breaks either distance, gets no period and is never what the search finds. It's also proved that
+  the replay's check refuses a swing only if it breaks one of those distances.
+- Only tested: finding the stop and so the period, measuring a distance, that the search finds any
+  loop, and that the readout, the names, the cards and the pictures all follow this rule.
 
-A loop that's found is checked on every call: it has to last the test without a flip, and bring both
-arms to a stop together, to within a ten-thousandth of their top speed. That it then repeats, and
-that the search finds any, is only tested.
+It's also proved that the middle of the view stays on the map, and the zoom within its limits.
 
 ## The code
 

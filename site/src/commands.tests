@@ -46,6 +46,10 @@ test "the guide opens and closes" {
   tab = open_page()
   tab.click("How it works")
   expect tab.has_text(css("dialog"), "Pin the swing under the cursor")
+  expect tab.has_text(
+    css("dialog"),
+    "the whole 30-second test, and nothing is promised after that.",
+  )
   tab.click("Close")
   expect tab.count(css("dialog")) == 0
 }

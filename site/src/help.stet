@@ -47,7 +47,8 @@ view Guide() {
   <p>
     <b>"The loops. "</b>
     "Some swings repeat, and trace one clean figure. Click an island, find a loop there, and pin "
-    "it. A pin keeps its exact angles, and replays the same swing every time."
+    "it. A loop repeats for the whole {test_seconds}-second test, and nothing is promised after "
+    "that. A pin keeps its exact angles, and replays the same swing every time."
   </p>
   <p>
     <b>"Getting about. "</b>
