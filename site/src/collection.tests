@@ -111,6 +111,31 @@ test "a removal can be undone" {
   expect text_of(tab, ".pin") == "1 | 2"
 }
 
+test "each of two removals has an Undo of its own, which puts the pin back in its place" {
+  tab = open_page()
+  for upper in [20.0, 60.0, 100.0] { pin_at(tab, upper, 75.0) }
+  before = tab.stored(:local, "map-of-every-swing.pins") else panic("the pins are saved")
+  remove_pin(tab, 2)
+  remove_pin(tab, 1)
+  expect text_of(tab, ".pin") == "3"
+
+  // F8 goes to the newest toast's button.
+  tab.press("f8")
+  tab.press("enter")
+  expect text_of(tab, ".pin") == "1 | 3"
+  tab.click("Undo")
+  expect tab.stored(:local, "map-of-every-swing.pins") == before
+}
+
+test "Undo doesn't pin a release twice" {
+  tab = open_page()
+  pin_at(tab, 100.0, 75.0)
+  remove_pin(tab, 1)
+  tab.click("Pin this swing")
+  tab.click("Undo")
+  expect text_of(tab, ".pin") == "2"
+}
+
 test "two tabs share one board" {
   (first, second) = (open_page(), open_page())
   pin_at(first, 100.0, 75.0)

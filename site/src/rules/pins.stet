@@ -14,6 +14,12 @@ pub type Board { pub readonly pins: List<Pin> = [], last_number: Int = 0 }
   claim every i, a in @pins {
     every j, b in @pins { i == j or are_distinct(a, b) }
   }
+  claim every method { @last_number >= old @last_number }
+
+  // The order isn't asked of a saved board, since refusing one would lose all of its pins.
+  claim every method {
+    if is_in_order(old @pins) { is_in_order(@pins) }
+  }
 
 pub Board is Json
 
@@ -21,9 +27,21 @@ fn are_distinct(a: Pin, b: Pin) -> Bool {
   a.number != b.number and a.spot.release != b.spot.release
 }
 
+spec fn is_in_order(pins: [Pin]) -> Bool {
+  every later in 0..pins.size {
+    every earlier in 0..later { pins[earlier].number < pins[later].number }
+  }
+}
+
 pub fn Board.new() -> Board { Board {} }
 
 pub fn Board.pin_at(self, release: Release) -> Pin? {
+  claim if result is some(found) {
+    @pins.has(found) and found.spot.release == release
+  } else {
+    every pin in @pins { pin.spot.release != release }
+  }
+
   @pins.first_where(pin => pin.spot.release == release)
 }
 
@@ -35,7 +53,7 @@ pub fn Board.add(edit self, spot: Spot, name: Str) {
   } else {
     @pins.size == old @pins.size + 1
       and @pins[..@pins.size - 1] == old @pins
-      and @pins[@pins.size - 1].spot == spot
+      and @pins[@pins.size - 1] == Pin { number: old @last_number + 1, name, spot }
   }
 
   if @pins.any(pin => pin.spot.release == spot.release) { return }
@@ -56,6 +74,7 @@ pub fn Board.rename(edit self, number: Int, name: Str) {
 pub fn Board.remove(edit self, number: Int) {
   claim every pin in old @pins { @pins.has(pin) == (pin.number != number) }
   claim every pin in @pins { (old @pins).has(pin) }
+  claim @pins == (old @pins).filter(pin => pin.number != number)
 
   at = @pins.find_where(pin => pin.number == number) else return
   _ = @pins.remove(at)
@@ -66,9 +85,27 @@ pub fn Board.restore(edit self, removed: Pin) {
   claim every pin in old @pins { @pins.has(pin) }
   claim if every pin in old @pins { are_distinct(pin, removed) } { @pins.has(removed) }
 
+  // Nothing else is added, and the rest keep their order.
+  claim if every pin in old @pins { are_distinct(pin, removed) } {
+    any at in 0..@pins.size { @pins[at] == removed and @pins.without(at) == old @pins }
+  } else {
+    identical(self, old self)
+  }
+
   if not @pins.all(pin => are_distinct(pin, removed)) { return }
   @last_number = max(@last_number, removed.number)
   @pins.insert(@pins.find_where(pin => pin.number > removed.number) else @pins.size, removed)
+}
+
+// Undoing a removal gives back the very same pins, in the same order.
+pub fn is_undone_exactly(board: Board, at: Int) -> Bool {
+  proved require 0 <= at < board.pins.size and is_in_order(board.pins)
+  claim result
+
+  var edited = copy board
+  edited.remove(board.pins[at].number)
+  edited.restore(board.pins[at])
+  edited.pins == board.pins
 }
 
 // Saving changes no digit of a pin's angles.
