@@ -14,8 +14,17 @@ pub fn period_of(release: Release) -> F64? {
   claim if result is some(period) { never_strays(release, period) }
   claim if result is not none { fate_of(release) is not :flips(_) }
 
+  // Its period is twice the time to its first stop, which comes in the first half of the test.
+  spec stop = first_stop(release, 15 * 120)
+  claim if result is some(period) { stop is some(time) and identical(period, 2.0 * time) }
+
+  // No swing is refused for any other reason.
+  claim if stop is some(time) and fate_of(release) is not :flips(_) {
+    (result is not none) == (comes_back(release, 2.0 * time) and never_strays(release, 2.0 * time))
+  }
+
   if fate_of(release) is :flips(_) { return none }
-  rest = try lulls(release, test_steps / 2).first_where(lull => lull.miss.abs() < still)
+  rest = try first_still(lulls(release, test_steps / 2))
   period = 2.0 * rest.seconds
   if repeats(release, period) { period } else { none }
 }
@@ -72,6 +81,32 @@ spec fn replayed_tip(release: Release, time: F64) -> Point {
   pose_after(release, (time * 120.0).round().to_int_clamped(0, test_steps)).tip()
 }
 
+// The time at which the arms first stop within this many steps, if they do. In one step their two
+// spins go along a line, and they stop if it passes zero by under a ten-thousandth of their top
+// speed so far.
+spec fn first_stop(release: Release, steps: Int) -> F64? {
+  decreases steps
+
+  if steps <= 0 { return none }
+  if first_stop(release, steps - 1) is some(time) { return time }
+  (before, after) = (pose_after(release, steps - 1), pose_after(release, steps))
+  (x, y) = (before.upper.spin, before.lower.spin)
+  (dx, dy) = (after.upper.spin - x, after.lower.spin - y)
+  share = -(x * dx + y * dy) / (dx * dx + dy * dy)
+  distance = (x * dy - y * dx) / dx.hypot(dy)
+  is_stop = 0.0 < share <= 1.0 and (distance / top_speed(release, steps)).abs() < 0.0001
+  if is_stop { seconds(steps - 1) + share * seconds(1) } else { none }
+}
+
+// The fastest that the arms have been at the start of any of this many steps.
+spec fn top_speed(release: Release, steps: Int) -> F64 {
+  decreases steps
+
+  if steps <= 0 { return 0.0 }
+  pose = pose_after(release, steps - 1)
+  max(top_speed(release, steps - 1), pose.upper.spin.hypot(pose.lower.spin))
+}
+
 // A search widens through these many of a spot's reaches. The last is about a third of the view.
 const search_reaches = [4, 12, 36]
 
@@ -112,9 +147,17 @@ data Lull { seconds: F64, miss: F64 }
 // A lull that misses by less than this counts as a stop.
 const still = 1e-4
 
+fn first_still(found: [Lull]) -> Lull? { found.first_where(lull => lull.miss.abs() < still) }
+
 fn lulls(release: Release, steps: Int) -> List<Lull> {
+  claim identical(first_still(result)?.seconds, first_stop(release, steps))
+
   var found = List<Lull>(), pose = Pose.at_rest(release), fastest = 0.0
   for step in 0..steps {
+    invariant identical(pose, pose_after(release, step))
+    invariant identical(fastest, top_speed(release, step))
+    invariant identical(first_still(found)?.seconds, first_stop(release, step))
+
     (x, y) = (pose.upper.spin, pose.lower.spin)
     pose = pose.next()
     (dx, dy) = (pose.upper.spin - x, pose.lower.spin - y)

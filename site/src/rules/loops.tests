@@ -68,6 +68,51 @@ test "a loop may miss its start by a little under 5 cm, but not by a little over
   expect period_of(over) is none
 }
 
+// The slowest that the arms get within a step of this time, as a share of their top speed until
+// then. It tries 2,000 moments in each step.
+fn slowest_near(release: Release, time: F64) -> F64 {
+  var swing = Swing(release), top = 0.0, slowest = F64.infinity()
+  while F64(swing.steps) < time * 120.0 + 1.0 {
+    before = swing.pose
+    swing.step()
+    top = max(top, swing.pose.upper.spin.hypot(swing.pose.lower.spin))
+    if F64(swing.steps) < time * 120.0 - 1.0 { continue }
+    for moment in 0..2000 {
+      share = F64(moment) / 2000.0
+      upper = before.upper.spin * (1.0 - share) + swing.pose.upper.spin * share
+      lower = before.lower.spin * (1.0 - share) + swing.pose.lower.spin * share
+      slowest = min(slowest, upper.hypot(lower))
+    }
+  }
+
+  slowest / top
+}
+
+test "a stop may keep a little under a ten-thousandth of the top speed, but not a little over" {
+  // These are on either side of a loop that stops dead at 1.5156 seconds.
+  (under, over) = each((77.2209, 77.2218), (77.1948, 77.194))
+  calmer = Release.from_degrees(99.101771027, under)
+  expect 0.000095 < slowest_near(calmer, 1.5156) < 0.0001
+  expect period_of(calmer) is some(period) and period.is_near(3.0311, 0.0001)
+
+  // This one comes back just as well, but its first stop isn't until twice that time.
+  livelier = Release.from_degrees(99.101771027, over)
+  expect 0.0001 < slowest_near(livelier, 1.5156) < 0.000105
+  expect worst_return(livelier, 3.0311) <= 0.05 and worst_stray(livelier, 3.0311) <= 0.2
+  longer = period_of(livelier) else panic("it does stop later")
+  expect longer.is_near(6.062, 0.001) and slowest_near(livelier, longer / 2.0) < 0.0001
+}
+
+test "small swings near the slow mode are loops only if they stop at half of their period" {
+  // They're too small to break either distance, so the stop alone decides.
+  releases = List.filled_by(31, i => Release.from_degrees(1.0, 1.4126 + F64(i) * 0.0001))
+  for release in releases {
+    if period_of(release) is some(period) { expect slowest_near(release, period / 2.0) < 0.0001 }
+  }
+
+  expect releases.count(release => period_of(release) is not none) == 11
+}
+
 test "a swing that goes astray after its last whole period isn't a loop" {
   (release, period) = each(
     (Release { upper: 82_849_760_014, lower: -66_943_832_813 }, 10.5233),
