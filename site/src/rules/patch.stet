@@ -2,7 +2,7 @@
 // points disagree.
 import ./batch { fates_of }
 import ./colors { color_of }
-import ./fate { Fate }
+import ./fate { Fate, fate_of }
 import ./release { Release }
 import ./tile { Quarter, Tile, tile_points }
 
@@ -15,14 +15,53 @@ pub type Disputes = [u16; 4]
 pub data Patch { pixels: List<u8>, disputes: Disputes }
 
 export fn survey(tile: Tile) -> Patch {
+  // Each pixel shows the fate that the readout gives for its release.
+  claim result.pixels.size == 4 * tile_points * tile_points
+  claim every i in 0..tile_points * tile_points {
+    shows(result.pixels, i, fate_at(tile, i % tile_points, tile_points - 1 - i / tile_points))
+  }
+
+  // The quarters are numbered as `Tile.quarter` has them.
+  claim every quarter in 0..4 {
+    (result.disputes[quarter] == 0) == every i in 0..half_tile * half_tile {
+      column = quarter % 2 * half_tile + i % half_tile
+      row = quarter / 2 * half_tile + i / half_tile
+      not has_dispute(tile, column, row)
+    }
+  }
+
   grid = Grid.of(tile)
   Patch { pixels: grid.pixels(), disputes: grid.disputes() }
+}
+
+spec fn fate_at(tile: Tile, column: Int, row: Int) -> Fate { fate_of(tile.release_at(column, row)) }
+
+// A pixel is clear exactly if its point is too low.
+spec fn shows(pixels: [u8], at: Int, fate: Fate) -> Bool {
+  color = color_of(fate)
+  0 <= 4 * at <= pixels.size - 4
+    and pixels[4 * at] == color.red
+    and pixels[4 * at + 1] == color.green
+    and pixels[4 * at + 2] == color.blue
+    and pixels[4 * at + 3] == if fate is :too_low { 0 } else { 255 }
+}
+
+// Whether a point disagrees with any of its four neighbors, which may be in other tiles.
+spec fn has_dispute(tile: Tile, column: Int, row: Int) -> Bool {
+  here = fate_at(tile, column, row)
+  disagree(here, fate_at(tile, column - 1, row))
+    or disagree(here, fate_at(tile, column + 1, row))
+    or disagree(here, fate_at(tile, column, row - 1))
+    or disagree(here, fate_at(tile, column, row + 1))
 }
 
 // Fates of different kinds disagree, and so do flips of which one is over a fifth later.
 pub fn disagree(a: Fate, b: Fate) -> Bool {
   claim if (a is :too_low) != (b is :too_low) or (a is :outlasts) != (b is :outlasts) { result }
   claim if a == b { not result }
+  claim if a is :flips(one) and b is :flips(other) {
+    result == (5 * (one - other).abs() > min(one, other))
+  }
 
   if a is :flips(one) and b is :flips(other) { return 5 * max(one, other) > 6 * min(one, other) }
   a != b
@@ -35,9 +74,25 @@ const grid_points = tile_points + 2
 data Grid { fates: List<Fate> } where fates.size == grid_points * grid_points
 
 fn Grid.of(tile: Tile) -> Grid {
+  claim every row in -1..=tile_points {
+    every column in -1..=tile_points { result.at(column, row) == fate_at(tile, column, row) }
+  }
+
   var releases = List<Release>()
   for row in -1..=tile_points {
-    for column in -1..=tile_points { releases.push(tile.release_at(column, row)) }
+    invariant releases.size == (row + 1) * grid_points
+    invariant every i, release in releases {
+      release == tile.release_at(i % grid_points - 1, i / grid_points - 1)
+    }
+
+    for column in -1..=tile_points {
+      invariant releases.size == (row + 1) * grid_points + column + 1
+      invariant every i, release in releases {
+        release == tile.release_at(i % grid_points - 1, i / grid_points - 1)
+      }
+
+      releases.push(tile.release_at(column, row))
+    }
   }
 
   Grid { fates: fates_of(releases) }
@@ -78,9 +133,24 @@ fn Grid.disputes_in(self, first_column: Int, first_row: Int) -> u16 {
 
 // Points that are too low are left clear, for the page to hatch.
 fn Grid.pixels(self) -> List<u8> {
+  claim result.size == 4 * tile_points * tile_points
+  claim every i in 0..tile_points * tile_points {
+    shows(result, i, @at(i % tile_points, tile_points - 1 - i / tile_points))
+  }
+
   var pixels = List<u8>()
   for row in reverse 0..tile_points {
+    invariant pixels.size == 4 * (tile_points - row) * tile_points
+    invariant every i in 0..pixels.size / 4 {
+      shows(pixels, i, @at(i % tile_points, tile_points - 1 - i / tile_points))
+    }
+
     for column in 0..tile_points {
+      invariant pixels.size == 4 * ((tile_points - 1 - row) * tile_points + column)
+      invariant every i in 0..pixels.size / 4 {
+        shows(pixels, i, @at(i % tile_points, tile_points - 1 - i / tile_points))
+      }
+
       fate = @at(column, row)
       color = color_of(fate)
       pixels.extend([color.red, color.green, color.blue, if fate is :too_low { 0 } else { 255 }])

@@ -1,5 +1,3 @@
-import ./fate { fate_of }
-
 expect not disagree(:flips(100), :flips(120)) and disagree(:flips(100), :flips(121))
 expect disagree(:flips(3600), :outlasts) and disagree(:too_low, :outlasts)
 
