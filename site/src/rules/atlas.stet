@@ -68,10 +68,34 @@ pub fn Atlas.reason_for(self, tile: Tile, coarsest: Level) -> Reason? {
   claim if result is some(:agreement) { @disputes_at(tile) == 0 }
   claim if result is some(:disagreement(points)) { points > 0 and @disputes_at(tile) == points }
 
+  // Nothing else is held back, and it's the tile's own quarter of its parent that counts.
+  claim if not @known.has(tile) and not @under_way.has(tile) {
+    if tile.level <= coarsest {
+      result is some(:first_look)
+    } else if @known.get(parent_of(tile)) is some(disputes) {
+      points = disputes[tile.column.floor_mod(2) + 2 * tile.row.floor_mod(2)]
+      if points == 0 {
+        result is some(:agreement)
+      } else {
+        result == some(Reason.disagreement(points))
+      }
+    } else {
+      result is none
+    }
+  }
+
   if @known.has(tile) or @under_way.has(tile) { return none }
   if tile.level <= coarsest { return :first_look }
   points = try @disputes_at(tile)
   if points > 0 { :disagreement(points) } else { :agreement }
+}
+
+spec fn parent_of(tile: Tile) -> Tile {
+  Tile {
+    level: max(tile.level - 1, 0),
+    column: tile.column.floor_div(2),
+    row: tile.row.floor_div(2),
+  }
 }
 
 // What the tile's parent found in the quarter that it covers.
@@ -102,6 +126,13 @@ pub fn Atlas.next_of(self, needed: [Tile]) -> Tile? {
     every other in needed { @reason_for(other, coarsest) is none | some(:agreement) }
   }
 
+  // No tile that's ready is due before the one that's chosen.
+  claim if result is some(tile) {
+    @reason_for(tile, coarsest) is some(why) and every other in needed {
+      if @reason_for(other, coarsest) is some(its) { not is_due_before(other, its, tile, why) }
+    }
+  }
+
   var best: Tile? = none, highest = -1
   for at, tile in needed {
     invariant if best is some(chosen) {
@@ -125,11 +156,51 @@ pub fn Atlas.next_of(self, needed: [Tile]) -> Tile? {
   best
 }
 
+// First looks come first. Disagreements follow, from coarse to fine and then by their size.
+spec fn is_due_before(tile: Tile, reason: Reason, other: Tile, other_reason: Reason) -> Bool {
+  match (reason, other_reason) {
+    (_, :first_look) | (:agreement, _) => false
+    (:first_look, _) | (_, :agreement) => true
+    (:disagreement(points), :disagreement(others)) =>
+      tile.level < other.level or (tile.level == other.level and points > others)
+  }
+}
+
+// Work never stops with a hole in the view, so long as the view needs the parents of its tiles too.
+pub proof fn leaves_no_hole(atlas: Atlas, needed: [Tile], tile: Tile) {
+  require needed.has(tile), atlas.under_way.is_empty(), atlas.next_of(needed) is none
+  require every child in needed {
+    child.level <= coarsest_of(needed) or needed.has(parent_of(child))
+  }
+
+  claim atlas.known.has(tile)
+  decreases tile.level
+
+  if tile.level > coarsest_of(needed) { leaves_no_hole(atlas, needed, parent_of(tile)) }
+}
+
 fn coarsest_of(needed: [Tile]) -> Level { needed.first()?.level else 0 }
 
-pub fn Atlas.begin(edit self, tile: Tile) { @under_way.add(tile) }
+pub fn Atlas.begin(edit self, tile: Tile) {
+  claim every other: Tile {
+    @under_way.has(other) == (other == tile or old @under_way.has(other))
+  }
+
+  claim identical(@known, old @known)
+
+  @under_way.add(tile)
+}
 
 pub fn Atlas.finish(edit self, tile: Tile, disputes: Disputes) {
+  claim every other: Tile {
+    @under_way.has(other) == (other != tile and old @under_way.has(other))
+  }
+
+  claim @known.get(tile) == disputes
+  claim every other: Tile {
+    other == tile or @known.get(other) == (old @known).get(other)
+  }
+
   @under_way.swap_remove(tile)
   @known[tile] = disputes
 }
@@ -138,6 +209,8 @@ pub fn Atlas.finish(edit self, tile: Tile, disputes: Disputes) {
 // few, which stand in for everything.
 pub fn Atlas.forget_old(edit self, needed: [Tile], kept: Size) {
   claim every tile in needed { @known.has(tile) == old @known.has(tile) }
+  claim every tile, disputes in @known { (old @known).get(tile) == disputes }
+  claim identical(@under_way, old @under_way)
 
   tiles = @known.keys()
   spared = Set.of(tiles[max(tiles.size - kept, 0)..] + needed)
@@ -146,6 +219,14 @@ pub fn Atlas.forget_old(edit self, needed: [Tile], kept: Size) {
 
 // The most detailed tile that's known and that covers this one.
 pub fn Atlas.best_cover(self, tile: Tile) -> Tile? {
+  claim if result is some(cover) {
+    @known.has(cover) and cover.level <= tile.level and cover == tile.ancestor(cover.level)
+  }
+
+  claim every level in 0..=tile.level {
+    if @known.has(tile.ancestor(level)) { result is some(cover) and cover.level >= level }
+  }
+
   for level in reverse 0..=tile.level {
     if @known.has(tile.ancestor(level)) { return tile.ancestor(level) }
   }

@@ -1,4 +1,6 @@
 import ./camera { Camera, Frame, narrowest_span, whole_map }
+import ./release { Release }
+import ./tile { tile_edge }
 
 const frame = Frame { width: 1000.0, height: 800.0 }
 const small = Viewport { camera: whole_map, frame: Frame { width: 160.0, height: 160.0 } }
@@ -19,6 +21,54 @@ test "a view needs a bounded number of tiles, on any screen and at any zoom" (de
   (width, height) = each((1.0, 1.0), (390.0, 400.0), (3840.0, 2160.0), (5000.0, 300.0))
   camera = Camera(1e9, 1e9, F64(narrowest_span) * 1.075.powi(depth))
   expect 1 <= tiles_needed(Viewport { camera, frame: Frame { width, height } }).size < 4000
+}
+
+fn view_of(middle: Release, depth: u8, width: u8, height: u8) -> Viewport {
+  Viewport {
+    camera: Camera(F64(middle.upper), F64(middle.lower), F64(narrowest_span) * 1.075.powi(depth)),
+    frame: Frame { width: 1.0 + 5.0 * F64(width), height: 1.0 + 3.0 * F64(height) },
+  }
+}
+
+// This is what `leaves_no_hole` asks of a view.
+test "a view needs the parent of each of its tiles, up to its coarsest" (
+  middle: Release,
+  depth: u8,
+  width: u8,
+  height: u8,
+) {
+  needed = tiles_needed(view_of(middle, depth, width, height))
+  (coarsest, all) = (needed[0].level, Set.of(needed))
+  expect all.size == needed.size
+  for tile in needed {
+    if tile.level == coarsest { continue }
+    expect tile.level > coarsest
+    expect all.has(Tile { level: tile.level - 1, column: tile.column / 2, row: tile.row / 2 })
+  }
+}
+
+test "whatever is under a corner of the frame is in a finest tile that the view needs" (
+  middle: Release,
+  depth: u8,
+  width: u8,
+  height: u8,
+) {
+  viewport = view_of(middle, depth, width, height)
+  (needed, level) = (tiles_needed(viewport), finest_level(viewport))
+  for x in [0.0, viewport.frame.width] {
+    for y in [0.0, viewport.frame.height] {
+      upper = viewport.upper_at(x).clamp(-180e9, 180e9)
+      lower = viewport.lower_at(y).clamp(-180e9, 180e9)
+      expect needed.any(tile => {
+        tile.level == level and spans(level, tile.column, upper) and spans(level, tile.row, lower)
+      })
+    }
+  }
+}
+
+// Allows a thousandth of the smallest angle for rounding.
+fn spans(level: Level, index: Int, place: F64) -> Bool {
+  tile_edge(level, index) - 0.001 <= place <= tile_edge(level, index + 1) + 0.001
 }
 
 // Surveys all that a view needs, and returns the order. Only `coast` has disputes in it.

@@ -9,7 +9,8 @@ import ./tile { Quarter, Tile, tile_points }
 const half_tile = tile_points / 2
 
 // For each quarter of a tile, how many of its points disagree with a neighbor.
-pub type Disputes = [u16; 4]
+pub type Disputes = [PointCount; 4]
+pub type PointCount = u16 where it <= half_tile * half_tile
 
 // The pixels are in reading order, as a canvas wants them, with four bytes for each.
 pub data Patch { pixels: List<u8>, disputes: Disputes }
@@ -117,7 +118,7 @@ fn Grid.disputes(self) -> Disputes {
   ]
 }
 
-fn Grid.disputes_in(self, first_column: Int, first_row: Int) -> u16 {
+fn Grid.disputes_in(self, first_column: Int, first_row: Int) -> PointCount {
   require 0 <= first_column <= half_tile, 0 <= first_row <= half_tile
   claim (result == 0) == every i in 0..half_tile * half_tile {
     not @is_disputed(first_column + i % half_tile, first_row + i / half_tile)
