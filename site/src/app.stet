@@ -11,10 +11,12 @@ import ./legend { Legend }
 import ./map_view { MapView }
 import ./readout { Readout }
 import ./stage { Stage }
+import ./surveyor { Album, FullAlbum }
 
 const config = site.Config { base: "./", wasm: ["site/src/rules/patch"] }
 
 with Crew = OtherCores {}
+with Album = FullAlbum {}
 
 view Page() {
   <main class="explorer dark" on.keydown={run_shortcut(event)}>

@@ -6,13 +6,27 @@ import ./navigation
 import ./rules/atlas { Atlas, tiles_needed }
 import ./rules/tile { Tile, tile_points }
 
-// A tile's picture takes 4 KB, and a view needs fewer than 4,000 of them.
-const most_tiles = 10_000
-const tiles_kept = 4000
+// Once there are more pictures than `most`, all but the newest `kept` may be dropped.
+pub data Limits { most: Size, kept: Size } where kept < most
+
+// The limits are behind a port, so that a test can reach them with a few tiles.
+pub port Album {
+  limits() -> Limits
+}
+
+pub data FullAlbum {}
+
+pub FullAlbum is Album {
+  // A tile's picture takes 4 KB, and a view needs fewer than 4,000 of them.
+  fn limits(self) -> Limits { Limits { most: 10_000, kept: 4000 } }
+}
 
 pub var atlas = Atlas()
 pub var pictures = Map<Tile, ImageBitmap>()
 pub var tiles_finished = 0
+
+// A picture is kept for as long as its tile is known, and no longer.
+tested claim @pictures.size == @atlas.known.size
 
 live needed = navigation.viewport.map(viewport => tiles_needed(viewport)) else []
 live next_tile = @atlas.next_of(@needed)
@@ -21,10 +35,10 @@ live next_tile = @atlas.next_of(@needed)
 pub live percent_done = 100 * @needed.count(tile => @atlas.known.has(tile)) / max(@needed.size, 1)
 
 task hire_workers {
-  for _ in 0..Crew.size() { work() }
+  for _ in 0..Crew.size() { work(Album.limits()) }
 }
 
-action work() {
+action work(limits: Limits) {
   overlap if running
 
   easel = OffscreenCanvas(tile_points, tile_points)
@@ -38,12 +52,12 @@ action work() {
     @pictures[tile] = easel.transfer_to_image_bitmap()
     @atlas.finish(tile, found.disputes)
     @tiles_finished += 1
-    if @pictures.size > most_tiles { forget_old() }
+    if @pictures.size > limits.most { forget_old(limits.kept) }
   }
 }
 
-fn forget_old() {
-  @atlas.forget_old(@needed, tiles_kept)
+fn forget_old(kept: Size) {
+  @atlas.forget_old(@needed, kept)
   for tile in @pictures.keys() {
     if not @atlas.known.has(tile) and @pictures.swap_remove(tile) is some(picture) {
       picture.close()

@@ -1,6 +1,6 @@
-import test_tabs { css, wait }
+import test_tabs { BrowserTab, css, open_blank_tab, wait }
 
-import ./helpers { map, open_page }
+import ./helpers { finish_map, map, open_page }
 import ./rules/patch { Patch }
 
 with test_tabs
@@ -32,4 +32,85 @@ test "what isn't known yet is blank, and not hatched" with Crew = TiringCrew { t
   tab = open_page()
   wait(1s)
   expect tab.color_at(map, 224.0, 200.0).a == 0
+}
+
+// Four workers, who share a count of how often each tile has been surveyed. They paint a tile with
+// a red that's its level, and a green that's its count.
+shared type CountingCrew { surveys: Map<Tile, Int> = Map() }
+
+CountingCrew is Crew {
+  fn size(self) -> Int { 4 }
+
+  fn survey(edit self, tile: Tile) -> Crew.survey {
+    @surveys.get_or_insert(tile, 0) += 1
+    color = [u8(tile.level), u8(@surveys[tile]), 0, 255]
+    :done(Patch { pixels: List.filled_by(4096, i => color[i % 4]), disputes: [0; 4] })
+  }
+}
+
+// The map's box is about 160 by 74 pixels, and nothing glides, so a view needs only some 40 tiles.
+fn open_small_map() -> BrowserTab {
+  tab = open_blank_tab()
+  tab.resize(512, 140)
+  tab.set_frame_rate(10)
+  tab.set_reduced_motion(true)
+  tab.visit("/")
+  tab
+}
+
+// Lets the view be finished, and gives each level and count that shows along its middle.
+fn finished_tiles(tab: BrowserTab, from: Int = 4, to: Int = 160) -> List<(Int, Int)> {
+  wait(200ms)
+  finish_map(tab)
+  wait(200ms)
+  var shown = List<(Int, Int)>()
+  for x in from..to by 20 {
+    color = tab.color_at(map, F64(x), 36.0)
+    if not shown.has((color.r, color.g)) { shown.push((color.r, color.g)) }
+  }
+
+  shown
+}
+
+fn tiles_at(tab: BrowserTab, island: Str) -> List<(Int, Int)> {
+  tab.click("Visit {island}")
+  finished_tiles(tab)
+}
+
+data SmallAlbum { most: Size, kept: Size }
+
+SmallAlbum is Album {
+  fn limits(self) -> Limits { Limits { most: @most, kept: @kept } }
+}
+
+test "four workers survey each tile of a view once, even if it needs more than the limit"
+    with Crew = CountingCrew {}, Album = SmallAlbum { most: 20, kept: 5 } {
+  set_time_limit(120s)
+  tab = open_small_map()
+  expect tiles_at(tab, "Lotus") == [(8, 1)]
+  tiles = Crew.survey.calls.map(call => call.args.tile)
+  expect tiles.size > 40 and Set.of(tiles).size == tiles.size
+}
+
+// The album has room for two of these views, and then keeps one and a half.
+test "the oldest pictures are dropped when there are too many, and made again when they're wanted"
+    with Crew = CountingCrew {}, Album = SmallAlbum { most: 110, kept: 63 } {
+  set_time_limit(180s)
+  tab = open_small_map()
+  expect finished_tiles(tab, from: 60, to: 100) == [(1, 1)]
+  for island in ["Lotus", "Mask", "Lotus"] { expect tiles_at(tab, island) == [(8, 1)] }
+
+  // The third view passes the limit. It keeps its pictures, and so do the last one and the
+  // coarsest.
+  expect tiles_at(tab, "Scissors") == [(9, 1)]
+  expect tiles_at(tab, "Mask") == [(8, 1)]
+  tab.press_in(map, "0")
+  expect finished_tiles(tab, from: 60, to: 100) == [(1, 1)]
+
+  expect tiles_at(tab, "Lotus") == [(8, 2)]
+}
+
+test "the real limits leave room after the largest view and the coarsest tiles" {
+  limits = FullAlbum {}.limits()
+  expect limits.kept + 4000 + 21 < limits.most <= 10_000
 }
