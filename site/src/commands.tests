@@ -1,7 +1,9 @@
 import test_tabs { css, wait }
 
 import ./crew { Crew }
-import ./helpers { NoCrew, angles, click_at, hover_at, leave_map, open_page, text_of }
+import ./helpers {
+  NoCrew, angles, click_at, hover_at, leave_map, magnification, open_page, text_of,
+}
 
 with test_tabs
 with Crew = NoCrew {}
@@ -31,6 +33,28 @@ test "the other shortcuts do what the guide says, but not in a field" {
   expect tab.copied() is not none
   tab.press_in("Upper arm", "p")
   expect tab.count(css(".pin")) == 0
+}
+
+test "a loop that's found from under the cursor is pinned with that view's zoom" {
+  tab = open_page()
+  hover_at(tab, 100.0, 75.0)
+  tab.press("l")
+  wait(1s)
+  tab.press("p")
+  tab.click("Zoom in")
+  wait(1s)
+  tab.click("Replay pin 1")
+  wait(3s)
+  expect angles(tab) == ("99.101771027", "77.207873391") and magnification(tab) == "Zoom ×1"
+}
+
+test "L does nothing over a swing that flips" {
+  tab = open_page()
+  hover_at(tab, 150.0, -60.0)
+  tab.press("l")
+  wait(1s)
+  expect angles(tab) == ("150", "-60")
+  expect not tab.is_visible("No loop closes near here. Try deeper inside an island.")
 }
 
 test "a loop that's found late doesn't replace a newer choice" {

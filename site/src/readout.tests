@@ -1,8 +1,9 @@
-import test_tabs { css, wait }
+import test_tabs { BrowserTab, css, wait }
 
 import ./crew { Crew }
 import ./helpers {
-  NoCrew, angles, click_at, enter_angles, hover_at, leave_map, map, open_page, text_of,
+  NoCrew, angles, click_at, enter_angles, hover_at, leave_map, magnification, map, open_page,
+  text_of,
 }
 
 with test_tabs
@@ -74,6 +75,37 @@ test "on an island, it finds a swing that repeats" {
   wait(1s)
   expect text_of(tab, ".fate p") == "Repeats every 3.03 s, tracing one clean figure."
   expect angles(tab) == ("99.101771027", "77.207873391") and tab.is_disabled("Find a loop")
+}
+
+// The middle of the ring that marks the chosen spot.
+fn chosen_pixel(tab: BrowserTab) -> (F64, F64) {
+  ring = tab.bounding_box(css(".ring.chosen"))
+  ((ring.x + ring.width / 2.0).round(), (ring.y + ring.height / 2.0).round())
+}
+
+test "a loop that's found outside the view is brought into it, at the same zoom" {
+  // The spot was chosen on the whole map, so the search reaches far beyond the closer view. The
+  // first loop is above that view, and its mirror image is below.
+  (start, loop_angles) = each(
+    ("100_75", ("99.101771027", "77.207873391")),
+    ("-100_-75", ("-99.101742313", "-77.207856055")),
+  )
+  tab = open_page("/?swing={start}_400000000000")
+  wait(1s)
+  for _ in 0..7 { tab.click("Zoom in") }
+  wait(2s)
+  tab.click("Find a loop")
+  wait(3s)
+  expect angles(tab) == loop_angles and text_of(tab, ".fate p").starts_with("Repeats every 3.03 s")
+  expect chosen_pixel(tab) == (224.0, 200.0) and magnification(tab) == "Zoom ×128"
+}
+
+test "a loop that's found inside the view leaves the map where it is" {
+  tab = open_page()
+  click_at(tab, 100.0, 75.0)
+  tab.click("Find a loop")
+  wait(3s)
+  expect chosen_pixel(tab) == (323.0, 123.0) and magnification(tab) == "Zoom ×1"
 }
 
 test "a swing that stops dead, but doesn't repeat for the whole test, is shown like any other" {

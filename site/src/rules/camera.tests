@@ -8,6 +8,16 @@ expect start.release_at(140.0, 760.0) == Release.from_degrees(-180.0, -180.0)
 expect start.release_at(139.0, 400.0) is none and start.release_at(500.0, 39.0) is none
 expect start.x_of(100e9) == 700.0 and start.y_of(50e9) == 300.0
 
+test "a release has a pixel only while it's inside the frame" {
+  // This shows 50° to each side of the middle, and 40° above and below it.
+  closer = Viewport { camera: Camera(0.0, 0.0, 80e9), frame }
+  side = each(1.0, -1.0)
+  expect closer.pixel_of(Release.from_degrees(side * 49.0, side * 39.0))
+    == (500.0 + side * 490.0, 400.0 - side * 390.0)
+  expect closer.pixel_of(Release.from_degrees(side * 51.0, 0.0)) is none
+  expect closer.pixel_of(Release.from_degrees(0.0, side * 41.0)) is none
+}
+
 test "the map follows a drag" {
   after = Viewport { camera: start.panned(30.0, -20.0), frame }
   expect after.release_at(730.0, 280.0) == start.release_at(700.0, 300.0)
