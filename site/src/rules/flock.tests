@@ -24,6 +24,22 @@ test "on an island they stay together, and in the chaos they scatter" {
   expect wild.swings.all(swing => swing.fate_so_far() == fate_of(swing.release))
 }
 
+test "the words go by the furthest that any tip has been from the first: half a meter, then two" {
+  var flock = flock_at(120.0, 120.0), furthest = 0.0, heard = List<Harmony>()
+  for _ in 0..3600 {
+    flock.step()
+    for swing in flock.swings {
+      furthest = max(furthest, swing.pose.tip().distance_to(flock.lead().pose.tip()))
+    }
+
+    expect (flock.harmony() == :together) == (furthest < 0.5)
+    expect (flock.harmony() == :scattered) == (furthest >= 2.0)
+    if heard.last() != flock.harmony() { heard.push(flock.harmony()) }
+  }
+
+  expect heard == [:together, :drifting, :scattered]
+}
+
 test "the trail is the lead's last half minute" {
   var flock = flock_at(100.0, 75.0)
   for _ in 0..2 { flock.advance(20.0) }

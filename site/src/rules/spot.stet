@@ -45,6 +45,13 @@ pub fn Spot.samples(self) -> List<Release> {
       and (sample.lower - @release.lower).abs() <= @span / 100
   }
 
+  // They all differ, unless the map's edge cuts the circle.
+  claim if max(@release.upper.abs(), @release.lower.abs()) + @span / 100 <= half_turn {
+    every later in 0..15 {
+      every earlier in 0..later { result[earlier] != result[later] }
+    }
+  }
+
   offsets.map(offset => Release {
     upper: shifted(@release.upper, offset.across, @reach()),
     lower: shifted(@release.lower, offset.upward, @reach()),
@@ -55,6 +62,7 @@ fn shifted(angle: Angle, hundredths: Int, reach: Int) -> Angle {
   require -100 <= hundredths <= 100, 0 <= reach <= half_turn
   claim (result - angle).abs() <= reach
   claim if hundredths == 0 { result == angle }
+  claim if angle.abs() + reach <= half_turn { result == angle + hundredths * reach / 100 }
 
   (angle + hundredths * reach / 100).clamp(-half_turn, half_turn)
 }
