@@ -45,6 +45,9 @@ test "each pin gets a card, with its own figure, and a marker on the map" {
     == ["Lowland Too low to flip 3", "Tumble Flips at 2.2 s 2", "Island Outlasts the test 1"]
   expect tab.attribute(in_row("Tumble", css(".replay path")), "d")
     == Figure.of(Release.from_degrees(150.0, -60.0)).path
+  expect tab.count(in_row("Lowland", css("svg.low"))) == 1 and tab.count(css(".pins svg.low")) == 1
+  expect tab.count(in_row("Tumble", css("svg.flips"))) == 1
+    and tab.count(css(".pins svg.flips")) == 1
   marker = tab.bounding_box(css(".pin", text: "2"))
   expect (marker.x + 10.0, marker.y + 27.0) == (374.0, 260.0)
 }
@@ -98,6 +101,30 @@ test "a click on a marker replays its pin, and doesn't choose what's under it" {
   wait(1s)
   click_at(tab, 103.0, 92.0)
   expect angles(tab) == ("100", "75") and text_of(tab, ".clock") == "0.0 s"
+}
+
+test "where two markers overlap, a click replays the newer pin, which is on top" {
+  tab = open_page()
+  pin_at(tab, 100.0, 75.0)
+  wait(1s)  // Or else the next would be a double click.
+  pin_at(tab, 104.0, 75.0)
+  click_at(tab, -50.0, 0.0)
+  wait(1s)
+  click_at(tab, 101.0, 92.0)
+  expect angles(tab) == ("104", "75")
+}
+
+test "a pin replays from the start, even if it's the swing that's paused on the stage" {
+  tab = open_page()
+  pin_at(tab, 150.0, -60.0)
+  wait(3s)
+  tab.click("Pause")
+  tab.click("Replay pin 1")
+  wait(1s)
+  tab.click("Pause")
+
+  // The separate program of stage.tests has the tip here after a second.
+  expect text_of(tab, ".clock") == "1.0 s" and stage_color(tab, 0.763, 1.205) == white
 }
 
 test "a removal can be undone" {
@@ -162,6 +189,9 @@ test "a known island can be visited, and pinned" {
   expect angles(tab) == ("175.14388674", "9.678172341") and magnification(tab) == "Zoom ×80"
   tab.click("Pin this swing")
   expect cards(tab) == ["Loop Repeats in 4.5 s 1"] and tab.is_visible("Your figures (1)")
+  tab.click("Open pin 1")
+  expect text_of(tab, "dialog p")
+    == "Released at 175.14388674°, 9.678172341° | Outlasts the 30 s test. Repeats every 4.45 s."
 }
 
 test "an opened pin gives its angles, and can be named and saved as a picture" {

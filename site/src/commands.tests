@@ -2,7 +2,8 @@ import test_tabs { css, wait }
 
 import ./crew { Crew }
 import ./helpers {
-  NoCrew, angles, click_at, hover_at, leave_map, magnification, open_page, text_of,
+  NoCrew, angles, click_at, hover_at, leave_map, magnification, open_page, stage_color, text_of,
+  white,
 }
 
 with test_tabs
@@ -33,6 +34,20 @@ test "the other shortcuts do what the guide says, but not in a field" {
   expect tab.copied() is not none
   tab.press_in("Upper arm", "p")
   expect tab.count(css(".pin")) == 0
+}
+
+test "R and C act on the swing under the cursor, and not on the one that was clicked" {
+  tab = open_page()
+  click_at(tab, 5.0, 7.0)
+  hover_at(tab, 150.0, -60.0)
+  wait(3s)
+  tab.press("r")
+  wait(1s)
+  tab.press("k")
+  wait(200ms)
+  expect text_of(tab, ".clock") == "1.0 s" and stage_color(tab, 0.763, 1.205) == white
+  tab.press("c")
+  expect tab.copied() is some(link) and link.ends_with("?swing=150_-60_400000000000")
 }
 
 test "a loop that's found from under the cursor is pinned with that view's zoom" {

@@ -84,6 +84,19 @@ test "quick presses of a zoom button add up, and the wheel and the keys zoom too
   expect marks_for(tab, "0°") == (179.0, 200.0)
 }
 
+test "a drag takes over from a glide" with Crew = NoCrew {} {
+  tab = open_page()
+  tab.click("Visit Lotus")
+  wait(400ms)
+  tab.point_at(map, 200.0, 200.0)
+  tab.pointer_down()
+  tab.point_at(map, 120.0, 250.0)
+  tab.pointer_up()
+  held = magnification(tab)
+  wait(3s)
+  expect magnification(tab) == held and held is not "Zoom ×1" | "Zoom ×133"
+}
+
 test "a pinch zooms, and one that's interrupted leaves nothing held" with Crew = NoCrew {} {
   tab = open_page()
   tab.finger_down(map, 204.0, 200.0, finger: 1)

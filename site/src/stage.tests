@@ -4,6 +4,8 @@ import ./crew { Crew }
 import ./helpers { NoCrew, click_at, hover_at, leave_map, open_page, stage_color, text_of, white }
 import ./rules/camera { widest_span }
 import ./rules/fate { fate_of }
+import ./rules/flock { Flock }
+import ./rules/pendulum { Point, Pose }
 import ./rules/release { Release }
 import ./rules/spot { Spot }
 import ./rules/swing { Swing }
@@ -50,6 +52,41 @@ test "in the chaos they scatter and flip, and in the lowland they stay together"
   wait(5s)
   expect text_of(tab, ".harmony, .tally") == "All fifteen together | 0 of 15 flipped"
   expect tab.count(css(".dots .hatched")) == 15
+}
+
+test "each of the fifteen is drawn" {
+  tab = open_page()
+  hover_at(tab, 120.0, 120.0)
+  var flock = Flock(Spot { release: Release.from_degrees(120.0, 120.0), span: widest_span })
+  var seen = Set<Int>()
+  for _ in 0..20 {
+    wait(1s)
+    flock.advance(1.0)
+
+    // A tip that's well clear of the others can't be taken for one of them.
+    for i, swing in flock.swings {
+      tip = swing.pose.tip()
+      if seen.has(i) or flock.swings.count(other => is_close(other.pose, tip)) > 1 { continue }
+      expect stage_color(tab, tip.right, tip.down).a > 128
+      seen.add(i)
+    }
+  }
+
+  expect seen.size == 15
+}
+
+// Whether any part of a pendulum could be drawn over this place.
+fn is_close(pose: Pose, place: Point) -> Bool {
+  any tenth in 0..=10 {
+    share = F64(tenth) / 10.0
+    upper = Point { right: share * pose.upper.right, down: share * pose.upper.down }
+    lower = Point {
+      right: pose.upper.right + share * pose.lower.right,
+      down: pose.upper.down + share * pose.lower.down,
+    }
+
+    min(upper.distance_to(place), lower.distance_to(place)) < 0.15
+  }
 }
 
 test "off the map, the pendulums go back to the spot that was clicked" {

@@ -20,8 +20,10 @@ TiringCrew is Crew {
   }
 }
 
-test "the first tiles all go to the disputed corner" with Crew = TiringCrew { tiles_left: 5 } {
+test "the first tiles all go to the disputed corner, on a plain screen or a dense one"
+    with Crew = TiringCrew { tiles_left: 5 } {
   tab = open_page()
+  tab.resize(800, 456, pixel_ratio: each(1.0, 2.0))
   wait(1s)
   levels = [100.0, 250.0, 330.0, 370.0, 395.0].map(x => tab.color_at(map, x, 424.0 - x).r)
   expect levels == [0, 1, 2, 3, 4]
