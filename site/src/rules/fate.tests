@@ -30,6 +30,16 @@ test "nor does one that's only just too low" {
   expect_no_flip(Release.from_degrees(upper, lower))
 }
 
+// Here the least push would do it, and the height is down to its last few bits.
+test "nor does one whose lower arm starts a hair from upright" {
+  hair = 10.pow(each(4..10))
+  for share in [-70, -35, 0, 35, 70] {
+    release = Release { upper: hair * share / 100, lower: 180_000_000_000 - hair }
+    expect fate_of(release) == :too_low
+    expect_no_flip(release)
+  }
+}
+
 test "a release and its mirror image have the same fate" (release: Release) {
   expect fate_of(release) == fate_of(Release { upper: -release.upper, lower: -release.lower })
 }
