@@ -51,14 +51,10 @@ fn first_flips(releases: [Release]) -> List<Step?> {
   var trials = List.filled<Trial?>(lane_count, none)
   var lanes = Lanes {}
   while not waiting.is_empty() or trials.any(trial => trial is not none) {
-    invariant flips.size == releases.size and trials.size == lane_count
-    invariant every index in waiting { 0 <= index < releases.size }
     invariant is_none_lost(releases, flips, waiting, trials)
     invariant every lane in 0..lane_count { is_on_track(releases, trials[lane], lanes.pose(lane)) }
 
     for lane in 0..lane_count {
-      invariant trials.size == lane_count
-      invariant every index in waiting { 0 <= index < releases.size }
       invariant is_none_lost(releases, flips, waiting, trials)
       invariant every other in 0..lane_count {
         is_on_track(releases, trials[other], lanes.pose(other))
@@ -72,8 +68,10 @@ fn first_flips(releases: [Release]) -> List<Step?> {
 
     spec before = lanes
     for lane, step in lanes.take_stride() {
-      invariant flips.size == releases.size and trials.size == lane_count
       invariant is_none_lost(releases, flips, waiting, trials)
+
+      // The trials that have been looked at have caught up with their lanes, and the rest are a
+      // stride behind.
       invariant every other in 0..lane { is_on_track(releases, trials[other], lanes.pose(other)) }
       invariant every other in lane..lane_count {
         is_on_track(releases, trials[other], before.pose(other))
@@ -129,12 +127,8 @@ simd fn Lanes.take_stride(edit self) -> [Int; lane_count] {
 
   var flipped_in = [0; lane_count]
   for step in 1..=stride {
-    invariant every lane in 0..lane_count {
-      identical(@pose(lane), later((old self).pose(lane), step - 1))
-        and flipped_in[lane] == flip_within((old self).pose(lane), step - 1)
-    }
-
     for lane in 0..lane_count {
+      // The lanes before this one have taken the step, and the rest haven't yet.
       invariant every other in 0..lane_count {
         steps = if other < lane { step } else { step - 1 }
         identical(@pose(other), later((old self).pose(other), steps))

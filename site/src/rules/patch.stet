@@ -86,14 +86,7 @@ fn Grid.of(tile: Tile) -> Grid {
       release == tile.release_at(i % grid_points - 1, i / grid_points - 1)
     }
 
-    for column in -1..=tile_points {
-      invariant releases.size == (row + 1) * grid_points + column + 1
-      invariant every i, release in releases {
-        release == tile.release_at(i % grid_points - 1, i / grid_points - 1)
-      }
-
-      releases.push(tile.release_at(column, row))
-    }
+    for column in -1..=tile_points { releases.push(tile.release_at(column, row)) }
   }
 
   Grid { fates: fates_of(releases) }
@@ -147,11 +140,6 @@ fn Grid.pixels(self) -> List<u8> {
     }
 
     for column in 0..tile_points {
-      invariant pixels.size == 4 * ((tile_points - 1 - row) * tile_points + column)
-      invariant every i in 0..pixels.size / 4 {
-        shows(pixels, i, @at(i % tile_points, tile_points - 1 - i / tile_points))
-      }
-
       fate = @at(column, row)
       color = color_of(fate)
       pixels.extend([color.red, color.green, color.blue, if fate is :too_low { 0 } else { 255 }])
