@@ -37,6 +37,12 @@ fn middle_of_point(level: Level, index: Int) -> Angle {
 pub fn Tile.ancestor(self, level: Level) -> Tile {
   require level <= @level
 
+  // It's this many of these tiles across, and this one is among them.
+  spec across = 1 << (@level - level)
+  claim result.level == level
+  claim result.column * across <= @column < (result.column + 1) * across
+  claim result.row * across <= @row < (result.row + 1) * across
+
   Tile { level, column: @column >> (@level - level), row: @row >> (@level - level) }
 }
 
