@@ -37,57 +37,80 @@ simulation's own. That the steps follow the textbook's equations and keep the en
 
 ## The rules that it keeps
 
+The proofs are about calls that return. That the work ends, and without a panic, is only tested. No
+proof covers what a view or a canvas draws, or which rule a button calls.
+
 **Too little energy is never confused with outlasting the test.**
 - Proved: a point is called too low exactly when its starting height fails the energy check, both on
   the map and in the readout. No pose with the lower arm upright is low enough to fail that check.
 - Proved: the readout's flip is the swing's first, and one that it says outlasts the test has no flip
   in those 30 seconds. Neither of the two fates that don't flip shares its color with any other.
+- Proved: the map's faster code gives every release the readout's fate, to the step. Each pixel of a
+  tile has the color of its own point's fate, and is left clear, for the hatching, exactly when
+  that's too low.
 - Only tested: the formula for the height, what counts as a flip, and that releases that are too low
-  really don't flip. So is the painting, and that the map's faster code finds the readout's flips.
+  really don't flip. So are the angles of a tile's points, the sea's shades, painting the tiles on
+  the canvas, and that the map's Wasm and the readout's JavaScript work out the same numbers.
 
 **Detail goes first where neighboring points disagree.** They disagree if their fates are of
 different kinds, or if one flips over a fifth later than the other. A view gets a coarse first look,
 then detail where there's disagreement, from coarse to fine, and last of all detail everywhere else.
-- Proved: a tile whose points agreed is chosen only when no tile with a disagreement is ready. One
-  that's known or under way is never chosen, and some tile is chosen for as long as any is ready.
-- Proved: a quarter of a tile counts as agreeing exactly when none of its points disagrees with a
-  neighbor, and fates of different kinds always disagree.
-- Only tested: finding a point's neighbors, which tiles are in view, matching each to its quarter of
-  its parent, and the order among disagreements.
+- Proved: two fates disagree exactly as that says. A quarter of a tile counts as agreeing exactly
+  when none of its points disagrees with any of its four neighbors, even one in the next tile.
+- Proved: tiles are chosen in that order, each by its own quarter of its parent, and within a level
+  by that quarter's count of disputed points. One that's known or under way is never chosen, and any
+  other waits only for its parent. So work doesn't stop until every tile that a view needs is known,
+  provided that the view needs their parents too, up to its coarsest level.
+- Only tested: which tiles a view needs, and that their parents are among them. So are a quarter's
+  count when it isn't zero, and that several workers never survey the same tile at once.
+
+**The map keeps at most 10,000 tiles' pictures.** Past that it drops all but the newest 4,000, those
+that the view needs and the coarsest, and surveys a tile again if it's wanted.
+- Proved: no tile that the view needs is forgotten, and one that isn't known yet has its nearest
+  known ancestor to stand in for it.
+- Only tested, with smaller limits: which tiles are forgotten, and that their pictures go and no
+  others. Nothing checks that the browser frees a dropped picture at once.
 
 **Fifteen pendulums come from under the cursor.**
 - Proved: a spot has fifteen, which have all taken the same number of steps. The first has the
-  spot's exact angles, and no other's angle differs from those by over a hundredth of the view.
-- Only tested: turning the cursor into a spot, that the fifteen differ (at the map's edge, some may
-  not), the words for how close they stay, and the drawing.
+  spot's exact angles, and no other's angle differs from those by over a hundredth of the view in
+  which it was chosen. They all differ, unless the map's edge is nearer than that.
+- Only tested: turning the cursor into a spot, how many steps a frame takes, the words for how close
+  they stay, and the drawing.
 
 **A pin stores its exact starting angles, and replays the same swing.** Angles are whole billionths
 of a degree, so nothing rounds them.
 - Proved: a pendulum's pose follows from its release and its count of steps alone, to the last bit,
   whatever the frame rate or the speed. Once it has swung far enough, its fate is the readout's.
-- Proved: a new pin has the spot that it was given, and a spot reads back from its JSON unchanged.
-  Adding, renaming, removing or restoring one pin changes no other, and no release is pinned twice.
-- Only tested: the browser's storage, links, the figures, and the buttons that lead to all of this.
+- Proved: a new pin has the spot and the name that it was given, and a number that the board hasn't
+  used before. A spot reads back from its JSON unchanged, and no release is pinned twice.
+- Proved: adding, renaming, removing or restoring one pin changes no other, adds no other, and
+  leaves the rest in their order. Pins that are in the order of their numbers stay so, and then
+  undoing a removal at once gives back the very same pins.
+- Only tested: the browser's storage, a whole board's JSON, links, the figures, and the buttons that
+  lead to all of this. So is that the step's arithmetic stays as it was when a pin was saved.
 
 **Whatever is called a loop repeats for the whole test.** A loop doesn't flip in the test, and brings
-both arms to a stop together, to within a ten-thousandth of their top speed. Its period is twice the
-time to its first stop. In its own replay, its tip is within 5 cm of its start at every whole period
-in the test, and is never over 20 cm from where it was at that point of its first lap. Times are
-taken at the nearest step. Any other swing is shown by its fate, even if its pin is named "Loop".
+both arms to a stop together, to within a ten-thousandth of their top speed until then. Its period is
+twice the time to its first stop, which comes in the first 15 seconds. In its own replay, its tip is
+within 5 cm of its start at every whole period in the test, and is never over 20 cm from where it was
+at that point of its first lap. Those times are taken at the nearest step, and a stop on a straight
+line between two steps. Any other swing is shown by its fate, even if its pin is named "Loop".
 Nothing is promised after the 30 seconds: Lotus is a loop, and flips at about 101 s.
-- Checked on every call, by replaying the swing. It's proved that a swing that flips in the test, or
-  breaks either distance, gets no period and is never what the search finds. It's also proved that
-  the replay's check refuses a swing only if it breaks one of those distances.
-- Only tested: finding the stop and so the period, measuring a distance, that the search finds any
-  loop, and that the readout, the names, the cards and the pictures all follow this rule.
+- Checked on every call, by replaying the swing. It's proved that a swing gets a period exactly when
+  the readout gives it no flip, it has such a stop, and it keeps both distances, and that the period
+  is twice the time to the first stop. The search finds no other kind of swing.
+- Only tested: the formulas for a distance and for how near a step comes to a stop, which the claims
+  have too. So are that the search finds any loop, that "Find a loop" brings it into view, and that
+  the readout, the names, the cards and the pictures all follow this rule.
 
 It's also proved that the middle of the view stays on the map, and the zoom within its limits.
 
 ## The code
 
-site/src/rules has the rules and all the claims, with no vars or views. Start with pendulum.stet,
-fate.stet and atlas.stet. The files above it hold the page's state (navigation, surveyor, probe and
-pinboard) and its views. Tiles are surveyed by workers, in Wasm.
+site/src/rules has the rules and all the proved claims, with no vars or views. Start with
+pendulum.stet, fate.stet and atlas.stet. The files above it hold the page's state (navigation,
+surveyor, probe and pinboard) and its views. Tiles are surveyed by workers, in Wasm.
 
 Of Stet's parts it uses the look, gestures, zoomable's buttons, tabs, dialog, toasts, tooltips,
 shortcuts and icons. It leaves these:
