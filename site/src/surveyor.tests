@@ -22,9 +22,10 @@ TiringCrew is Crew {
 
 test "the first tiles all go to the disputed corner, on a plain screen or a dense one"
     with Crew = TiringCrew { tiles_left: 5 } {
-  tab = open_page()
-  tab.resize(800, 456, pixel_ratio: each(1.0, 2.0))
+  pixel_ratio = each(1, 2)
+  tab = open_page(pixel_ratio: F64(pixel_ratio))
   wait(1s)
+  expect tab.attribute(map, "width") == "{448 * pixel_ratio}"
   levels = [100.0, 250.0, 330.0, 370.0, 395.0].map(x => tab.color_at(map, x, 424.0 - x).r)
   expect levels == [0, 1, 2, 3, 4]
   expect tab.texts(css(".progress")) == ["Adding detail… 1%"]
