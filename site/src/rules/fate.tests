@@ -11,6 +11,11 @@ test "a release with just enough energy outlasts the test, and isn't called too 
   expect fate_at(71.0, 71.0) == :outlasts
 }
 
+// With the upper arm straight down, any lean of the lower arm leaves it short of the top.
+test "a release at the very tip of the lowland is too low" {
+  expect fate_at(0.0, each(179.999999, -179.999999, 179.999999999)) == :too_low
+}
+
 fn expect_no_flip(release: Release) {
   var pose = Pose.at_rest(release)
   for _ in 0..2 * test_steps {
