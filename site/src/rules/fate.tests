@@ -1,3 +1,5 @@
+import math { pi }
+
 fn fate_at(upper: F64, lower: F64) -> Fate { fate_of(Release.from_degrees(upper, lower)) }
 
 test "the energy runs out where 2 cos(upper) + cos(lower) is 1" {
@@ -35,9 +37,9 @@ test "nor does one that's only just too low" {
   expect_no_flip(Release.from_degrees(upper, lower))
 }
 
-// Here the least push would do it, and the height is down to its last few bits.
+// Here the least push would do it.
 test "nor does one whose lower arm starts a hair from upright" {
-  hair = 10.pow(each(4..10))
+  hair = 10.pow(each(0..10))
   for share in [-70, -35, 0, 35, 70] {
     release = Release { upper: hair * share / 100, lower: 180_000_000_000 - hair }
     expect fate_of(release) == :too_low
@@ -60,4 +62,44 @@ test "a flip is dated to the step in which it happens" {
     (120.0, 120.0, 6.8907),
   )
   expect fate_at(upper, lower) is :flips(step) and seconds(step - 1) < time <= seconds(step)
+}
+
+// How far a weight is above its lowest place, on an arm at this angle. It's the series for
+// 1 - cos, which keeps its digits however small the angle is.
+fn lift_at(angle: Int) -> F64 {
+  turn = F64(angle) / 180e9 * pi
+  var term = -1.0, total = 0.0
+  for n in 2..40 by 2 {
+    term *= -turn * turn / F64(n * (n - 1))
+    total += term
+  }
+
+  total
+}
+
+// The greatest upper angle that doesn't pay for the climb of a lower arm that's this far from
+// upright. The upper arm lifts both weights.
+fn shore_for(lean: Int) -> Int {
+  var inside = 0, outside = 91_000_000_000
+  while outside - inside > 1 {
+    middle = (inside + outside) / 2
+    if 2.0 * lift_at(middle) < lift_at(lean) { inside = middle } else { outside = middle }
+  }
+
+  inside
+}
+
+test "all along the shore, and at every scale, the energy runs out where it should" (share: u32) {
+  // Each run goes from the tip to the widest place, and tries all four quarters of the map.
+  for halvings in 0..38 {
+    lean = max((180_000_000_000 - Int(share) * 20) >> halvings, 1)
+    shore = shore_for(lean)
+    for (across, upward) in [(1, 1), (1, -1), (-1, 1), (-1, -1)] {
+      lower = upward * (180_000_000_000 - lean)
+
+      // The shore itself may be within rounding of a whole billionth.
+      expect not has_energy_to_flip(Release { upper: across * max(shore - 1, 0), lower })
+      expect has_energy_to_flip(Release { upper: across * (shore + 2), lower })
+    }
+  }
 }
