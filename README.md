@@ -41,16 +41,17 @@ The proofs are about calls that return. That the work ends, and without a panic,
 proof covers what a view or a canvas draws, or which rule a button calls.
 
 **Too little energy is never confused with outlasting the test.**
-- Proved: a point is called too low exactly when its starting height fails the energy check, both on
-  the map and in the readout. No pose with the lower arm upright is low enough to fail that check.
+- Proved: a point is called too low exactly when it fails the energy check, both on the map and in
+  the readout. No release with the lower arm upright fails that check.
 - Proved: the readout's flip is the swing's first, and one that it says outlasts the test has no flip
   in those 30 seconds. Neither of the two fates that don't flip shares its color with any other.
 - Proved: the map's faster code gives every release the readout's fate, to the step. Each pixel of a
   tile has the color of its own point's fate, and is left clear, for the hatching, exactly when
   that's too low.
-- Only tested: the formula for the height, what counts as a flip, and that releases that are too low
-  really don't flip. So are the angles of a tile's points, the sea's shades, painting the tiles on
-  the canvas, and that the map's Wasm and the readout's JavaScript work out the same numbers.
+- Only tested: that the check puts the lowland's shore in its place, to two billionths of a degree,
+  what counts as a flip, and that releases that are too low really don't flip. So are the angles of a
+  tile's points, the sea's shades, painting the tiles on the canvas, and that the map's Wasm and the
+  readout's JavaScript work out the same numbers.
 
 **Detail goes first where neighboring points disagree.** They disagree if their fates are of
 different kinds, or if one flips over a fifth later than the other. A view gets a coarse first look,

@@ -1,6 +1,6 @@
 // The test that each point of the map is put to, and what can come of it.
 import ./pendulum { Pose, is_flip, stepped, steps_per_second }
-import ./release { Release }
+import ./release { Angle, Release, half_turn, radians }
 
 pub const test_seconds = 30
 pub const test_steps = test_seconds * steps_per_second
@@ -12,18 +12,21 @@ pub type Fate =
   | outlasts  // It has the energy, but it didn't flip during the test.
   | flips(Step)
 
-// The heights of the two weights above the pivot, added up. At rest, that's all of the energy.
-pub fn height(pose: Pose) -> F64 { -2.0 * pose.upper.down - pose.lower.down }
+// The cheapest way over the top is with the upper arm hanging straight down. So what the two
+// weights lose as that arm comes down has to pay for the lower one's climb to upright.
+pub fn has_energy_to_flip(release: Release) -> Bool {
+  // No release with the lower arm upright is too low, wherever its upper arm is.
+  claim if release.lower.abs() == half_turn { result }
 
-// The cheapest way over the top is with the upper arm hanging straight down.
-const lowest_flip = -1.0
+  lean = half_turn - release.lower.abs()
+  lean == 0 or 2.0 * rise(release.upper) > rise(lean)
+}
 
-pub fn has_energy_to_flip(release: Release) -> Bool { height(Pose.at_rest(release)) >= lowest_flip }
-
-// No pose with the lower arm upright is lower than that.
-pub proof fn every_flip_is_that_high(pose: Pose) {
-  require pose.lower.down == -1.0, -1.0 <= pose.upper.down <= 1.0
-  claim height(pose) >= lowest_flip
+// How far the end of an arm rises as it turns this far from straight down, or in its last turn to
+// straight up. That's 1 - cos, but a cosine would round away the smallest angles on the map.
+fn rise(angle: Angle) -> F64 {
+  half_chord = (radians(angle) / 2.0).sin()
+  2.0 * half_chord * half_chord
 }
 
 // The swing that belongs to a release. The map and the replays are both held to this.

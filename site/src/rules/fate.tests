@@ -13,6 +13,12 @@ test "a release with just enough energy outlasts the test, and isn't called too 
   expect fate_at(71.0, 71.0) == :outlasts
 }
 
+// With exactly enough energy to stand upright, the lower arm would take forever to get there.
+test "a release that's exactly on the shore is too low, unless it starts upright" {
+  expect fate_at(90.0, 0.0) == :too_low and fate_at(60.0, 90.0) == :too_low
+  expect fate_at(0.0, 180.0) == :outlasts
+}
+
 // With the upper arm straight down, any lean of the lower arm leaves it short of the top.
 test "a release at the very tip of the lowland is too low" {
   expect fate_at(0.0, each(179.999999, -179.999999, 179.999999999)) == :too_low
