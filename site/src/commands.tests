@@ -2,8 +2,8 @@ import test_tabs { css, wait }
 
 import ./crew { Crew }
 import ./helpers {
-  NoCrew, angles, click_at, hover_at, leave_map, magnification, open_page, stage_color, text_of,
-  white,
+  NoCrew, angles, click_at, hover_at, leave_map, magnification, map, open_page, stage_color,
+  text_of, white,
 }
 
 with test_tabs
@@ -61,6 +61,20 @@ test "a loop that's found from under the cursor is pinned with that view's zoom"
   tab.click("Replay pin 1")
   wait(3s)
   expect angles(tab) == ("99.101771027", "77.207873391") and magnification(tab) == "Zoom ×1"
+}
+
+test "after a click, the wheel brings the fifteen closer, and P pins them at that zoom" {
+  // A test's wheel turns in the middle of the map, so the click is there too.
+  tab = open_page("/?swing=100_75_400000000000")
+  wait(1s)
+  click_at(tab, 0.0, 0.0)
+  for _ in 0..10 { tab.scroll_by(map, 0.0, -100.0) }
+  zoom = magnification(tab)
+  expect zoom != "Zoom ×1"
+  tab.press("p")
+  tab.click("Replay pin 1")
+  wait(3s)
+  expect magnification(tab) == zoom
 }
 
 test "L does nothing over a swing that flips" {

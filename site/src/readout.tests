@@ -147,3 +147,12 @@ test "a choice outlasts an unsteady hand and the zoom keys, but not a real move"
   tab.press_in(map, "+")
   expect angles(tab) == ("100", "75")
 }
+
+test "a second click close by outlasts an unsteady hand too" {
+  tab = open_page()
+  click_at(tab, 100.0, 75.0)
+  wait(1s)  // Or else the next would be a double click.
+  click_at(tab, 105.0, 75.0)
+  hover_at(tab, 106.0, 75.0)
+  expect angles(tab) == ("105", "75")
+}
