@@ -1,0 +1,67 @@
+import test_tabs { BrowserTab, css, wait }
+
+import ./crew { Crew }
+import ./helpers { NoCrew, map, open_page }
+import ./rules/link { parse_link }
+import ./rules/spot { Spot }
+
+with test_tabs
+with Crew = NoCrew {}
+
+type Step = nudge | click | arrow_key | wheel | double_click
+
+// The spot that the fifteen come from, as its link gives it.
+fn watched_spot(tab: BrowserTab) -> Spot {
+  tab.press("c")
+  (_, some(text)) = (tab.copied() else "").cut('=') else panic("the link has a query")
+  parse_link(text) else panic("the link leads to a swing")
+}
+
+// Checks the watched spot against the only other way to get one: coming onto the map afresh.
+fn expect_under_cursor(tab: BrowserTab, x: F64) {
+  watched = watched_spot(tab)
+  tab.hover(css("h1"))
+  tab.point_at(map, x, 200.0)
+  expect watched == watched_spot(tab)
+}
+
+test "the fifteen come from under the cursor, unless it has only trembled since a choice" {
+  set_time_limit(180s)
+  steps: List<Step> = [:click, each(Step.all), each(Step.all), :nudge]
+  tab = open_page()
+  tab.focus(map)
+
+  // A test's wheel turns in the middle of the map.
+  middle = 224.0
+  var x = middle, choice: (F64, Spot)? = none
+  tab.point_at(map, x, 200.0)
+  for step in steps {
+    match step {
+      :nudge => x += 4.0
+      :wheel => x = middle
+      :click | :arrow_key | :double_click => {}
+    }
+
+    tab.point_at(map, x, 200.0)
+    match step {
+      :click => {
+        tab.pointer_down()
+        tab.pointer_up()
+      }
+      :arrow_key => tab.press("up")
+      :wheel => tab.scroll_by(map, 0.0, -100.0)
+      :double_click => tab.double_click(map)
+      :nudge => {}
+    }
+
+    wait(1s)
+    if step is :click | :arrow_key {
+      choice = (x, watched_spot(tab))
+    } else if step is :nudge and choice is some((from, chosen)) and (x - from).abs() < 6.0 {
+      expect watched_spot(tab) == chosen
+    } else {
+      choice = none
+      expect_under_cursor(tab, x)
+    }
+  }
+}
