@@ -5,7 +5,8 @@ starting angles, and the color is how soon the lower arm flips over the top. Gol
 the 30-second test, and the hatched lowland hasn't the energy to flip at all.
 
 - **Point** at the map to swing fifteen pendulums from under the cursor. **Click** or tap to choose
-  a spot, or type its angles. Off the map, the pendulums go back to the chosen spot.
+  a spot, or type its angles. They stay there until the cursor moves on or zooms the map, and go
+  back there whenever it's off the map.
 - **Drag** to pan. Scroll, pinch or double-click to zoom, up to 50 million times.
 - **Find a loop** moves from an island to a nearby swing that repeats, and so traces one clean figure.
   It repeats for the 30 seconds of the test, and nothing is promised after that.
@@ -76,8 +77,8 @@ that the view needs and the coarsest, and surveys a tile again if it's wanted.
 - Proved: a spot has fifteen, which have all taken the same number of steps. The first has the
   spot's exact angles, and no other's angle differs from those by over a hundredth of the view in
   which it was chosen. They all differ, unless the map's edge is nearer than that.
-- Only tested: turning the cursor into a spot, how many steps a frame takes, the words for how close
-  they stay, and the drawing.
+- Only tested: turning the cursor into a spot, whether that spot or the chosen one is watched, how
+  many steps a frame takes, the words for how close they stay, and the drawing.
 
 **A pin stores its exact starting angles, and replays the same swing.** Angles are whole billionths
 of a degree, so nothing rounds them.

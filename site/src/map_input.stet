@@ -29,6 +29,7 @@ pub fn lift(event: PointerEvent) {
   if not is_tap { return }
   viewport = navigation.viewport else return
   if @taps.is_double(event) {
+    probe.follow_cursor()
     navigation.zoom_at(event.x, event.y, 4.0)
   } else if pinboard.marker_at(viewport, event.x, event.y) is some(pin) {
     probe.visit(pin.spot)
@@ -49,6 +50,7 @@ pub fn cancel(event: PointerEvent) {
 pub fn turn_wheel(event: PointerEvent) {
   event.prevent_default()
   probe.point_at(event.x, event.y)
+  probe.follow_cursor()
   navigation.follow(gestures.wheel(event, always_zooms: true))
 }
 

@@ -17,12 +17,12 @@ pub var chosen = landmarks[0].spot
 // In pixels from the map's top left corner.
 var cursor: (F64, F64)? = none
 
-// Where the cursor was at the last choice. It has to move this far before it's followed again, so
-// that an unsteady hand doesn't undo a click.
+// Where the cursor was at the last choice. It has to move this far, or zoom the map, before it's
+// followed again, so that an unsteady hand doesn't undo a click.
 var parked_at: (F64, F64)? = none
 const parking_radius = 6.0
 
-pub live hovered = if @cursor is some((x, y)) { spot_at(x, y) } else { none }
+pub live hovered = if @parked_at is none and @cursor is some((x, y)) { spot_at(x, y) } else { none }
 pub live spot = @hovered else @chosen
 pub live fate = fate_of(@spot.release)
 pub live period = period_of(@spot.release)
@@ -39,13 +39,13 @@ pub fn spot_at(x: F64, y: F64) -> Spot? {
 }
 
 pub fn point_at(x: F64, y: F64) {
-  if @parked_at is some((from_x, from_y)) and (x - from_x).hypot(y - from_y) < parking_radius {
-    return
-  }
-
-  @parked_at = none
   @cursor = (x, y)
+  if @parked_at is some((from_x, from_y)) and (x - from_x).hypot(y - from_y) >= parking_radius {
+    follow_cursor()
+  }
 }
+
+pub fn follow_cursor() { @parked_at = none }
 
 pub fn stop_pointing() {
   @parked_at = none
@@ -55,7 +55,7 @@ pub fn stop_pointing() {
 // A choice is shown even if the cursor is resting on the map.
 pub fn choose(choice: Spot) {
   @chosen = choice
-  if @cursor is not none { @parked_at = @cursor.take() }
+  @parked_at = @cursor
   @flock = Flock(choice)
 }
 
