@@ -31,6 +31,15 @@ test "the first tiles all go to the disputed corner, on a plain screen or a dens
   expect tab.texts(css(".progress")) == ["Adding detail… 1%"]
 }
 
+test "a map that's standing still is painted again when its window goes to a denser screen"
+    with Crew = TiringCrew { tiles_left: 1 } {
+  tab = open_page()
+  wait(1s)
+  tab.resize(800, 456, pixel_ratio: 2.0)
+  wait(1s)
+  expect tab.attribute(map, "width") == "896" and tab.color_at(map, 100.0, 324.0).a == 255
+}
+
 test "what isn't known yet is blank, and not hatched" with Crew = TiringCrew { tiles_left: 0 } {
   tab = open_page()
   wait(1s)
