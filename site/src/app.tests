@@ -1,4 +1,4 @@
-import test_tabs { css, open_blank_tab }
+import test_tabs { css, open_blank_tab, wait }
 
 import ./helpers { NoCrew, angles, open_page }
 
@@ -15,6 +15,23 @@ test "on a phone, the map and the pendulums fit the first screen" with Crew = No
 
   tab.tap("Visit Moth")
   expect angles(tab).0 == "54.351669937" and tab.bounding_box(css("#stage")).y > -1.0
+}
+
+test "every canvas has the screen's own pixels, through any changes of size and density"
+    with Crew = NoCrew {} {
+  // Nothing is moving, so there's no other reason to paint.
+  tab = open_page()
+  tab.click("Pause")
+  for (width, density) in [(800, 2.0), (800, 1.5), (900, 1.5), (900, 1.0), (800, 3.0), (800, 2.0)] {
+    tab.resize(width, 456, pixel_ratio: density)
+    wait(500ms)
+    expect tab.count(css("canvas")) == 2
+    for canvas in [css("#map"), css("#stage")] {
+      box = tab.bounding_box(canvas)
+      pixels = ["width", "height"].map(side => tab.attribute(canvas, side)?.to_float())
+      expect pixels == [box.width, box.height].map(side => some((side.round() * density).round()))
+    }
+  }
 }
 
 test "nothing panics, whatever is pressed" with Crew = NoCrew {} {
