@@ -2,6 +2,7 @@
 import browser
 import extra/zoomable/buttons { Buttons }
 
+import ./canvases
 import ./map_input
 import ./map_picture { paint_map }
 import ./markers { Markers }
@@ -49,14 +50,17 @@ pub view MapView() {
   </section>
 }
 
+// The map's picture changes only when one of these does.
+live to_paint = (navigation.viewport, surveyor.tiles_finished, canvases.density)
+
 // Paints at most once a frame, and only after something has changed.
 fn keep_painted(canvas: HTMLCanvasElement) {
   ResizeObserver(_ => navigation.resize(F64(canvas.client_width), F64(canvas.client_height)))
     .observe(canvas)
   loop {
-    (painted_view, painted_count) = (navigation.viewport, surveyor.tiles_finished)
-    if painted_view is some(viewport) { paint_map(canvas, viewport) }
-    await until navigation.viewport != painted_view or surveyor.tiles_finished != painted_count
+    painted = @to_paint
+    if navigation.viewport is some(viewport) { paint_map(canvas, viewport) }
+    await until @to_paint != painted
     _ = await Window.next_frame()
   }
 }

@@ -2,6 +2,7 @@
 import browser
 import icons { Icon }
 
+import ./canvases
 import ./legend { FateSwatch }
 import ./probe
 import ./rules/fate { seconds }
@@ -16,7 +17,7 @@ pub view Stage() {
   }
 
   task paint {
-    restart on probe.flock.lead(), probe.spot, @size
+    restart on probe.flock.lead(), probe.spot, @size, canvases.density
 
     await next_draw()
     paint_stage(document.element("canvas#stage"), probe.flock)
