@@ -232,3 +232,15 @@ test "a pin that another tab removes takes its dialog with it" {
   remove_pin(second, 1)
   expect first.count(css("dialog")) == 0
 }
+
+test "the angles aren't hidden behind the pendulums when the keyboard goes back to them" {
+  tab = open_page()
+  tab.resize(1000, 700)
+  tab.focus("Visit Moth")
+  tab.scroll_by("Visit Moth", 0.0, 1000.0)
+  wait(1s)
+  tab.focus("Pin this swing")
+  tab.press("shift+tab")
+  expect tab.is_focused("Lower arm")
+  expect not tab.bounding_box("Lower arm").overlaps(tab.bounding_box(css(".stage")))
+}
