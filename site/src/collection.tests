@@ -244,3 +244,22 @@ test "the angles aren't hidden behind the pendulums when the keyboard goes back 
   expect tab.is_focused("Lower arm")
   expect not tab.bounding_box("Lower arm").overlaps(tab.bounding_box(css(".stage")))
 }
+
+test "each control can be seen when the keyboard reaches it, in each layout" {
+  set_time_limit(120s)
+  tab = open_page()
+  for i in 0..9 { pin_at(tab, 30.0 * F64(i) - 120.0, 20.0) }
+  (width, height) = each((1000, 700), (1400, 900), (800, 456), (390, 800))
+  tab.resize(width, height)
+  tab.focus("Open pin 1")
+  var stops = 0
+  while not tab.is_focused("4× speed") {
+    control = tab.bounding_box(css(":focus"))
+    expect not control.overlaps(tab.bounding_box(css(".stage")))
+    expect control.y < F64(height) and control.y + control.height > 0.0
+    tab.press("shift+tab")
+    stops += 1
+  }
+
+  expect stops > 18
+}
