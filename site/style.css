@@ -8,6 +8,7 @@
   --line: #232b40;
   --gold: #ffbe46;
   --pin: #ff7aa8;
+  --stage-height: clamp(15rem, 38vh, 28rem);
   --font-size: 14px;
   --font-heading: "Iowan Old Style", "Palatino Linotype", Palatino, Georgia, serif;
 }

@@ -1,7 +1,7 @@
 .stage {
   position: relative;
   flex: none;
-  height: clamp(15rem, 38vh, 28rem);
+  height: var(--stage-height);
   border: 1px solid var(--line);
   border-radius: 12px;
   background: var(--night);
@@ -34,6 +34,9 @@ p { margin: 0 }
 /* Where there's room, the pendulums stay in sight while the figures scroll under them. */
 @media (min-width: 721px) and (min-height: 700px) {
   .stage { position: sticky; z-index: 1; top: 0; box-shadow: 0 -8px 0 8px var(--panel), 0 0 0 8px var(--panel) }
+
+  /* Otherwise the browser takes a control that's behind them to be in sight, and leaves it there. */
+  .stage ~ :global(* *) { scroll-margin-top: calc(var(--stage-height) + 12px) }
 }
 
 @media (max-width: 720px) {
