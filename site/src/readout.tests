@@ -100,6 +100,19 @@ test "a loop that's found outside the view is brought into it, at the same zoom"
   expect chosen_pixel(tab) == (224.0, 200.0) and magnification(tab) == "Zoom ×128"
 }
 
+test "a loop that's found on the way to a pin doesn't stop the map short of the pin's zoom" {
+  tab = open_page("/?swing=99.1_77.4_1000000000")
+  wait(3s)
+  tab.click("Pin this swing")
+  enter_angles(tab, "-100", "-75")
+  wait(3s)
+  tab.click("Replay pin 1")
+  wait(500ms)
+  tab.click("Find a loop")
+  wait(4s)
+  expect text_of(tab, ".fate p").starts_with("Repeats") and magnification(tab) == "Zoom ×400"
+}
+
 test "a loop that's found inside the view leaves the map where it is" {
   tab = open_page()
   click_at(tab, 100.0, 75.0)
