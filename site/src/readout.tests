@@ -113,6 +113,30 @@ test "a loop that's found on the way to a pin doesn't stop the map short of the 
   expect text_of(tab, ".fate p").starts_with("Repeats") and magnification(tab) == "Zoom ×400"
 }
 
+// Starts a glide to Lotus, and types an upper angle this long after. Gives the link to the swing,
+// and where it ends up on the map.
+fn type_in_glide(upper: Str, delay: Duration) -> (Text?, Text, (F64, F64)) {
+  tab = open_page()
+  tab.click("Visit Lotus")
+  wait(delay)
+  tab.type("Upper arm", upper)
+  tab.press("enter")
+  wait(3s)
+  tab.click("Copy a link")
+  ending = (tab.copied(), magnification(tab), chosen_pixel(tab))
+  tab.close()
+  ending
+}
+
+test "what's chosen during a glide ends up just as if the glide had ended first" {
+  set_time_limit(120s)
+
+  // The first is in sight at the end of the glide, and the second only at its start.
+  upper = each("118", "100")
+  patient = type_in_glide(upper, 3s)
+  for delay in [0s, 500ms] { expect type_in_glide(upper, delay) == patient }
+}
+
 test "a loop that's found inside the view leaves the map where it is" {
   tab = open_page()
   click_at(tab, 100.0, 75.0)
