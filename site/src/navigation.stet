@@ -12,6 +12,9 @@ var frame: Frame? = none
 
 pub live viewport = @frame.map(size => Viewport { camera: @camera, frame: size })
 
+// Where the camera will be once any glide is over.
+pub live settled = if fly_to.running { @destination } else { @camera }
+
 pub fn resize(width: F64, height: F64) {
   if width >= 1.0 and height >= 1.0 { @frame = Frame { width, height } }
 }
@@ -31,14 +34,13 @@ pub fn zoom_at(x: F64, y: F64, factor: F64) {
 // The same about the frame's middle. Presses that come quickly add up.
 pub fn zoom(factor: F64) {
   frame_size = @frame else return
-  from = Viewport { camera: if fly_to.running { @destination } else { @camera }, frame: frame_size }
+  from = Viewport { camera: @settled, frame: frame_size }
   fly_to(from.zoomed(frame_size.width / 2.0, frame_size.height / 2.0, factor))
 }
 
 pub fn bring_into_view(release: Release) {
-  if @viewport is some(viewport) and viewport.pixel_of(release) is none {
-    fly_to(Camera.over(release, @camera.whole_span()))
-  }
+  coming = Viewport { camera: @settled, frame: @frame else return }
+  if coming.pixel_of(release) is none { fly_to(Camera.over(release, @settled.whole_span())) }
 }
 
 var destination = whole_map

@@ -61,7 +61,7 @@ pub fn choose(choice: Spot) {
 
 // Chooses an exact release, and brings it into view.
 pub fn go_to(release: Release) {
-  choose(Spot { release, span: navigation.camera.whole_span() })
+  choose(Spot { release, span: navigation.settled.whole_span() })
   navigation.bring_into_view(release)
 }
 

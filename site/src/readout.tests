@@ -128,7 +128,7 @@ fn type_in_glide(upper: Str, delay: Duration) -> (Text?, Text, (F64, F64)) {
   ending
 }
 
-test "what's chosen during a glide ends up just as if the glide had ended first" {
+test "an angle that's typed during a glide ends up just as if the glide had ended first" {
   set_time_limit(120s)
 
   // The first is in sight at the end of the glide, and the second only at its start.
