@@ -18,7 +18,7 @@ It's written in Stet, whose pages are experimental. It has been tried only in Ch
 
     stet run --watch    # serves it at http://127.0.0.1:8080
     stet prove          # proves the claims
-    stet test           # runs the tests, which need Node 22.15 or later, and Chromium
+    stet test --scripts # runs the tests, which need Node 22.15 or later, and Chromium
     stet release        # writes the site to site/dist
 
 ## An open question
@@ -90,7 +90,10 @@ of a degree, so nothing rounds them.
   leaves the rest in their order. Pins that are in the order of their numbers stay so, and then
   undoing a removal at once gives back the very same pins.
 - Only tested: the browser's storage, a whole board's JSON, links, the figures, and the buttons that
-  lead to all of this. So is that the step's arithmetic stays as it was when a pin was saved.
+  lead to all of this. So are that the step's arithmetic stays as it was when a pin was saved, that a
+  pin outlasts a browser that's killed, and that an older build's pins are kept.
+- Builds that saved pins in `:local` don't share them with this one after its first change. A
+  rollback shows the pins from before that, and hides the later ones until it's undone.
 
 **Whatever is called a loop repeats for the whole test.** A loop doesn't flip in the test, and brings
 both arms to a stop together, to within a ten-thousandth of their top speed until then. Its period is

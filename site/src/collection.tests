@@ -82,6 +82,18 @@ test "a pin from an earlier visit replays the swing that it always has" {
   expect stage_color(tab, -0.545932, 0.052223) == white
 }
 
+test "an older build's pins are kept beside new ones, and stay gone once they're removed" {
+  tab = open_with_saved_pin("Old", 100_000_000_000, 75_000_000_000)
+  other = open_page()
+  pin_at(tab, 150.0, -60.0)
+  pin_at(other, -20.0, 30.0)
+  tab.reload()
+  expect text_of(tab, ".pins b") == "Lowland | Tumble | Old" and text_of(tab, ".pin") == "1 | 2 | 3"
+  for number in 1..=3 { remove_pin(tab, number) }
+  tab.reload()
+  expect tab.is_visible("Your figures (0)") and other.is_visible("Your figures (0)")
+}
+
 test "a pin goes back to the zoom at which it was placed" {
   tab = open_page()
   for _ in 0..2 { tab.click("Zoom in") }
@@ -141,7 +153,7 @@ test "a removal can be undone" {
 test "each of two removals has an Undo of its own, which puts the pin back in its place" {
   tab = open_page()
   for upper in [20.0, 60.0, 100.0] { pin_at(tab, upper, 75.0) }
-  before = tab.stored(:local, "map-of-every-swing.pins") else panic("the pins are saved")
+  before = tab.stored(:unsent, "map-of-every-swing.pins") else panic("the pins are saved")
   remove_pin(tab, 2)
   remove_pin(tab, 1)
   expect text_of(tab, ".pin") == "3"
@@ -151,7 +163,7 @@ test "each of two removals has an Undo of its own, which puts the pin back in it
   tab.press("enter")
   expect text_of(tab, ".pin") == "1 | 3"
   tab.click("Undo")
-  expect tab.stored(:local, "map-of-every-swing.pins") == before
+  expect tab.stored(:unsent, "map-of-every-swing.pins") == before
 }
 
 test "Undo doesn't pin a release twice" {
@@ -175,7 +187,7 @@ test "two tabs share one board" {
 
 test "saved pins that are damaged don't stop the page" {
   tab = open_page()
-  tab.store(:local, "map-of-every-swing.pins", `{"pins":[{"number":1}]}`)
+  tab.store(each(:local, :unsent), "map-of-every-swing.pins", `{"pins":[{"number":1}]}`)
   tab.reload()
   pin_at(tab, 100.0, 75.0)
   expect cards(tab) == ["Island Outlasts the test 1"]

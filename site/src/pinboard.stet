@@ -7,7 +7,10 @@ import ./rules/camera { Viewport }
 import ./rules/pins { Board, Pin }
 import ./rules/wording { kind_name }
 
-live saved = storage.slot("map-of-every-swing.pins", Board())
+// Unlike `:local`, the area `:unsent` outlasts a browser that's killed. Pins that an older build
+// left in `:local` stand in until the first change, which takes them along.
+live from_older_build = storage.slot("map-of-every-swing.pins", Board())
+live saved = storage.slot("map-of-every-swing.pins", @from_older_build.value, area: :unsent)
 
 pub live pins = @saved.value.pins
 
