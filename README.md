@@ -5,8 +5,8 @@ starting angles, and the color is how soon the lower arm flips over the top. Gol
 the 30-second test, and the hatched lowland hasn't the energy to flip at all.
 
 - **Point** at the map to swing fifteen pendulums from under the cursor. **Click** or tap to choose
-  a spot, or type its angles. They stay there until the cursor moves on or zooms the map, and go
-  back there whenever it's off the map.
+  a spot, or type its angles. The pendulums stay there until the cursor moves on or zooms the map,
+  and go back there whenever it's off the map.
 - **Drag** to pan. Scroll, pinch or double-click to zoom, up to 50 million times.
 - **Find a loop** moves from an island to a nearby swing that repeats, and so traces one clean figure.
   It repeats for the 30 seconds of the test, and nothing is promised after that.
@@ -16,18 +16,39 @@ the 30-second test, and the hatched lowland hasn't the energy to flip at all.
 
 It's written in Stet, whose pages are experimental. It has been tried only in Chromium.
 
-    stet run --watch    # serves it at http://127.0.0.1:8080
-    stet prove          # proves the claims
-    stet test --scripts # runs the tests, which need Node 22.15 or later, and Chromium
-    stet release        # writes the site to site/dist
+    stet run --watch     # serves it at http://127.0.0.1:8080
+    stet prove           # proves the claims
+    stet test --scripts  # runs the tests, which need Node 22.15 or later, and Chromium
+    stet release         # writes the site to site/dist
 
-## An open question
+## Open questions
 
-Is 20 cm the right limit on how far a loop may stray? The ticket asks that a loop be within 5 cm of
-its start at each whole period, and also that it repeat for the whole test. The first doesn't give
-the second: 82.849760014°, -66.943832813° is back at 10.5 s and 21.0 s, and then strays by 2.1 m. So
-such a swing isn't a loop either, and "Find a loop" passes over it. The limit is `widest_stray` in
-site/src/rules/loops.stet, and the claim `never_strays` has it too.
+**Is 20 cm the right limit on how far a loop may stray?** A loop has to be within 5 cm of its start
+at each whole period, and also to repeat for the whole test. The first doesn't give the second:
+82.849760014°, -66.943832813° is back at 10.5 s and 21.0 s, and then strays by 2.1 m. So such a swing
+isn't a loop either, and "Find a loop" passes over it. About one in 17 of the loops that it finds
+strays by over 10 cm, as Tweezers does. The limit is `widest_stray` in site/src/rules/loops.stet, and
+the claim `never_strays` has it too.
+
+**Should a loop have to be seen twice?** One whose period is over 15 s never finishes its second lap
+in the test. That's 8% of those that are found from the whole map, and 85% from a view of one degree.
+Refusing them would lose Lotus and Moth.
+
+**Should a loop's period be the shortest that fits?** It goes by the first stop, so a swing that just
+misses one gets a multiple of the period that shows. 99.1°, 77.22° repeats every 3.03 s, and 99.1°,
+77.3° every 21.22 s. That happened to 4 of 1,524 loops that the search found.
+
+**Should a chosen spot narrow as the map zooms in?** Its fifteen, its pin and its link keep the zoom
+at which it was chosen. So after a pinch, the buttons or the keys it takes a new choice to bring them
+closer, and meanwhile its ring is drawn no more than 80 pixels wide, however far they reach.
+Narrowing it would restart the swing at each zoom.
+
+**Should the fifteen go round the map's edge?** They stop at it, so in a corner as few as 11 differ.
+Going round would make them all differ, and take some from the far side of the map.
+
+**Should the page say when saved pins can't be read?** If one is damaged, it shows none and says
+nothing. Their text is set aside in the browser at the next save. The page itself isn't known to
+write such a pin.
 
 ## The pendulum
 
@@ -71,7 +92,7 @@ that the view needs and the coarsest, and surveys a tile again if it's wanted.
 - Proved: no tile that the view needs is forgotten, and one that isn't known yet has its nearest
   known ancestor to stand in for it.
 - Only tested, with smaller limits: which tiles are forgotten, and that their pictures go and no
-  others. Nothing checks that the browser frees a dropped picture at once.
+  others. No test checks that the browser frees a dropped picture at once.
 
 **Fifteen pendulums come from under the cursor.**
 - Proved: a spot has fifteen, which have all taken the same number of steps. The first has the
