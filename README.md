@@ -21,34 +21,17 @@ It's written in Stet, whose pages are experimental. It has been tried only in Ch
     stet test --scripts  # runs the tests, which need Node 22.15 or later, and Chromium
     stet release         # writes the site to site/dist
 
-## Open questions
+## Limits
 
-**Is 20 cm the right limit on how far a loop may stray?** A loop has to be within 5 cm of its start
-at each whole period, and also to repeat for the whole test. The first doesn't give the second:
-82.849760014°, -66.943832813° is back at 10.5 s and 21.0 s, and then strays by 2.1 m. So such a swing
-isn't a loop either, and "Find a loop" passes over it. About one in 17 of the loops that it finds
-strays by over 10 cm, as Tweezers does. The limit is `widest_stray` in site/src/rules/loops.stet, and
-the claim `never_strays` has it too.
-
-**Should a loop have to be seen twice?** One whose period is over 15 s never finishes its second lap
-in the test. That's 8% of those that are found from the whole map, and 85% from a view of one degree.
-Refusing them would lose Lotus and Moth.
-
-**Should a loop's period be the shortest that fits?** It goes by the first stop, so a swing that just
-misses one gets a multiple of the period that shows. 99.1°, 77.22° repeats every 3.03 s, and 99.1°,
-77.3° every 21.22 s. That happened to 4 of 1,524 loops that the search found.
-
-**Should a chosen spot narrow as the map zooms in?** Its fifteen, its pin and its link keep the zoom
-at which it was chosen. So after a pinch, the buttons or the keys it takes a new choice to bring them
-closer, and meanwhile its ring is drawn no more than 80 pixels wide, however far they reach.
-Narrowing it would restart the swing at each zoom.
-
-**Should the fifteen go round the map's edge?** They stop at it, so in a corner as few as 11 differ.
-Going round would make them all differ, and take some from the far side of the map.
-
-**Should the page say when saved pins can't be read?** If one is damaged, it shows none and says
-nothing. Their text is set aside in the browser at the next save. The page itself isn't known to
-write such a pin.
+- **A loop may stray by 20 cm** from its first lap. About one in 17 of those that are found strays by
+  over 10 cm, as Tweezers does.
+- **A loop needn't finish a second lap in the test.** One whose period is over 15 s doesn't, such as
+  Lotus or Moth.
+- **A period goes by the first stop,** and so can be a multiple of the one that shows. 99.1°, 77.22°
+  repeats every 3.03 s, and 99.1°, 77.3°, which just misses that stop, every 21.22 s.
+- **The fifteen stop at the map's edge,** so fewer may differ there: in a corner, as few as 11.
+- **180° and -180° each mean a hair short of upright,** on their own side, and so can have different
+  fates. 30°, 180° flips after 1.58 s, and 30°, -180° after 0.01 s.
 
 ## The pendulum
 

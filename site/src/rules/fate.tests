@@ -57,6 +57,12 @@ test "a release and its mirror image have the same fate" (release: Release) {
   expect fate_of(release) == fate_of(Release { upper: -release.upper, lower: -release.lower })
 }
 
+test "180° and -180° are each a hair short of upright, on their own side" {
+  (lower, nearby, time) = each((180.0, 179.999999999, "1.58"), (-180.0, -179.999999999, "0.01"))
+  expect fate_at(30.0, lower) is :flips(step) and seconds(step).to_fixed(2) == time
+  expect fate_at(30.0, lower) == fate_at(30.0, nearby)
+}
+
 // The times are from a separate program, which used the textbook's equations and steps of 0.1 ms.
 test "a flip is dated to the step in which it happens" {
   (upper, lower, time) = each(

@@ -103,6 +103,11 @@ test "a stop may keep a little under a ten-thousandth of the top speed, but not 
   expect longer.is_near(6.062, 0.001) and slowest_near(livelier, longer / 2.0) < 0.0001
 }
 
+test "a period goes by the first stop, and so can be a multiple of the one that shows" {
+  (lower, period) = each((77.22, "3.03"), (77.3, "21.22"))
+  expect period_of(Release.from_degrees(99.1, lower))?.to_fixed(2) == period
+}
+
 test "small swings near the slow mode are loops only if they stop at half of their period" {
   // They're too small to break either distance, so the stop alone decides.
   releases = List.filled_by(31, i => Release.from_degrees(1.0, 1.4126 + F64(i) * 0.0001))
