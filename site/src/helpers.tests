@@ -69,6 +69,13 @@ pub const white = TestColor { r: 255, g: 255, b: 255, a: 255 }
 
 pub fn angles(tab: BrowserTab) -> (Text, Text) { (tab.value("Upper arm"), tab.value("Lower arm")) }
 
+// The watched spot, as its link gives it.
+pub fn copied_swing(tab: BrowserTab) -> Text {
+  tab.press("c")
+  (_, some(text)) = (tab.copied() else "").cut('=') else panic("the link has a query")
+  text
+}
+
 pub fn enter_angles(tab: BrowserTab, upper: Str, lower: Str) {
   tab.type("Upper arm", upper)
   tab.type("Lower arm", lower)

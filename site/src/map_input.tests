@@ -1,7 +1,7 @@
 import test_tabs { BrowserTab, css, wait }
 
 import ./crew { Crew }
-import ./helpers { NoCrew, map, open_page }
+import ./helpers { NoCrew, copied_swing, map, open_page }
 import ./rules/link { parse_link }
 import ./rules/spot { Spot }
 
@@ -12,9 +12,7 @@ type Step = nudge | click | arrow_key | wheel | double_click
 
 // The spot that the fifteen come from, as its link gives it.
 fn watched_spot(tab: BrowserTab) -> Spot {
-  tab.press("c")
-  (_, some(text)) = (tab.copied() else "").cut('=') else panic("the link has a query")
-  parse_link(text) else panic("the link leads to a swing")
+  parse_link(copied_swing(tab)) else panic("the link leads to a swing")
 }
 
 // Checks the watched spot against the only other way to get one: coming onto the map afresh.
