@@ -2,6 +2,8 @@ import test_tabs { BrowserTab, TestColor, becomes_true, css, open_blank_tab }
 
 import ./crew { Crew }
 import ./rules/colors { Color }
+import ./rules/link { parse_link }
+import ./rules/spot { Spot }
 import ./rules/tile { Tile }
 
 pub const map = css("#map")
@@ -74,6 +76,10 @@ pub fn copied_swing(tab: BrowserTab) -> Text {
   tab.press("c")
   (_, some(text)) = (tab.copied() else "").cut('=') else panic("the link has a query")
   text
+}
+
+pub fn watched_spot(tab: BrowserTab) -> Spot {
+  parse_link(copied_swing(tab)) else panic("the link leads to a swing")
 }
 
 pub fn enter_angles(tab: BrowserTab, upper: Str, lower: Str) {

@@ -1,19 +1,13 @@
 import test_tabs { BrowserTab, css, wait }
 
 import ./crew { Crew }
-import ./helpers { NoCrew, copied_swing, map, open_page }
-import ./rules/link { parse_link }
+import ./helpers { NoCrew, map, open_page, watched_spot }
 import ./rules/spot { Spot }
 
 with test_tabs
 with Crew = NoCrew {}
 
 type Step = nudge | click | arrow_key | wheel | double_click
-
-// The spot that the fifteen come from, as its link gives it.
-fn watched_spot(tab: BrowserTab) -> Spot {
-  parse_link(copied_swing(tab)) else panic("the link leads to a swing")
-}
 
 // Checks the watched spot against the only other way to get one: coming onto the map afresh.
 fn expect_under_cursor(tab: BrowserTab, x: F64) {

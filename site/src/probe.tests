@@ -1,9 +1,11 @@
-import test_tabs { BrowserTab, wait }
+import test_tabs { BrowserTab, css, wait }
 
 import ./crew { Crew }
 import ./helpers {
   NoCrew, angles, click_at, copied_swing, leave_map, magnification, map, open_page, text_of,
+  watched_spot,
 }
+import ./rules/camera { Span }
 
 with test_tabs
 with Crew = NoCrew {}
@@ -75,4 +77,62 @@ test "zooming out doesn't widen a spot, and a pin keeps its own zoom" {
   press_often(tab, "Replay pin 1", 1)
   expect magnification(tab) == "Zoom ×25" and copied_swing(tab).ends_with("_16000000000")
   expect tab.stored(:unsent, "map-of-every-swing.pins") == pins
+}
+
+type Move = zoom_in | zoom_out | plus_key | wheel | pinch | drag | widen_window
+
+fn make(tab: BrowserTab, move: Move) {
+  wait(6s)  // The notice of a copied link would be in the way.
+  match move {
+    :zoom_in => for _ in 0..2 { tab.click("Zoom in") }
+    :zoom_out => if tab.is_enabled("Zoom out") { tab.click("Zoom out") }
+    :plus_key => tab.press_in(map, "+")
+    :wheel => tab.scroll_by(map, 0.0, -100.0)
+    :pinch => {
+      // The fingers spread too far and come back, which isn't a rest.
+      tab.finger_down(map, 264.0, 200.0, finger: 1)
+      tab.finger_down(map, 304.0, 200.0, finger: 2)
+      for x in [384.0, 344.0] { tab.finger_move(map, x, 200.0, finger: 2) }
+      for finger in 1..=2 { tab.finger_up(finger: finger) }
+    }
+    :drag => {
+      tab.finger_down(map, 300.0, 200.0)
+      tab.finger_move(map, 100.0, 200.0)
+      tab.finger_up()
+    }
+    :widen_window => tab.resize(1400, 456)
+  }
+
+  leave_map(tab)
+  wait(1s)
+}
+
+// A spot that's under the cursor always has the map's own span.
+fn span_of_map(tab: BrowserTab) -> Span {
+  tab.hover(map)
+  span = watched_spot(tab).span
+  leave_map(tab)
+  span
+}
+
+test "however the map moves, the chosen spot has the closest zoom at which it has rested in view" {
+  set_time_limit(180s)
+  first = each(Move.all)
+  tab = open_page()
+  tab.click("Pause")
+  for second in Move.all {
+    // At four times the zoom, this spot is out of sight until a drag or a wider window shows it.
+    tab.resize(800, 456)
+    tab.press_in(map, "0")
+    click_at(tab, 100.0, 20.0)
+    var expected = watched_spot(tab)
+    for move in [first, second] {
+      make(tab, move)
+      if tab.count(css(".ring.chosen")) == 1 {
+        expected.span = min(expected.span, span_of_map(tab))
+      }
+
+      expect watched_spot(tab) == expected
+    }
+  }
 }
