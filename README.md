@@ -6,8 +6,11 @@ the 30-second test, and the hatched lowland hasn't the energy to flip at all.
 
 - **Point** at the map to swing fifteen pendulums from under the cursor. **Click** or tap to choose
   a spot, or type its angles. The pendulums stay there until the cursor moves on or zooms the map,
-  and go back there whenever it's off the map.
-- **Drag** to pan. Scroll, pinch or double-click to zoom, up to 50 million times.
+  and go back there whenever it's off the map. A double click's first click chooses too.
+- **Drag** to pan. Scroll, pinch or double-click to zoom, up to 50 million times. Whenever the map
+  comes to rest with the chosen spot in view, and closer than the spot's own zoom, the spot takes the
+  map's zoom. Its fifteen start again, and its ring, its link, "Find a loop" and a new pin use that
+  zoom. A pin, a known island or a link still gives its own.
 - **Find a loop** moves from an island to a nearby swing that repeats, and so traces one clean figure.
   It repeats for the 30 seconds of the test, and nothing is promised after that.
 - **Pin this swing** keeps its figure in this browser. Click its card or its marker to replay it, or
@@ -79,10 +82,17 @@ that the view needs and the coarsest, and surveys a tile again if it's wanted.
 
 **Fifteen pendulums come from under the cursor.**
 - Proved: a spot has fifteen, which have all taken the same number of steps. The first has the
-  spot's exact angles, and no other's angle differs from those by over a hundredth of the view in
-  which it was chosen. They all differ, unless the map's edge is nearer than that.
+  spot's exact angles, and no other's angle differs from those by over a hundredth of the view at
+  the spot's zoom. They all differ, unless the map's edge is nearer than that.
 - Only tested: turning the cursor into a spot, whether that spot or the chosen one is watched, how
   many steps a frame takes, the words for how close they stay, and the drawing.
+
+**Zooming never changes the chosen angles, or any saved pin, and never widens a spot.** The map is at
+rest once a glide has ended, the last finger or button is up, and the wheel has been still for 0.15 s.
+- Proved: narrowing a spot keeps its angles. One that's in view gets the closer of its own zoom and
+  the map's, and any other is unchanged.
+- Only tested: what's in view, when the map is at rest, that it's then that the chosen spot narrows,
+  that the pins are left alone, and that a search that's under way still gives its answer.
 
 **A pin stores its exact starting angles, and replays the same swing.** Angles are whole billionths
 of a degree, so nothing rounds them.

@@ -8,8 +8,6 @@ import ./probe
 var pointers = gestures.Pointers.new()
 var taps = gestures.Taps.new()
 
-pub var is_dragging = false
-
 pub fn press(event: PointerEvent) {
   if event.button == 0 { @pointers.press(event) }
 }
@@ -17,15 +15,12 @@ pub fn press(event: PointerEvent) {
 pub fn move(event: PointerEvent) {
   // A finger has no cursor, so it chooses by tapping.
   if not event.touch { probe.point_at(event.x, event.y) }
-  if @pointers.move(event) is some(motion) {
-    @is_dragging = true
-    navigation.follow(motion)
-  }
+  if @pointers.move(event) is some(motion) { navigation.drag(motion) }
 }
 
 pub fn lift(event: PointerEvent) {
   is_tap = @pointers.lift(event)
-  if @pointers.count() == 0 { @is_dragging = false }
+  if @pointers.count() == 0 { navigation.let_go() }
   if not is_tap { return }
   viewport = navigation.viewport else return
   if @taps.is_double(event) {
@@ -44,14 +39,19 @@ fn choose_at(x: F64, y: F64) {
 
 pub fn cancel(event: PointerEvent) {
   @pointers.cancel(event)
-  if @pointers.count() == 0 { @is_dragging = false }
+  if @pointers.count() == 0 { navigation.let_go() }
+}
+
+pub fn leave() {
+  probe.stop_pointing()
+  navigation.roll.stop()
 }
 
 pub fn turn_wheel(event: PointerEvent) {
   event.prevent_default()
   probe.point_at(event.x, event.y)
   probe.follow_cursor()
-  navigation.follow(gestures.wheel(event, always_zooms: true))
+  navigation.roll(gestures.wheel(event, always_zooms: true))
 }
 
 // For someone who's using the arrow keys, the middle of the frame is the cursor.

@@ -7,7 +7,6 @@ import ./map_input
 import ./map_picture { paint_map }
 import ./markers { Markers }
 import ./navigation
-import ./probe
 import ./rules/camera { Viewport, narrowest_span, whole_map }
 import ./rules/release { angle_text }
 import ./rules/ruler { marks }
@@ -20,13 +19,13 @@ pub view MapView() {
       role="application"
       tabindex="0"
       aria-label="Map of releases. The arrow keys move it, and plus and minus zoom."
-      class.dragging={map_input.is_dragging}
+      class.dragging={navigation.is_dragging}
       on.mount={await keep_painted(element)}
       on.pointerdown={map_input.press(event)}
       on.pointermove={map_input.move(event)}
       on.pointerup={map_input.lift(event)}
       on.pointercancel={map_input.cancel(event)}
-      on.pointerleave={probe.stop_pointing()}
+      on.pointerleave={map_input.leave()}
       on.wheel={map_input.turn_wheel(event)}
       on.keydown={map_input.press_key(event)}
     ></canvas>

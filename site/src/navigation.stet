@@ -15,6 +15,11 @@ pub live viewport = @frame.map(size => Viewport { camera: @camera, frame: size }
 // Where the camera will be once any glide is over.
 pub live settled = if fly_to.running { @destination } else { @camera }
 
+pub var is_dragging = false
+
+// The view, unless a glide or a gesture is still moving it.
+pub live at_rest = if fly_to.running or roll.running or @is_dragging { none } else { @viewport }
+
 pub fn resize(width: F64, height: F64) {
   if width >= 1.0 and height >= 1.0 { @frame = Frame { width, height } }
 }
@@ -24,6 +29,21 @@ pub fn follow(motion: Motion) {
   fly_to.stop()
   dragged = Viewport { ..before, camera: before.panned(motion.dx, motion.dy) }
   @camera = dragged.zoomed(motion.x, motion.y, motion.scale)
+}
+
+pub fn drag(motion: Motion) {
+  @is_dragging = true
+  follow(motion)
+}
+
+pub fn let_go() { @is_dragging = false }
+
+// A wheel or a trackpad doesn't say when it has stopped, so a short pause counts as that.
+pub action roll(motion: Motion) {
+  restart if running
+
+  follow(motion)
+  await sleep(150ms)
 }
 
 // Glides in or out about a place in the frame.

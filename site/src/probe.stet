@@ -14,6 +14,9 @@ import ./rules/spot { Spot }
 // The spot that was last clicked. It's the one to watch whenever the cursor is off the map.
 pub var chosen = landmarks[0].spot
 
+// How often another spot has been chosen. One that only narrows is still the same choice.
+var choices = 0
+
 // In pixels from the map's top left corner.
 var cursor: (F64, F64)? = none
 
@@ -54,7 +57,7 @@ pub fn stop_pointing() {
 
 // A choice is shown even if the cursor is resting on the map.
 pub fn choose(choice: Spot) {
-  @chosen = choice
+  keep(choice)
   @parked_at = @cursor
   @flock = Flock(choice)
 }
@@ -69,11 +72,12 @@ pub fn go_to(release: Release) {
 pub action close_loop() {
   skip if running
 
-  (start, chosen_before) = (@spot, @chosen)
+  (start, is_from_chosen, choices_before) = (@spot, @spot == @chosen, @choices)
   found = await worker.run(() => find_loop(start)) else find_loop(start)
-  if @chosen != chosen_before { return }
+  if @choices != choices_before { return }
   if found is some(release) {
-    choose(Spot { ..start, release })
+    // The chosen spot may have narrowed meanwhile.
+    choose(Spot { release, span: if is_from_chosen { @chosen.span } else { start.span } })
     navigation.bring_into_view(release)
   } else {
     toasts.show("No loop closes near here. Try deeper inside an island.")
@@ -81,7 +85,10 @@ pub action close_loop() {
 }
 
 // Makes the watched spot the chosen one, and lets its swing go on.
-pub fn keep(watched: Spot) { @chosen = watched }
+pub fn keep(watched: Spot) {
+  if watched != @chosen { @choices += 1 }
+  @chosen = watched
+}
 
 // Goes back to a spot as it was seen, and plays its swing from the start.
 pub fn visit(place: Spot) {
@@ -98,6 +105,12 @@ pub fn replay() {
 pub fn toggle_pause() { @is_paused = not @is_paused }
 
 pub fn toggle_speed() { @is_fast = not @is_fast }
+
+task narrow_chosen {
+  restart on navigation.at_rest, @chosen
+
+  if navigation.at_rest is some(viewport) { @chosen = @chosen.narrowed(viewport) }
+}
 
 task follow_spot {
   restart on @spot

@@ -11,7 +11,7 @@ with test_tabs
 with Crew = NoCrew {}
 
 fn press_often(tab: BrowserTab, button: Str, times: Int) {
-  for _ in 0..times { tab.click(button) }
+  for _ in 0..times { tab.press_in(button, "enter") }
   wait(3s)
 }
 
@@ -25,7 +25,8 @@ fn open_island() -> BrowserTab {
 fn expect_calm_and_pinned_at(tab: BrowserTab, zoom: Str) {
   expect angles(tab) == ("100", "75") and magnification(tab) == zoom
   tab.click("Pin this swing")
-  wait(30s)
+  tab.click("4× speed")
+  wait(8s)
   expect text_of(tab, ".harmony") == "All fifteen together"
   press_often(tab, "Show all", 1)
   press_often(tab, "Replay pin 1", 1)
@@ -33,6 +34,7 @@ fn expect_calm_and_pinned_at(tab: BrowserTab, zoom: Str) {
 }
 
 test "the zoom buttons narrow the chosen spot" {
+  set_time_limit(120s)
   tab = open_island()
   press_often(tab, "Zoom in", 8)
   expect copied_swing(tab) == "100_75_1562500000"
@@ -40,6 +42,7 @@ test "the zoom buttons narrow the chosen spot" {
 }
 
 test "a pinch narrows a spot that was tapped" {
+  set_time_limit(120s)
   tab = open_page()
   tab.finger_down(map, 324.0, 125.0)
   tab.finger_up()
@@ -55,6 +58,8 @@ test "a pinch narrows a spot that was tapped" {
 }
 
 test "the wheel narrows a spot that was clicked, for when the cursor leaves the map" {
+  set_time_limit(120s)
+
   // A test's wheel turns in the middle of the map, so the click is there too.
   tab = open_island()
   click_at(tab, 0.0, 0.0)
@@ -87,7 +92,10 @@ fn make(tab: BrowserTab, move: Move) {
     :zoom_in => for _ in 0..2 { tab.click("Zoom in") }
     :zoom_out => if tab.is_enabled("Zoom out") { tab.click("Zoom out") }
     :plus_key => tab.press_in(map, "+")
-    :wheel => tab.scroll_by(map, 0.0, -100.0)
+    :wheel => {
+      tab.hover(map)
+      tab.scroll_by(map, 0.0, -100.0)
+    }
     :pinch => {
       // The fingers spread too far and come back, which isn't a rest.
       tab.finger_down(map, 264.0, 200.0, finger: 1)
@@ -135,4 +143,65 @@ test "however the map moves, the chosen spot has the closest zoom at which it ha
       expect watched_spot(tab) == expected
     }
   }
+}
+
+test "a spot that narrows has a smaller ring, and its fifteen start again, paused if they were" {
+  tab = open_island()
+  tab.click("Pause")
+  expect text_of(tab, ".clock") == "1.0 s"
+  press_often(tab, "Zoom in", 3)
+  expect text_of(tab, ".clock") == "0.0 s" and tab.bounding_box(css(".ring")).width == 8.0
+  tab.click("Play")
+  press_often(tab, "Zoom out", 1)
+  expect text_of(tab, ".clock") == "3.0 s"
+  tab.press_in(map, "0")
+  expect text_of(tab, ".clock") == "3.0 s"
+}
+
+test "a wheel that goes too far, and comes straight back, narrows the spot only to where it stops" {
+  tab = open_island()
+  for turn in [-100.0, -100.0, -100.0, 100.0] { tab.scroll_by(map, 0.0, turn) }
+  wait(1s)
+  expect tab.bounding_box(css(".ring.chosen")).width == 8.0
+  under_cursor = watched_spot(tab)
+  leave_map(tab)
+  expect watched_spot(tab) == under_cursor and magnification(tab) != "Zoom ×1"
+}
+
+test "a search reaches only as far as the narrowed spot does" {
+  tab = open_island()
+  press_often(tab, "Zoom in", 8)
+  press_often(tab, "Find a loop", 1)
+  expect tab.is_visible("No loop closes near here. Try deeper inside an island.")
+  expect copied_swing(tab) == "100_75_1562500000"
+}
+
+test "a search that's under way still gives its answer, at the zoom that the spot has come to" {
+  tab = open_island()
+  tab.press("l")
+  tab.press_in(map, "+")
+  narrowed = watched_spot(tab)
+  expect angles(tab) == ("100", "75") and narrowed.span < 400_000_000_000
+  tab.press_in(map, "0")
+  wait(1s)
+  expect copied_swing(tab) == "99.101771027_77.207873391_{narrowed.span}"
+}
+
+test "a loop that's found late doesn't replace a closer pin of the same swing" {
+  tab = open_page("/?swing=100_75_4000000000")
+  wait(3s)
+  tab.click("Pin this swing")
+  press_often(tab, "Show all", 1)
+  click_at(tab, 100.0, 75.0)
+  tab.press("l")
+  press_often(tab, "Replay pin 1", 1)
+  expect copied_swing(tab) == "100_75_4000000000"
+}
+
+test "a known island and a link give their own zoom, even from a closer view" {
+  tab = open_page("/?swing=82.392354252_150.827316035_1000000000")
+  wait(3s)
+  expect magnification(tab) == "Zoom ×400" and copied_swing(tab).ends_with("_1000000000")
+  press_often(tab, "Visit Wings", 1)
+  expect magnification(tab) == "Zoom ×25" and copied_swing(tab).ends_with("_16000000000")
 }

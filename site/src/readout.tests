@@ -2,8 +2,8 @@ import test_tabs { BrowserTab, css, wait }
 
 import ./crew { Crew }
 import ./helpers {
-  NoCrew, angles, click_at, enter_angles, hover_at, leave_map, magnification, map, open_page,
-  text_of,
+  NoCrew, angles, click_at, copied_swing, enter_angles, hover_at, leave_map, magnification, map,
+  open_page, text_of,
 }
 
 with test_tabs
@@ -84,20 +84,20 @@ fn chosen_pixel(tab: BrowserTab) -> (F64, F64) {
 }
 
 test "a loop that's found outside the view is brought into it, at the same zoom" {
-  // The spot was chosen on the whole map, so the search reaches far beyond the closer view. The
-  // first loop is above that view, and its mirror image is below.
+  // The search starts on the whole map, so it reaches far beyond the closer view. The first
+  // loop is above that view, and its mirror image is below.
   (start, loop_angles) = each(
     ("100_75", ("99.101771027", "77.207873391")),
     ("-100_-75", ("-99.101742313", "-77.207856055")),
   )
   tab = open_page("/?swing={start}_400000000000")
   wait(1s)
-  for _ in 0..7 { tab.click("Zoom in") }
-  wait(2s)
   tab.click("Find a loop")
+  for _ in 0..7 { tab.click("Zoom in") }
   wait(3s)
   expect angles(tab) == loop_angles and text_of(tab, ".fate p").starts_with("Repeats every 3.03 s")
   expect chosen_pixel(tab) == (224.0, 200.0) and magnification(tab) == "Zoom ×128"
+  expect copied_swing(tab).ends_with("_3125000000")
 }
 
 test "a loop that's found on the way to a pin doesn't stop the map short of the pin's zoom" {

@@ -1,17 +1,34 @@
 // A spot is what's under the cursor: one exact release, and a small circle of others round it.
 import json { Json }
 
-import ./camera { Span }
+import ./camera { Span, Viewport }
 import ./release { Angle, Release, half_turn }
 
 pub const flock_size = 15
 
-// The span is that of the view in which it was chosen, and sets the size of the circle.
+// The span is that of the closest view that it's been seen in, and sets the size of the circle.
 pub data Spot { release: Release, span: Span }
 pub Spot is Json
 
 // The circle's radius.
 pub fn Spot.reach(self) -> Int { @span / 100 }
+
+// What a chosen spot becomes when the map comes to rest at this view.
+pub fn Spot.narrowed(self, viewport: Viewport) -> Spot {
+  claim result.release == @release and result.span <= @span
+  claim if viewport.pixel_of(@release) is none {
+    result == self
+  } else {
+    result.span == min(@span, viewport.camera.whole_span())
+  }
+
+  span = viewport.camera.whole_span()
+  if span < @span and viewport.pixel_of(@release) is not none {
+    Spot { ..self, span }
+  } else {
+    self
+  }
+}
 
 // In hundredths of the reach.
 data Offset { across: Int, upward: Int }
