@@ -2,23 +2,13 @@ import test_tabs { BrowserTab, css, in_row, wait }
 
 import ./crew { Crew }
 import ./helpers {
-  NoCrew, angles, click_at, enter_angles, magnification, open_page, stage_color, text_of, white,
+  NoCrew, angles, click_at, enter_angles, magnification, open_page, pin_at, remove_pin, stage_color, text_of, white,
 }
 import ./rules/release { Release }
 import ./rules/swing { Swing }
 
 with test_tabs
 with Crew = NoCrew {}
-
-fn pin_at(tab: BrowserTab, upper: F64, lower: F64) {
-  click_at(tab, upper, lower)
-  tab.click("Pin this swing")
-}
-
-fn remove_pin(tab: BrowserTab, number: Int) {
-  tab.click("Open pin {number}")
-  tab.click("Remove pin")
-}
 
 // Opens the page in a browser that holds one pin from an earlier visit.
 fn open_with_saved_pin(name: Str, upper: Int, lower: Int) -> BrowserTab {

@@ -52,6 +52,16 @@ pub fn click_at(tab: BrowserTab, upper: F64, lower: F64) {
   tab.pointer_up()
 }
 
+pub fn pin_at(tab: BrowserTab, upper: F64, lower: F64) {
+  click_at(tab, upper, lower)
+  tab.click("Pin this swing")
+}
+
+pub fn remove_pin(tab: BrowserTab, number: Int) {
+  tab.click("Open pin {number}")
+  tab.click("Remove pin")
+}
+
 pub fn leave_map(tab: BrowserTab) { tab.hover(css("h1")) }
 
 pub fn text_of(tab: BrowserTab, selector: Str) -> Text { tab.texts(css(selector)).join(" | ") }
