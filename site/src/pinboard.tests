@@ -2,7 +2,7 @@ import json
 import test_tabs { BrowserTab, TabStorageArea, css }
 
 import ./crew { Crew }
-import ./helpers { NoCrew, angles, open_page, pin_at, text_of }
+import ./helpers { NoCrew, angles, open_page, pin_at, remove_pin, text_of }
 
 with test_tabs
 with Crew = NoCrew {}
@@ -68,4 +68,45 @@ test "with nothing saved, or nothing damaged, it says nothing" {
   expect notices(open_page()) == ""
   tab = open_with(areas[each(0..2)], board_text([pin_text(1, "Heron", 100, 75)], 1))
   expect notices(tab) == "" and text_of(tab, ".pin") == "1"
+}
+
+type Damage = off_map | no_span | quoted_number | not_a_pin | same_number | same_swing | lost_quote
+
+// A pin that can't be read if it comes after pin 1, at 10°, 10°.
+fn damaged_text(damage: Damage) -> Text {
+  sound = pin_text(7, "Swift", 70, 70)
+  match damage {
+    :off_map => pin_text(7, "Swift", 70, -181)
+    :no_span => sound.replace("span", "spun")
+    :quoted_number => sound.replace(":7,", `:"7",`)
+    :not_a_pin => `["Swift"]`
+    :same_number => pin_text(1, "Swift", 70, 70)
+    :same_swing => pin_text(7, "Swift", 10, 10)
+    :lost_quote => sound.replace(`Swift"`, "Swift")
+  }
+}
+
+test "whatever the damage, and wherever it is, the sound pins show and the rest are counted and kept" {
+  set_time_limit(120s)
+  damage = each(Damage.all)
+  for area in areas {
+    for places in [[1, 1], [1, 4], [3, 3]] {
+      var texts = List.filled_by(3, i => pin_text(i + 1, "Pin {i + 1}", 10 * i + 10, 10))
+      for place in places { texts.insert(place, damaged_text(damage)) }
+      tab = open_with(area, board_text(texts, 8))
+      expect text_of(tab, ".pins b") == "Pin 3 | Pin 2 | Pin 1"
+      expect notices(tab).ends_with("2 saved pins couldn't be read.")
+      tab.click("Pin this swing")
+      remove_pin(tab, 1)
+      tab.reload()
+      expect text_of(tab, ".pin") == "2 | 3 | 9"
+        and text_of(tab, ".pins b") == "Loop | Pin 3 | Pin 2"
+      expect is_in_browser(tab, damaged_text(damage))
+      for used in areas {
+        for name in tab.stored_keys(used) { tab.store(used, name, none) }
+      }
+
+      tab.close()
+    }
+  }
 }
