@@ -109,6 +109,17 @@ of a degree, so nothing rounds them.
 - Builds that saved pins in `:local` don't share them with this one after its first change. A
   rollback shows the pins from before that, and hides the later ones until it's undone.
 
+**Every saved pin that can be read is shown, and none is lost without a word.** Pins are read one at
+a time, and a later one with the number or the swing of one that's shown counts as unreadable. The
+page says how many couldn't be read, or that none could. If the text is cut off or isn't JSON, its
+whole pins still show, and the page says that more may be missing. It says so at each opening until
+the pins are next changed. The damaged text then stays in the browser, in `:local` if an older build
+saved it, and otherwise under `map-of-every-swing.pins.unread`, `.unread.2` and so on.
+- Proved: of the pins that were read, each is on the board with its number, name and spot, unless an
+  earlier one that's there has its number or its swing, and the board has no others.
+- Only tested: finding the pins in the text, the count, showing the notice, and keeping the text.
+- A damaged pin's number isn't used again, unless the saved count of numbers is lost too.
+
 **Whatever is called a loop repeats for the whole test.** A loop doesn't flip in the test, and brings
 both arms to a stop together, to within a ten-thousandth of their top speed until then. Its period is
 twice the time to its first stop, which comes in the first 15 seconds. In its own replay, its tip is

@@ -2,7 +2,8 @@ import test_tabs { BrowserTab, css, in_row, wait }
 
 import ./crew { Crew }
 import ./helpers {
-  NoCrew, angles, click_at, enter_angles, magnification, open_page, pin_at, remove_pin, stage_color, text_of, white,
+  NoCrew, angles, click_at, enter_angles, magnification, open_page, pin_at, remove_pin, stage_color,
+  text_of, white,
 }
 import ./rules/release { Release }
 import ./rules/swing { Swing }

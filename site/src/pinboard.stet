@@ -5,32 +5,71 @@ import widgets/toasts
 import ./probe
 import ./rules/camera { Viewport }
 import ./rules/pins { Board, Pin }
-import ./rules/wording { kind_name }
+import ./rules/salvage { Salvage, salvage, undamaged_board }
+import ./rules/wording { damage_notice, kind_name }
+
+const storage_key = "map-of-every-swing.pins"
+
+fn as_it_is(text: Str) -> Text? { text }
 
 // Unlike `:local`, the area `:unsent` outlasts a browser that's killed. Pins that an older build
 // left in `:local` stand in until the first change, which takes them along.
-live from_older_build = storage.slot("map-of-every-swing.pins", Board())
-live saved = storage.slot("map-of-every-swing.pins", @from_older_build.value, area: :unsent)
+live older_text = storage.slot(storage_key, "", from_text: as_it_is)
 
-pub live pins = @saved.value.pins
+live newer_text = storage.slot(
+  storage_key,
+  "",
+  from_text: as_it_is,
+  area: :unsent,
+  on.outside_change: report_damage(),
+)
+
+live readable = (@newer_text.found else @older_text.found).map(text => salvage(text))
+  else Salvage {}
+
+// This slot refuses damaged text, and so sets it aside under a key of its own when it next saves.
+live saved = storage.slot(storage_key, @readable.board, from_text: undamaged_board, area: :unsent)
+
+// Until then, the pins that can be read stand in, unless the slot holds a change that wasn't saved.
+live salvaged = if @saved.is_unreadable and not @saved.has_failed { @readable.board } else { none }
+live board = @salvaged else @saved.value
+
+pub live pins = @board.pins
 
 // The pin whose swing is being watched.
-pub live playing = @saved.value.pin_at(probe.spot.release)
+pub live playing = @board.pin_at(probe.spot.release)
+
+task check_on_opening { report_damage() }
+
+fn report_damage() {
+  if damage_notice(@readable) is some(text) { toasts.show(text, kind: :warning, duration: 0s) }
+}
+
+fn change<R: Owned>(make_change: pure fn(edit Board) -> R) -> R {
+  // A tab that was asleep may not have heard of some damage yet.
+  @newer_text.read_again()
+  @saved.read_again()
+  stand_in = @salvaged
+  @saved.change(latest => {
+    if stand_in is some(whole) { latest = whole }
+    make_change(edit latest)
+  })
+}
 
 pub fn pin_watched_spot() {
   (spot, name) = (probe.spot, kind_name(probe.fate, probe.period))
-  @saved.change(board => board.add(spot, name))
+  change(latest => latest.add(spot, name))
   probe.keep(spot)
 }
 
-pub fn rename(number: Int, name: Str) { @saved.change(board => board.rename(number, name)) }
+pub fn rename(number: Int, name: Str) { change(latest => latest.rename(number, name)) }
 
 pub action remove(pin: Pin) {
   overlap if running
 
-  @saved.change(board => board.remove(pin.number))
+  change(latest => latest.remove(pin.number))
   if await toasts.show_with_button("Pin {pin.number} removed", "Undo") {
-    @saved.change(board => board.restore(pin))
+    change(latest => latest.restore(pin))
   }
 }
 

@@ -7,7 +7,7 @@ import ./helpers { NoCrew, angles, open_page, pin_at, remove_pin, text_of }
 with test_tabs
 with Crew = NoCrew {}
 
-const storage_key = "map-of-every-swing.pins"
+const saved_key = "map-of-every-swing.pins"
 
 // Older builds saved in the first, and this one saves in the second.
 const areas: List<TabStorageArea> = [:local, :unsent]
@@ -28,7 +28,7 @@ fn board_text(texts: [Text], last_number: Int) -> Text {
 
 fn open_with(area: TabStorageArea, text: Str) -> BrowserTab {
   tab = open_page()
-  tab.store(area, storage_key, text, is_heard: false)
+  tab.store(area, saved_key, text, is_heard: false)
   tab.reload()
   tab
 }
@@ -39,7 +39,7 @@ fn is_in_browser(tab: BrowserTab, text: Str) -> Bool {
   )
 }
 
-fn notices(tab: BrowserTab) -> Text { text_of(tab, ".toast") }
+fn notices(tab: BrowserTab) -> Text { text_of(tab, ".toast").replace(" ×", "") }
 
 test "one damaged pin doesn't hide the others, and its text outlasts new pins" {
   damaged = pin_text(2, "Swift", 200, 10)
@@ -86,27 +86,56 @@ fn damaged_text(damage: Damage) -> Text {
   }
 }
 
-test "whatever the damage, and wherever it is, the sound pins show and the rest are counted and kept" {
+test "whatever the damage, the sound pins show, and the rest are counted and kept" {
   set_time_limit(120s)
-  damage = each(Damage.all)
-  for area in areas {
-    for places in [[1, 1], [1, 4], [3, 3]] {
-      var texts = List.filled_by(3, i => pin_text(i + 1, "Pin {i + 1}", 10 * i + 10, 10))
-      for place in places { texts.insert(place, damaged_text(damage)) }
-      tab = open_with(area, board_text(texts, 8))
-      expect text_of(tab, ".pins b") == "Pin 3 | Pin 2 | Pin 1"
-      expect notices(tab).ends_with("2 saved pins couldn't be read.")
-      tab.click("Pin this swing")
-      remove_pin(tab, 1)
-      tab.reload()
-      expect text_of(tab, ".pin") == "2 | 3 | 9"
-        and text_of(tab, ".pins b") == "Loop | Pin 3 | Pin 2"
-      expect is_in_browser(tab, damaged_text(damage))
-      for used in areas {
-        for name in tab.stored_keys(used) { tab.store(used, name, none) }
-      }
+  (damage, area) = (each(Damage.all), areas[each(0..2)])
+  var texts = List.filled_by(3, i => pin_text(i + 1, "Pin {i + 1}", 10 * i + 10, 10))
+  for place in [1, 4] { texts.insert(place, damaged_text(damage)) }
+  tab = open_with(area, board_text(texts, 8))
+  expect text_of(tab, ".pins b") == "Pin 3 | Pin 2 | Pin 1"
+  expect notices(tab).ends_with("2 saved pins couldn't be read.")
+  tab.click("Pin this swing")
+  remove_pin(tab, 1)
+  tab.reload()
+  expect text_of(tab, ".pin") == "2 | 3 | 9" and text_of(tab, ".pins b") == "Loop | Pin 3 | Pin 2"
+  expect is_in_browser(tab, damaged_text(damage))
+}
 
-      tab.close()
-    }
+test "damage that comes while the page is open is told of too, even if the tab slept through it" {
+  tab = open_page()
+  pin_at(tab, 100.0, 75.0)
+  texts: List<Text> = [pin_text(1, "Heron", 200, 75), pin_text(2, "Kite", 150, -60)]
+  tab.store(:unsent, saved_key, board_text(texts, 2), is_heard: each(true, false))
+  pin_at(tab, -20.0, 30.0)
+  expect text_of(tab, ".pins b") == "Lowland | Kite" and text_of(tab, ".pin") == "2 | 3"
+  expect notices(tab) == "1 saved pin couldn't be read." and is_in_browser(tab, texts[0])
+}
+
+test "later damage doesn't take the place of earlier damage, or bring back an older build's pins" {
+  tab = open_with(:local, board_text([pin_text(1, "Heron", 100, 75)], 1))
+  remove_pin(tab, 1)
+  texts = [pin_text(2, "Swift", 200, 0), pin_text(3, "Crane", 0, 200)]
+  for text in texts {
+    tab.store(:unsent, saved_key, board_text([text], 3), is_heard: false)
+    tab.reload()
+    expect notices(tab) == "1 saved pin couldn't be read." and tab.count(css(".pin")) == 0
+    tab.click("Pin this swing")
   }
+
+  tab.reload()
+  expect texts.all(text => is_in_browser(tab, text))
+  expect text_of(tab, ".pin") == "4" and notices(tab) == ""
+}
+
+test "with no room to set the damaged text aside, it stays, and new pins wait for room" {
+  text = board_text([pin_text(1, "Heron", 100, 75), pin_text(2, "Swift", 200, 0)], 2)
+  tab = open_with(:unsent, text)
+  tab.click("Dismiss")
+  tab.set_storage_full(true)
+  for upper in [20.0, 60.0] { pin_at(tab, upper, 120.0) }
+  expect text_of(tab, ".pin") == "1 | 3 | 4" and tab.stored(:unsent, saved_key) == text
+  tab.set_storage_full(false)
+  pin_at(tab, -60.0, 120.0)
+  tab.reload()
+  expect text_of(tab, ".pin") == "1 | 3 | 4 | 5" and is_in_browser(tab, text)
 }

@@ -16,7 +16,7 @@ pub type Board { pub readonly pins: List<Pin> = [], last_number: Int = 0 }
   }
   claim every method { @last_number >= old @last_number }
 
-  // The order isn't asked of a saved board, since refusing one would lose all of its pins.
+  // The order isn't asked of a saved board, whose pins are shown as they come.
   claim every method {
     if is_in_order(old @pins) { is_in_order(@pins) }
   }
@@ -34,6 +34,30 @@ spec fn is_in_order(pins: [Pin]) -> Bool {
 }
 
 pub fn Board.new() -> Board { Board {} }
+
+// Takes the pins in turn, and leaves out any that has the number or the release of one that's in.
+pub fn Board.of(found: [Pin], last_number: Int) -> Board {
+  claim every pin in result.pins { found.has(pin) }
+  claim every i, pin in found {
+    result.pins.has(pin)
+      or any earlier in found[..i] { result.pins.has(earlier) and not are_distinct(earlier, pin) }
+  }
+
+  claim result.last_number >= last_number
+
+  var pins = List<Pin>(), highest = last_number
+  for at, pin in found {
+    invariant every i in 0..at {
+      pins.has(found[i])
+        or any earlier in found[..i] { pins.has(earlier) and not are_distinct(earlier, found[i]) }
+    }
+
+    highest = max(highest, pin.number)
+    if pins.all(kept => are_distinct(kept, pin)) { pins.push(pin) }
+  }
+
+  Board { pins, last_number: highest }
+}
 
 pub fn Board.pin_at(self, release: Release) -> Pin? {
   claim if result is some(found) {

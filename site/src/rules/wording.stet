@@ -1,5 +1,6 @@
 // How the page puts a swing's outcome into words.
 import ./fate { Fate, seconds, test_seconds }
+import ./salvage { Salvage }
 
 pub fn headline(fate: Fate) -> Text {
   match fate {
@@ -36,6 +37,23 @@ pub table kind_name(fate: Fate, period: F64?) -> Literal {
   :too_low  | _       => "Lowland"
   :outlasts | _       => "Island"
   :flips(_) | _       => "Tumble"
+}
+
+// There's none if nothing was damaged.
+pub fn damage_notice(found: Salvage) -> Text? {
+  claim (result is none) == (found.unread == 0 and not found.is_broken)
+
+  unread = "{found.unread.with_noun("saved pin", "saved pins")} couldn't be read."
+  if not found.is_broken {
+    return if found.unread == 0 { none } else { unread }
+  }
+
+  if found.board.pins.is_empty() { return "The saved pins couldn't be read." }
+  if found.unread == 0 {
+    "The saved pins are damaged, so some may be missing."
+  } else {
+    "At least {unread}"
+  }
 }
 
 expect headline(:flips(259)) == "Flips after 2.16 s"
