@@ -66,6 +66,8 @@ pub fn leave_map(tab: BrowserTab) { tab.hover(css("h1")) }
 
 pub fn text_of(tab: BrowserTab, selector: Str) -> Text { tab.texts(css(selector)).join(" | ") }
 
+pub fn notices(tab: BrowserTab) -> Text { text_of(tab, ".toast").replace(" ×", "") }
+
 // The stage's color at a place that's given in meters from the pivot.
 pub fn stage_color(tab: BrowserTab, right: F64, down: F64) -> TestColor {
   box = tab.bounding_box(css("#stage"))

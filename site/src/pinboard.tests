@@ -2,7 +2,7 @@ import json
 import test_tabs { BrowserTab, TabStorageArea, css }
 
 import ./crew { Crew }
-import ./helpers { NoCrew, angles, open_page, pin_at, remove_pin, text_of }
+import ./helpers { NoCrew, angles, notices, open_page, pin_at, remove_pin, text_of }
 
 with test_tabs
 with Crew = NoCrew {}
@@ -38,8 +38,6 @@ fn is_in_browser(tab: BrowserTab, text: Str) -> Bool {
     area => tab.stored_keys(area).any(name => (tab.stored(area, name) else "").contains(text))
   )
 }
-
-fn notices(tab: BrowserTab) -> Text { text_of(tab, ".toast").replace(" ×", "") }
 
 test "one damaged pin doesn't hide the others, and its text outlasts new pins" {
   damaged = pin_text(2, "Swift", 200, 10)
@@ -138,4 +136,20 @@ test "with no room to set the damaged text aside, it stays, and new pins wait fo
   pin_at(tab, -60.0, 120.0)
   tab.reload()
   expect text_of(tab, ".pin") == "1 | 3 | 4 | 5" and is_in_browser(tab, text)
+}
+
+fn remove_heron(tab: BrowserTab, name: Str = "Heron") {
+  pin_at(tab, 100.0, 75.0)
+  tab.click("Open pin 1")
+  tab.type("Name", name)
+  tab.click("Remove pin")
+}
+
+test "if a swing has been pinned again, Undo says why it can't put the old pin back" {
+  tab = open_page()
+  remove_heron(tab)
+  tab.click("Pin this swing")
+  tab.click("Undo")
+  expect text_of(tab, ".pins b") == "Island" and text_of(tab, ".pin") == "2"
+  expect notices(tab) == `"Heron" wasn't put back, since that swing is now pin 2.`
 }
