@@ -153,3 +153,33 @@ test "if a swing has been pinned again, Undo says why it can't put the old pin b
   expect text_of(tab, ".pins b") == "Island" and text_of(tab, ".pin") == "2"
   expect notices(tab) == `"Heron" wasn't put back, since that swing is now pin 2.`
 }
+
+type Meanwhile =
+  | nothing
+  | other_swing
+  | same_swing
+  | same_swing_and_removed
+  | board_erased
+  | number_reused
+
+test "whatever another tab does meanwhile, Undo puts the pin back or gives its name" {
+  set_time_limit(120s)
+  meanwhile = each(Meanwhile.all)
+  (tab, other) = (open_page(), open_page())
+  remove_heron(tab)
+  if meanwhile is :board_erased | :number_reused { other.store(:unsent, saved_key, none) }
+  match meanwhile {
+    :other_swing | :number_reused => pin_at(other, 150.0, -60.0)
+    :same_swing | :same_swing_and_removed => pin_at(other, 100.0, 75.0)
+    :nothing | :board_erased => {}
+  }
+
+  if meanwhile is :same_swing_and_removed { remove_pin(other, 2) }
+  before = tab.stored(:unsent, saved_key)
+  tab.click("Undo")
+  if tab.texts(css(".pins b")).has("Heron") {
+    expect notices(tab) == ""
+  } else {
+    expect notices(tab).contains("Heron") and tab.stored(:unsent, saved_key) == before
+  }
+}
