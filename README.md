@@ -103,6 +103,8 @@ of a degree, so nothing rounds them.
 - Proved: adding, renaming, removing or restoring one pin changes no other, adds no other, and
   leaves the rest in their order. Pins that are in the order of their numbers stay so, and then
   undoing a removal at once gives back the very same pins.
+- Proved: an Undo either puts the pin back, or changes nothing and gives a pin that now has its swing
+  or its number. That the page then says so, with the old name, is only tested.
 - Only tested: the browser's storage, a whole board's JSON, links, the figures, and the buttons that
   lead to all of this. So are that the step's arithmetic stays as it was when a pin was saved, that a
   pin outlasts a browser that's killed, and that an older build's pins are kept.

@@ -6,7 +6,7 @@ import ./probe
 import ./rules/camera { Viewport }
 import ./rules/pins { Board, Pin }
 import ./rules/salvage { Salvage, salvage, undamaged_board }
-import ./rules/wording { damage_notice, kind_name }
+import ./rules/wording { damage_notice, kind_name, undo_refusal }
 
 const storage_key = "map-of-every-swing.pins"
 
@@ -68,8 +68,9 @@ pub action remove(pin: Pin) {
   overlap if running
 
   change(latest => latest.remove(pin.number))
-  if await toasts.show_with_button("Pin {pin.number} removed", "Undo") {
-    change(latest => latest.restore(pin))
+  if not await toasts.show_with_button("Pin {pin.number} removed", "Undo") { return }
+  if change(latest => latest.restore(pin)) is some(rival) {
+    toasts.show(undo_refusal(pin, rival), kind: :warning, duration: 0s)
   }
 }
 

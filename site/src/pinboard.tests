@@ -146,12 +146,13 @@ fn remove_heron(tab: BrowserTab, name: Str = "Heron") {
 }
 
 test "if a swing has been pinned again, Undo says why it can't put the old pin back" {
+  (name, called) = each(("Heron", `"Heron"`), ("", "Pin 1"))
   tab = open_page()
-  remove_heron(tab)
+  remove_heron(tab, name: name)
   tab.click("Pin this swing")
   tab.click("Undo")
   expect text_of(tab, ".pins b") == "Island" and text_of(tab, ".pin") == "2"
-  expect notices(tab) == `"Heron" wasn't put back, since that swing is now pin 2.`
+  expect notices(tab) == "{called} wasn't put back, since that swing is now pin 2."
 }
 
 type Meanwhile =
@@ -181,5 +182,6 @@ test "whatever another tab does meanwhile, Undo puts the pin back or gives its n
     expect notices(tab) == ""
   } else {
     expect notices(tab).contains("Heron") and tab.stored(:unsent, saved_key) == before
+    expect notices(tab).contains("another swing") == (meanwhile is :number_reused)
   }
 }

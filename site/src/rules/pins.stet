@@ -104,8 +104,14 @@ pub fn Board.remove(edit self, number: Int) {
   _ = @pins.remove(at)
 }
 
-// Puts a pin that was removed back in its place, unless its release has been pinned again since.
-pub fn Board.restore(edit self, removed: Pin) {
+// Puts a pin that was removed back in its place, or else returns the pin that's in its way.
+pub fn Board.restore(edit self, removed: Pin) -> Pin? {
+  claim if result is some(rival) {
+    @pins.has(rival) and not are_distinct(rival, removed) and identical(self, old self)
+  } else {
+    @pins.has(removed)
+  }
+
   claim every pin in old @pins { @pins.has(pin) }
   claim if every pin in old @pins { are_distinct(pin, removed) } { @pins.has(removed) }
 
@@ -116,9 +122,11 @@ pub fn Board.restore(edit self, removed: Pin) {
     identical(self, old self)
   }
 
-  if not @pins.all(pin => are_distinct(pin, removed)) { return }
+  if @pin_at(removed.spot.release) is some(rival) { return rival }
+  if @pins.first_where(pin => pin.number == removed.number) is some(rival) { return rival }
   @last_number = max(@last_number, removed.number)
   @pins.insert(@pins.find_where(pin => pin.number > removed.number) else @pins.size, removed)
+  none
 }
 
 // Undoing a removal gives back the very same pins, in the same order.
@@ -128,7 +136,7 @@ pub fn is_undone_exactly(board: Board, at: Int) -> Bool {
 
   var edited = copy board
   edited.remove(board.pins[at].number)
-  edited.restore(board.pins[at])
+  _ = edited.restore(board.pins[at])
   edited.pins == board.pins
 }
 

@@ -19,8 +19,8 @@ test "a removed pin goes back in its place, and its number isn't given away mean
   last = copy board.pins[2]
   board.remove(3)
   board.add(spot_at(9), "Island")
-  board.restore(last)
-  board.restore(last)
+  expect board.restore(last) is none
+  expect board.restore(last) == last
   expect numbers(board) == [1, 2, 3, 4] and board.pins[2] == last
 }
 

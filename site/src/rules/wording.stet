@@ -1,5 +1,6 @@
 // How the page puts a swing's outcome into words.
 import ./fate { Fate, seconds, test_seconds }
+import ./pins { Pin }
 import ./salvage { Salvage }
 
 pub fn headline(fate: Fate) -> Text {
@@ -54,6 +55,13 @@ pub fn damage_notice(found: Salvage) -> Text? {
   } else {
     "At least {unread}"
   }
+}
+
+// Why a removal couldn't be undone. Only a board that was started afresh uses a number again.
+pub fn undo_refusal(removed: Pin, rival: Pin) -> Text {
+  name = if removed.name.is_blank() { "Pin {removed.number}" } else { "\"{removed.name}\"" }
+  swing = if rival.spot.release == removed.spot.release { "that" } else { "another" }
+  "{name} wasn't put back, since {swing} swing is now pin {rival.number}."
 }
 
 expect headline(:flips(259)) == "Flips after 2.16 s"
