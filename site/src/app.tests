@@ -1,6 +1,6 @@
-import test_tabs { css, open_blank_tab, wait }
+import test_tabs { BrowserTab, css, open_blank_tab, wait }
 
-import ./helpers { NoCrew, angles, open_page }
+import ./helpers { NoCrew, angles, map, open_page, text_of }
 
 with test_tabs
 
@@ -15,6 +15,27 @@ test "on a phone, the map and the pendulums fit the first screen" with Crew = No
 
   tab.tap("Visit Moth")
   expect angles(tab).0 == "54.351669937" and tab.bounding_box(css("#stage")).y > -1.0
+}
+
+fn expect_room_for_map(tab: BrowserTab) {
+  box = tab.bounding_box(map)
+  expect box.width >= 200.0 and box.height >= 100.0
+  expect not tab.overflows_horizontally(css("html, .panel"))
+}
+
+test "in a tiny window, a spot can be chosen and pinned, and the pin opened" with Crew = NoCrew {} {
+  (width, height) = each((320, 180), (320, 256), (480, 270))
+  tab = open_page()
+  tab.resize(width, height)
+  expect_room_for_map(tab)
+  tab.click(map)
+  tab.click("Pin this swing")
+  tab.click("Open pin 1")
+  expect text_of(tab, "dialog p") == "Released at 0°, 0° | Too little energy to flip."
+  tab.click("Remove pin")
+  tab.click("Undo")
+  expect text_of(tab, ".pin") == "1"
+  expect_room_for_map(tab)
 }
 
 test "every canvas has the screen's own pixels, through any changes of size and density"
