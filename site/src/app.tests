@@ -38,6 +38,51 @@ test "in a tiny window, a spot can be chosen and pinned, and the pin opened" wit
   expect_room_for_map(tab)
 }
 
+// A pointer has to be able to reach it, and all of it has to be in the window then.
+fn expect_in_reach(tab: BrowserTab, control: Str, width: Int, height: Int) {
+  tab.hover(control)
+  box = tab.bounding_box(control)
+  expect box.x > -1.0 and box.x + box.width < F64(width) + 1.0
+  expect box.y > -1.0 and box.y + box.height < F64(height) + 1.0
+}
+
+// These are on both sides of each size at which the layout changes.
+test "any window from 320 by 180 up has room for the map and its buttons" with Crew = NoCrew {} {
+  set_time_limit(180s)
+  width = each(320, 400, 567, 568, 720, 721, 1280)
+  tab = open_page()
+  tab.click("Pause")
+  for height in [180, 240, 319, 320, 321, 400, 401, 568, 720] {
+    tab.resize(width, height)
+    expect_room_for_map(tab)
+    frame = tab.bounding_box(map)
+    for button in tab.bounding_boxes(css(".zoom button")) {
+      expect button.y >= frame.y and not button.overlaps(tab.bounding_box(css(".magnification")))
+    }
+  }
+}
+
+test "every control can be reached in the smallest window of each layout" with Crew = NoCrew {} {
+  set_time_limit(180s)
+  (width, height) = each((320, 180), (320, 320), (568, 180), (568, 320), (721, 180))
+  tab = open_page()
+  tab.click("Pin this swing")
+  tab.resize(width, height)
+  for (opener, controls) in [
+    ("Pause", "Zoom in,Zoom out,Show all,Play,Replay,4× speed,Upper arm,Lower arm,Copy a link"),
+    ("Known islands", "Find a loop,Pinned,Visit Wings,Visit Moth"),
+    ("How it works", "Close"),
+    ("Close", "Your figures (1)"),
+    ("Your figures (1)", "Replay pin 1"),
+    ("Open pin 1", "Name,Close,Save as SVG"),
+    ("Remove pin", "Undo,Dismiss"),
+  ] {
+    tab.click(opener)
+    for control in controls.split(',') { expect_in_reach(tab, control, width, height) }
+    expect not tab.overflows_horizontally(css("html, dialog"))
+  }
+}
+
 test "every canvas has the screen's own pixels, through any changes of size and density"
     with Crew = NoCrew {} {
   // Nothing is moving, so there's no other reason to paint.
