@@ -36,6 +36,10 @@ It's written in Stet, whose pages are experimental. It has been tried only in Ch
 - **180° and -180° each mean a hair short of upright,** on their own side, and so can have different
   fates. 30°, 180° flips after 1.58 s, and 30°, -180° after 0.01 s.
 
+The page fits any window from 320 by 180 pixels up, with a map of at least 200 by 100, every control
+in reach and no sideways scrolling. That's tested at a range of sizes. Where the panel won't fit beside
+the map it goes below, and under 240 pixels high the line beneath the title is left out.
+
 ## The pendulum
 
 It has two one-meter arms, equal weights and no friction, and is let go from rest. It's simulated

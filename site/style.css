@@ -53,13 +53,23 @@ html, body { background: var(--night) }
 /* Notices go over the map, where they don't cover any buttons. */
 .toasts { --toasts-inset: auto auto 88px 32px }
 
-/* On a phone, the map and the pendulums share the first screen, and the rest is scrolled to. */
-@media (max-width: 720px) and (orientation: portrait) {
-  .explorer { grid-template: "header" auto "chart" min(100vw + 3rem, 54svh) "panel" auto / minmax(0, 1fr); height: auto }
+/* On a phone, the map and the pendulums share the first screen, and the rest is scrolled to. Any window
+   that's too small for the panel beside a map scrolls too. The map never fills it, since it takes the wheel. */
+@media (max-width: 720px) and (orientation: portrait), (width < 35.5rem), (height < 15rem) {
+  .explorer {
+    grid-template: "header" auto "chart" max(11.5rem, min(100vw + 3rem, 54svh)) "panel" auto / minmax(0, 1fr);
+    height: auto;
+  }
+
   .explorer > header, .panel { border-left: 0 }
   .explorer > header { padding: 4px 4px 8px 14px }
   .explorer h1 { font-size: 1.25rem }
   .explorer > header > p { padding-right: 10px; font-size: 12px; line-height: 1.3 }
   .panel { padding: 10px 14px 24px; overflow: visible }
   .toasts { --toasts-inset: auto 12px 12px 12px }
+}
+
+/* This leaves the first screen to the map. The guide says it all too. */
+@media (height < 15rem) {
+  .explorer > header > p { display: none }
 }

@@ -52,7 +52,7 @@ test "any window from 320 by 180 up has room for the map and its buttons" with C
   width = each(320, 400, 567, 568, 720, 721, 1280)
   tab = open_page()
   tab.click("Pause")
-  for height in [180, 240, 319, 320, 321, 400, 401, 568, 720] {
+  for height in [180, 239, 240, 290, 320, 321, 400, 401, 500, 568, 720] {
     tab.resize(width, height)
     expect_room_for_map(tab)
     frame = tab.bounding_box(map)
@@ -64,7 +64,7 @@ test "any window from 320 by 180 up has room for the map and its buttons" with C
 
 test "every control can be reached in the smallest window of each layout" with Crew = NoCrew {} {
   set_time_limit(180s)
-  (width, height) = each((320, 180), (320, 320), (568, 180), (568, 320), (721, 180))
+  (width, height) = each((320, 180), (320, 320), (568, 240), (721, 180), (721, 240))
   tab = open_page()
   tab.click("Pin this swing")
   tab.resize(width, height)

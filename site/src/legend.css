@@ -14,7 +14,7 @@
   white-space: nowrap;
 }
 
-li { display: flex; align-items: center; gap: 8px; margin: 0 }
+li { display: flex; flex-wrap: wrap; align-items: center; justify-content: center; gap: 0 8px; margin: 0 }
 
 .swatch { flex: none; width: var(--swatch, 14px); height: var(--swatch, 14px); border-radius: 3px }
 

@@ -1,4 +1,4 @@
-.map { --ruler: 18px; --veil: rgb(7 10 20 / 0.8); position: relative; overflow: hidden; min-height: 0 }
+.map { --ruler: 18px; --veil: rgb(7 10 20 / 0.8); position: relative; overflow: hidden; min-height: 0; container-type: size }
 
 canvas {
   position: absolute;
@@ -44,5 +44,7 @@ canvas.dragging { cursor: grabbing }
 .zoom { position: absolute; right: 2px; bottom: 38px }
 
 @media (max-width: 720px) {
-  .zoom > :global(*) { flex-direction: column }
+  @container (min-height: 13rem) {
+    .zoom > :global(*) { flex-direction: column }
+  }
 }

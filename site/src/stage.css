@@ -2,6 +2,7 @@
   position: relative;
   flex: none;
   height: var(--stage-height);
+  max-height: 90svh;
   border: 1px solid var(--line);
   border-radius: 12px;
   background: var(--night);

@@ -60,10 +60,10 @@ CountingCrew is Crew {
   }
 }
 
-// The map's box is about 160 by 74 pixels, and nothing glides, so a view needs only some 40 tiles.
+// The map's box is about 132 by 74 pixels, and nothing glides, so a view needs only some 35 tiles.
 fn open_small_map() -> BrowserTab {
   tab = open_blank_tab()
-  tab.resize(512, 140)
+  tab.resize(132, 180)
   tab.set_frame_rate(10)
   tab.set_reduced_motion(true)
   tab.visit("/")
@@ -71,7 +71,7 @@ fn open_small_map() -> BrowserTab {
 }
 
 // Lets the view be finished, and gives each level and count that shows along its middle.
-fn finished_tiles(tab: BrowserTab, from: Int = 4, to: Int = 160) -> List<(Int, Int)> {
+fn finished_tiles(tab: BrowserTab, from: Int = 4, to: Int = 132) -> List<(Int, Int)> {
   wait(200ms)
   finish_map(tab)
   wait(200ms)
@@ -106,10 +106,10 @@ test "four workers survey each tile of a view once, even if it needs more than t
 
 // The album has room for two of these views, and then keeps one and a half.
 test "the oldest pictures are dropped when there are too many, and made again when they're wanted"
-    with Crew = CountingCrew {}, Album = SmallAlbum { most: 110, kept: 63 } {
+    with Crew = CountingCrew {}, Album = SmallAlbum { most: 90, kept: 50 } {
   set_time_limit(180s)
   tab = open_small_map()
-  expect finished_tiles(tab, from: 60, to: 100) == [(1, 1)]
+  expect finished_tiles(tab, from: 46, to: 86) == [(1, 1)]
   for island in ["Lotus", "Mask", "Lotus"] { expect tiles_at(tab, island) == [(8, 1)] }
 
   // The third view passes the limit. It keeps its pictures, and so do the last one and the
@@ -117,7 +117,7 @@ test "the oldest pictures are dropped when there are too many, and made again wh
   expect tiles_at(tab, "Scissors") == [(9, 1)]
   expect tiles_at(tab, "Mask") == [(8, 1)]
   tab.press_in(map, "0")
-  expect finished_tiles(tab, from: 60, to: 100) == [(1, 1)]
+  expect finished_tiles(tab, from: 46, to: 86) == [(1, 1)]
 
   expect tiles_at(tab, "Lotus") == [(8, 2)]
 }
