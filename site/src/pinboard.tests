@@ -185,3 +185,13 @@ test "whatever another tab does meanwhile, Undo puts the pin back or gives its n
     expect notices(tab).contains("another swing") == (meanwhile is :number_reused)
   }
 }
+
+test "a pin that isn't saved says so" {
+  tab = open_page()
+  pin_at(tab, 150.0, -60.0)
+  complaint = "Your changes couldn't be saved on this device."
+  expect not tab.is_visible(complaint)
+  tab.set_storage_full(true)
+  pin_at(tab, 100.0, 75.0)
+  expect tab.is_visible(complaint)
+}

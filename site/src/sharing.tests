@@ -1,7 +1,7 @@
 import test_tabs { wait }
 
 import ./crew { Crew }
-import ./helpers { NoCrew, angles, enter_angles, magnification, open_page }
+import ./helpers { NoCrew, angles, enter_angles, magnification, notices, open_page }
 
 with test_tabs
 with Crew = NoCrew {}
@@ -12,6 +12,7 @@ test "a copied link opens the same swing at the same zoom" {
   wait(1s)
   enter_angles(tab, "-12.000000001", "64.5")
   tab.click("Copy a link")
+  expect notices(tab) == "Copied a link to this swing."
   (_, some(query)) = (tab.copied() else "").cut('?') else panic("the link has a query")
   friend = open_page("/?{query}")
   wait(3s)
