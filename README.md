@@ -111,7 +111,8 @@ of a degree, so nothing rounds them.
   or its number. That the page then says so, with the old name, is only tested.
 - Only tested: the browser's storage, a whole board's JSON, links, the figures, and the buttons that
   lead to all of this. So are that the step's arithmetic stays as it was when a pin was saved, that a
-  pin outlasts a browser that's killed, and that an older build's pins are kept.
+  pin outlasts a browser that's killed, that an older build's pins are kept, and that the page says
+  when a pin couldn't be saved.
 - Builds that saved pins in `:local` don't share them with this one after its first change. A
   rollback shows the pins from before that, and hides the later ones until it's undone.
 
@@ -147,6 +148,10 @@ It's also proved that the middle of the view stays on the map, and the zoom with
 site/src/rules has the rules and all the proved claims, with no vars or views. Start with
 pendulum.stet, fate.stet and atlas.stet. The files above it hold the page's state (navigation,
 surveyor, probe and pinboard) and its views. Tiles are surveyed by workers, in Wasm.
+
+The scripts in site/test try the built page in browsers that a page test can't give. One is killed.
+One can't start workers, so the page surveys the map and finds loops itself. One refuses the
+clipboard, so the link is shown until it's dismissed.
 
 Of Stet's parts it uses the look, gestures, zoomable's buttons, tabs, dialog, toasts, tooltips,
 shortcuts and icons. It leaves these:
