@@ -21,7 +21,7 @@ pub type Board { pub readonly pins: List<Pin> = [], last_number: Int = 0 }
     if is_in_order(old @pins) { is_in_order(@pins) }
   }
 
-pub Board is Json
+pub Board is Json { is_saved = true }
 
 fn are_distinct(a: Pin, b: Pin) -> Bool {
   a.number != b.number and a.spot.release != b.spot.release

@@ -8,9 +8,9 @@ pub data Salvage { board: Board = Board(), unread: Int = 0, is_broken: Bool = fa
 
 data Listing is Json { pins: List<RawJson> }
 
-// There's none if the text has any damage, or anything that saving the board again would drop.
+// A Board alone would take text that has lost its list of pins for an empty one.
 pub fn undamaged_board(text: Str) -> Board? {
-  json.decode_saved<Board>(text) catch _ { return none }
+  if json.try_decode<Listing>(text) is none { none } else { json.try_decode<Board>(text) }
 }
 
 pub fn salvage(text: Str) -> Salvage {
