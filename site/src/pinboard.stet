@@ -14,7 +14,8 @@ fn as_it_is(text: Str) -> Text? { text }
 
 // Unlike `:local`, the area `:unsent` outlasts a browser that's killed. Pins that an older build
 // left in `:local` stand in until the first change, which takes them along.
-live older_text = storage.slot(storage_key, "", from_text: as_it_is)
+live older_text =
+  storage.slot(storage_key, "", from_text: as_it_is, on.outside_change: report_damage())
 
 live newer_text = storage.slot(
   storage_key,
@@ -47,6 +48,7 @@ fn report_damage() {
 
 fn change<R: Owned>(make_change: pure fn(edit Board) -> R) -> R {
   // A tab that was asleep may not have heard of some damage yet.
+  @older_text.read_again()
   @newer_text.read_again()
   @saved.read_again()
   stand_in = @salvaged

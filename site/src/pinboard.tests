@@ -100,10 +100,10 @@ test "whatever the damage, the sound pins show, and the rest are counted and kep
 }
 
 test "damage that comes while the page is open is told of too, even if the tab slept through it" {
-  tab = open_page()
-  pin_at(tab, 100.0, 75.0)
+  area = areas[each(0..2)]
+  tab = open_with(area, board_text([pin_text(1, "Heron", 100, 75)], 1))
   texts: List<Text> = [pin_text(1, "Heron", 200, 75), pin_text(2, "Kite", 150, -60)]
-  tab.store(:unsent, saved_key, board_text(texts, 2), is_heard: each(true, false))
+  tab.store(area, saved_key, board_text(texts, 2), is_heard: each(true, false))
   pin_at(tab, -20.0, 30.0)
   expect text_of(tab, ".pins b") == "Lowland | Kite" and text_of(tab, ".pin") == "2 | 3"
   expect notices(tab) == "1 saved pin couldn't be read." and is_in_browser(tab, texts[0])
