@@ -92,7 +92,7 @@ that the view needs and the coarsest, and surveys a tile again if it's wanted.
   many steps a frame takes, the words for how close they stay, and the drawing.
 
 **Zooming never changes the chosen angles, or any saved pin, and never widens a spot.** The map is at
-rest once a glide has ended, the last finger or button is up, and the wheel has been still for 0.15 s.
+rest once a glide has ended, a drag or a pinch is let go, and the wheel has been still for 0.15 s.
 - Proved: narrowing a spot keeps its angles. One that's in view gets the closer of its own zoom and
   the map's, and any other is unchanged.
 - Only tested: what's in view, when the map is at rest, that it's then that the chosen spot narrows,
@@ -116,12 +116,13 @@ of a degree, so nothing rounds them.
 - Builds that saved pins in `:local` don't share them with this one after its first change. A
   rollback shows the pins from before that, and hides the later ones until it's undone.
 
-**Every saved pin that can be read is shown, and none is lost without a word.** Pins are read one at
-a time, and a later one with the number or the swing of one that's shown counts as unreadable. The
-page says how many couldn't be read, or that none could. If the text is cut off or isn't JSON, its
-whole pins still show, and the page says that more may be missing. It says so at each opening until
-the pins are next changed. The damaged text then stays in the browser, in `:local` if an older build
-saved it, and otherwise under `map-of-every-swing.pins.unread`, `.unread.2` and so on.
+**Every saved pin that can be read is shown, with its number and name, and replays exactly the same
+swing. The page never loses a pin without saying so.** Pins are read one at a time, and a later one
+with the number or the swing of one that's shown counts as unreadable. The page says how many
+couldn't be read, or that none could. If the text is cut off or isn't JSON, its whole pins still
+show, and the page says that more may be missing. It says so at each opening until the pins are next
+changed. The damaged text then stays in the browser, in `:local` if an older build saved it, and
+otherwise under `map-of-every-swing.pins.unread`, `.unread.2` and so on.
 - Proved: of the pins that were read, each is on the board with its number, name and spot, unless an
   earlier one that's there has its number or its swing, and the board has no others.
 - Only tested: finding the pins in the text, the count, showing the notice, and keeping the text.

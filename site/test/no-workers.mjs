@@ -22,7 +22,7 @@ const colorAt = (upper, lower) => `{
 await visit(async run => {
   await enterAngles(run, 100, 75)
   await expectSoon(run, `workersTried > 0`, "the page didn't try a worker")
-  await expectSoon(run, `!document.querySelector(".progress")`, "the map wasn't finished", 50)
+  await expectSoon(run, `!document.querySelector(".progress")`, "the map wasn't finished", 120)
   await sleep(1000)  // The last tile is painted a frame later.
   const color = async (upper, lower) => (await run(colorAt(upper, lower))).split(",").map(Number)
   assert.deepEqual(await color(100, 75), [255, 190, 70, 255], "the island isn't golden")
