@@ -83,6 +83,17 @@ test "every control can be reached in the smallest window of each layout" with C
   }
 }
 
+test "a notice with a long word in it fits the smallest window" with Crew = NoCrew {} {
+  tab = open_page()
+  tab.resize(320, 180)
+  tab.click("Pin this swing")
+  tab.click("Open pin 1")
+  tab.type("Name", "W".repeat(40))
+  for button in ["Remove pin", "Pin this swing", "Undo"] { tab.click(button) }
+  expect not tab.overflows_horizontally(css(".toast"))
+  for part in [css(".toast"), "Dismiss"] { expect_in_reach(tab, part, 320, 180) }
+}
+
 test "every canvas has the screen's own pixels, through any changes of size and density"
     with Crew = NoCrew {} {
   // Nothing is moving, so there's no other reason to paint.

@@ -39,4 +39,4 @@ await visit(async run => {
   await run(`${button("Find a loop")}.click()`)
   const isAtLoop = `${field("Upper arm")}.value === "99.101771027" && ${field("Lower arm")}.value === "77.207873391"`
   await expectSoon(run, isAtLoop, "the loop wasn't found")
-}, breakWorkers)
+}, { setup: breakWorkers })

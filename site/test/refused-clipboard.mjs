@@ -24,4 +24,4 @@ await visit(async run => {
   assert.equal(await run(isCutOff), false, "the link is cut off")
   await run(`${button("Dismiss")}.click()`)
   await expectSoon(run, `${notice} === null`, "the link couldn't be dismissed")
-}, refuse)
+}, { setup: refuse, width: 320, height: 180 })

@@ -32,7 +32,7 @@ process.on("exit", () => rmSync(profile, { recursive: true, force: true, maxRetr
 
 // Opens the page, passes `use` a function that runs code in it, and then kills the browser.
 // `setup` is code to run before the page's own.
-export async function visit(use, setup = "") {
+export async function visit(use, { setup = "", width = 800, height = 456 } = {}) {
   const flags = ["--headless", "--remote-debugging-pipe", `--user-data-dir=${profile}`]
   if (STET_NO_BROWSER_SANDBOX) flags.push("--no-sandbox")
   const browser = spawn(chromium, [...flags, "about:blank"], {
@@ -57,7 +57,7 @@ export async function visit(use, setup = "") {
   try {
     const { targetId } = await call("Target.createTarget", { url: "about:blank" })
     const { sessionId } = await call("Target.attachToTarget", { targetId, flatten: true })
-    const screen = { width: 800, height: 456, deviceScaleFactor: 1, mobile: false }
+    const screen = { width, height, deviceScaleFactor: 1, mobile: false }
     await call("Emulation.setDeviceMetricsOverride", screen, sessionId)
     await call("Page.enable", {}, sessionId)
     await call("Page.addScriptToEvaluateOnNewDocument", { source: setup }, sessionId)
