@@ -53,6 +53,10 @@ html, body { background: var(--night) }
 /* Notices go over the map, where they don't cover any buttons. */
 .toasts { --toasts-inset: auto auto 88px 32px }
 
+/* A link or a name may be wider than the window. */
+.toast { overflow-wrap: anywhere }
+.toast button { flex: none }
+
 /* On a phone, the map and the pendulums share the first screen, and the rest is scrolled to. Any window
    that's too small for the panel beside a map scrolls too. The map never fills it, since it takes the wheel. */
 @media (max-width: 720px) and (orientation: portrait), (width < 35.5rem), (height < 15rem) {
