@@ -15,6 +15,8 @@ the 30-second test, and the hatched lowland hasn't the energy to flip at all.
   It repeats for the 30 seconds of the test, and nothing is promised after that.
 - **Pin this swing** keeps its figure in this browser. Click its card or its marker to replay it, or
   open the card to name it, save it as SVG or remove it. Any swing can be pinned, calm or not.
+- **Long test**, by the legend or with T, makes the test last 300 seconds, to tell calm from lucky.
+  Nothing is promised after 300 s.
 - The ⓘ button has a guide and the shortcuts, and the link button copies a link to the exact swing.
 
 It's written in Stet, whose pages are experimental. It has been tried only in Chromium.
@@ -23,6 +25,24 @@ It's written in Stet, whose pages are experimental. It has been tried only in Ch
     stet prove           # proves the claims
     stet test --scripts  # runs the tests, which need Node 22.15 or later, and Chromium
     stet release         # writes the site to site/dist
+
+## The long test
+
+The switch is off when the page opens, unless the link has `test=300`, as one that's copied with it on
+does. With it on:
+
+- **Gold means no flip in 300 s,** on the map, in the readout and in the dots of the fifteen. A flip
+  after the first 30 s is red, lighter the later it comes, and is called only lucky.
+- **A loop is lasting** if it doesn't flip, and keeps both the 5 cm and the 20 cm, for all 300 s. Any
+  other is brief, and is shown with the first step at which it fails. Its period is the same.
+- **Find a loop** finds only lasting ones, and never goes into the lowland from outside it. It can be
+  pressed on any swing that has no flip in the first 30 s and isn't a lasting loop.
+- **Cards and pins' dialogs follow the switch.** A new pin is named "Loop" only if it's lasting.
+  Figures and saved pictures are the same under either test, in their color too, so a lucky swing's
+  figure is still drawn in gold above "Flips at 34.6 s".
+
+Switching keeps the view, the chosen spot, the fifteen and every pin, and drops a search that's under
+way. The map starts blank wherever it hasn't been worked out under the chosen test.
 
 ## Limits
 
