@@ -4,7 +4,7 @@ import widgets/dialog
 import widgets/shortcuts
 
 import ./commands { commands }
-import ./rules/fate { test_seconds }
+import ./rules/fate { Test }
 
 pub view Help() {
   var is_open = false
@@ -35,7 +35,7 @@ view Guide() {
   <p>
     <b>"The map. "</b>
     "Hang one pendulum from another, lift both arms, and let go. The two starting angles are the "
-    "map's axes, with 0° straight down. Each point is swung for up to {test_seconds} seconds, and "
+    "map's axes, with 0° straight down. Each point is swung for up to {Test.short.seconds} seconds, and "
     "colored by how soon its lower arm flips over the top."
   </p>
   <p>
@@ -47,7 +47,7 @@ view Guide() {
   <p>
     <b>"The loops. "</b>
     "Some swings repeat, and trace one clean figure. Click an island, find a loop there, and pin "
-    "it. A loop repeats for the whole {test_seconds}-second test, and nothing is promised after "
+    "it. A loop repeats for the whole {Test.short.seconds}-second test, and nothing is promised after "
     "that. A pin keeps its exact angles, and replays the same swing every time."
   </p>
   <p>

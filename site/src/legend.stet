@@ -1,6 +1,6 @@
 // What the map's colors mean.
 import ./rules/colors { Color, color_of, sea_color, share_of_scale }
-import ./rules/fate { Fate, test_seconds }
+import ./rules/fate { Fate, Test }
 import ./rules/wording { headline }
 
 const shades = 48
@@ -11,7 +11,7 @@ pub view Legend() {
       "Lower arm flips after"
       <div class="scale">
         for i in 0..shades { <Swatch color={sea_color((F64(i) + 0.5) / F64(shades))}/> }
-        for time in [1, 3, 10, test_seconds] {
+        for time in [1, 3, 10, Test.short.seconds] {
           <small style.left="{100.0 * share_of_scale(F64(time))}%">"{time} s"</small>
         }
       </div>

@@ -124,7 +124,7 @@ test "in deep chaos, the map and the readout agree on each release" {
       98.4375 + (x - 224.0) * 45.0 / 1024.0,
       109.6875 - (y - 200.0) * 45.0 / 1024.0,
     )
-    fate = fate_of(release)
+    fate = fate_of(release, :short)
     expect tab.color_at(map, x, y) == solid(color_of(fate))
     if fate is :flips(step) and seconds(step) > 18.0 {
       late_flips += 1

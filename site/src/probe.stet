@@ -27,7 +27,7 @@ const parking_radius = 6.0
 
 pub live hovered = if @parked_at is none and @cursor is some((x, y)) { spot_at(x, y) } else { none }
 pub live spot = @hovered else @chosen
-pub live fate = fate_of(@spot.release)
+pub live fate = fate_of(@spot.release, :short)
 pub live period = period_of(@spot.release)
 
 pub live can_close_loop = @fate is not :flips(_) and @period is none

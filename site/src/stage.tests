@@ -39,7 +39,7 @@ test "in the chaos they scatter and flip, and in the lowland they stay together"
   expect tab.count(css(".dots span")) == 15 and tab.count(css(".dots i")) == 0
   wait(20s)
   samples = Spot { release: Release.from_degrees(120.0, 120.0), span: widest_span }.samples()
-  expect samples.count(sample => fate_of(sample) is :flips(step) and step <= 20 * 120) == 14
+  expect samples.count(sample => fate_of(sample, :short) is :flips(step) and step <= 20 * 120) == 14
   expect text_of(tab, ".harmony, .tally") == "Scattered | 14 of 15 flipped"
   expect tab.count(css(".dots i")) == 14
   for sample in samples {

@@ -1,30 +1,30 @@
 // Finds the fates of many releases at once. It gives what `fate_of` gives, in under half the time,
 // since the processor can swing the pendulums side by side in lanes.
 import ./fate {
-  Fate, Step, fate_of, flips_at, has_energy_to_flip, has_no_flip_before, pose_after, test_steps,
+  Fate, Step, Test, fate_of, flips_at, has_energy_to_flip, has_no_flip_before, pose_after,
 }
 import ./pendulum { Arm, Pose, is_flip, stepped }
 import ./release { Release }
 
-pub fn fates_of(releases: [Release]) -> List<Fate> {
+pub fn fates_of(releases: [Release], test: Test) -> List<Fate> {
   claim result.size == releases.size
   claim every i, release in releases { (result[i] is :too_low) == not has_energy_to_flip(release) }
-  claim every i, release in releases { result[i] == fate_of(release) }
+  claim every i, release in releases { result[i] == fate_of(release, test) }
 
-  flips = first_flips(releases)
+  flips = first_flips(releases, test)
   var fates = List<Fate>()
   for i, release in releases {
-    invariant fates.size == i and every j in 0..i { fates[j] == fate_of(releases[j]) }
+    invariant fates.size == i and every j in 0..i { fates[j] == fate_of(releases[j], test) }
 
-    fates.push(fate_given(release, flips[i]))
+    fates.push(fate_given(release, test, flips[i]))
   }
 
   fates
 }
 
-fn fate_given(release: Release, flip: Step?) -> Fate {
-  proved require if has_energy_to_flip(release) { is_outcome(release, flip) }
-  claim result == fate_of(release)
+fn fate_given(release: Release, test: Test, flip: Step?) -> Fate {
+  proved require if has_energy_to_flip(release) { is_outcome(release, test, flip) }
+  claim result == fate_of(release, test)
 
   if not has_energy_to_flip(release) { return :too_low }
   if flip is some(step) { :flips(step) } else { :outlasts }
@@ -34,16 +34,16 @@ const lane_count = 16
 
 // The lanes take this many steps between looks at which have finished.
 const stride = 24
-expect test_steps % stride == 0
+expect Test.all.all(test => test.steps() % stride == 0)
 
 // Which release a lane is testing, and how many steps it has taken.
 data Trial { index: Int, steps: Int = 0 }
 
 // As soon as a lane is free it takes the next release, so that a slow one holds up no others.
-fn first_flips(releases: [Release]) -> List<Step?> {
+fn first_flips(releases: [Release], test: Test) -> List<Step?> {
   claim result.size == releases.size
   claim every i, release in releases {
-    if has_energy_to_flip(release) { is_outcome(release, result[i]) }
+    if has_energy_to_flip(release) { is_outcome(release, test, result[i]) }
   }
 
   var flips = List.filled<Step?>(releases.size, none)
@@ -51,13 +51,15 @@ fn first_flips(releases: [Release]) -> List<Step?> {
   var trials = List.filled<Trial?>(lane_count, none)
   var lanes = Lanes {}
   while not waiting.is_empty() or trials.any(trial => trial is not none) {
-    invariant is_none_lost(releases, flips, waiting, trials)
-    invariant every lane in 0..lane_count { is_on_track(releases, trials[lane], lanes.pose(lane)) }
+    invariant is_none_lost(releases, test, flips, waiting, trials)
+    invariant every lane in 0..lane_count {
+      is_on_track(releases, test, trials[lane], lanes.pose(lane))
+    }
 
     for lane in 0..lane_count {
-      invariant is_none_lost(releases, flips, waiting, trials)
+      invariant is_none_lost(releases, test, flips, waiting, trials)
       invariant every other in 0..lane_count {
-        is_on_track(releases, trials[other], lanes.pose(other))
+        is_on_track(releases, test, trials[other], lanes.pose(other))
       }
 
       if trials[lane] is none and waiting.pop() is some(index) {
@@ -68,20 +70,23 @@ fn first_flips(releases: [Release]) -> List<Step?> {
 
     spec before = lanes
     for lane, step in lanes.take_stride() {
-      invariant is_none_lost(releases, flips, waiting, trials)
+      invariant is_none_lost(releases, test, flips, waiting, trials)
 
       // The trials that have been looked at have caught up with their lanes, and the rest are a
       // stride behind.
-      invariant every other in 0..lane { is_on_track(releases, trials[other], lanes.pose(other)) }
+      invariant every other in 0..lane {
+        is_on_track(releases, test, trials[other], lanes.pose(other))
+      }
+
       invariant every other in lane..lane_count {
-        is_on_track(releases, trials[other], before.pose(other))
+        is_on_track(releases, test, trials[other], before.pose(other))
       }
 
       trial = trials[lane] else continue
       proof swing_goes_on(releases[trial.index], trial.steps, stride)
       if step > 0 { flips[trial.index] = trial.steps + step }
       steps = trial.steps + stride
-      trials[lane] = if step > 0 or steps == test_steps { none } else { Trial { ..trial, steps } }
+      trials[lane] = if step > 0 or steps == test.steps() { none } else { Trial { ..trial, steps } }
     }
   }
 
@@ -169,33 +174,34 @@ inline fn Arms.set(edit self, lane: Int, arm: Arm) {
 // The rest is only for the proof.
 
 // Whether this is the release's first flip, or none if it has no flip in the test.
-spec fn is_outcome(release: Release, flip: Step?) -> Bool {
+spec fn is_outcome(release: Release, test: Test, flip: Step?) -> Bool {
   if flip is some(step) {
-    flips_at(release, step) and has_no_flip_before(release, step)
+    step <= test.steps() and flips_at(release, step) and has_no_flip_before(release, step)
   } else {
-    has_no_flip_before(release, test_steps + 1)
+    has_no_flip_before(release, test.steps() + 1)
   }
 }
 
 // Each release has its outcome, or else it has none yet and is waiting or in a lane.
 spec fn is_none_lost(
   releases: [Release],
+  test: Test,
   flips: [Step?],
   waiting: [Int],
   trials: [Trial?],
 ) -> Bool {
   flips.size == releases.size and every i, release in releases {
     not has_energy_to_flip(release)
-      or is_outcome(release, flips[i])
+      or is_outcome(release, test, flips[i])
       or (flips[i] is none and (waiting.has(i) or any trial in trials { trial?.index == i }))
   }
 }
 
 // A lane that's in use is a whole number of strides into its release's swing, with no flip so far.
-spec fn is_on_track(releases: [Release], trial: Trial?, pose: Pose) -> Bool {
+spec fn is_on_track(releases: [Release], test: Test, trial: Trial?, pose: Pose) -> Bool {
   Trial { index, steps } = trial else return true
   0 <= index < releases.size
-    and 0 <= steps < test_steps
+    and 0 <= steps < test.steps()
     and steps % stride == 0
     and identical(pose, pose_after(releases[index], steps))
     and has_no_flip_before(releases[index], steps + 1)

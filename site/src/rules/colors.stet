@@ -1,6 +1,6 @@
 // The map's colors. Flips are a sea, which is darkest where they come soonest, and the releases
 // that outlast the test are its golden islands.
-import ./fate { Fate, Step, seconds, test_seconds }
+import ./fate { Fate, Step, Test, seconds }
 
 pub data Color { red: u8, green: u8, blue: u8 }
 
@@ -24,7 +24,7 @@ const soonest_seconds = 0.3
 
 // How far along the scale a time is, from 0 to 1.
 pub fn share_of_scale(time: F64) -> F64 {
-  ((time / soonest_seconds).ln() / (F64(test_seconds) / soonest_seconds).ln()).clamp(0.0, 1.0)
+  ((time / soonest_seconds).ln() / (F64(Test.short.seconds) / soonest_seconds).ln()).clamp(0.0, 1.0)
 }
 
 // Every color of the sea has more blue in it than the other two fates have.

@@ -2,10 +2,17 @@
 import ./pendulum { Pose, is_flip, stepped, steps_per_second }
 import ./release { Angle, Release, half_turn, radians }
 
-pub const test_seconds = 30
-pub const test_steps = test_seconds * steps_per_second
+pub table Test | seconds: Int {
+  short        | 30
+  long         | 300
+}
 
-pub type Step = Int where 1 <= it <= test_steps
+pub fn Test.steps(self) -> Size { @seconds * steps_per_second }
+
+pub const short_steps = Test.short.steps()
+pub const long_steps = Test.long.steps()
+
+pub type Step = Int where 1 <= it <= long_steps
 
 pub type Fate =
   | too_low   // It hasn't the energy to flip, however long it swings.
@@ -44,17 +51,17 @@ pub spec fn has_no_flip_before(release: Release, step: Int) -> Bool {
   every earlier in 1..step { not flips_at(release, earlier) }
 }
 
-pub fn fate_of(release: Release) -> Fate {
+pub fn fate_of(release: Release, test: Test) -> Fate {
   claim (result is :too_low) == not has_energy_to_flip(release)
   claim if result is :flips(step) {
-    flips_at(release, step) and has_no_flip_before(release, step)
+    step <= test.steps() and flips_at(release, step) and has_no_flip_before(release, step)
   }
 
-  claim if result is :outlasts { has_no_flip_before(release, test_steps + 1) }
+  claim if result is :outlasts { has_no_flip_before(release, test.steps() + 1) }
 
   if not has_energy_to_flip(release) { return :too_low }
   var pose = Pose.at_rest(release)
-  for step in 1..=test_steps {
+  for step in 1..=test.steps() {
     invariant identical(pose, pose_after(release, step - 1)) and has_no_flip_before(release, step)
 
     next = pose.next()
@@ -63,6 +70,21 @@ pub fn fate_of(release: Release) -> Fate {
   }
 
   :outlasts
+}
+
+// The long test only carries the same swing on.
+pub proof fn long_test_carries_on(release: Release) {
+  spec short = fate_of(release, :short)
+  spec long = fate_of(release, :long)
+  claim if short is :outlasts { long is :outlasts or is_lucky(long) } else { long == short }
+  claim not is_lucky(short)
+}
+
+// Whether it's a flip that comes too late for the short test to see.
+pub fn is_lucky(fate: Fate) -> Bool {
+  claim result == (fate is :flips(step) and step > 30 * 120)
+
+  fate is :flips(step) and step > short_steps
 }
 
 pub fn seconds(steps: Int) -> F64 { F64(steps) / F64(steps_per_second) }

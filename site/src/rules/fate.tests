@@ -1,6 +1,6 @@
 import math { pi }
 
-fn fate_at(upper: F64, lower: F64) -> Fate { fate_of(Release.from_degrees(upper, lower)) }
+fn fate_at(upper: F64, lower: F64) -> Fate { fate_of(Release.from_degrees(upper, lower), :short) }
 
 test "the energy runs out where 2 cos(upper) + cos(lower) is 1" {
   // With the arms in line, that's at acos(1/3), or 70.5288°.
@@ -26,14 +26,14 @@ test "a release at the very tip of the lowland is too low" {
 
 fn expect_no_flip(release: Release) {
   var pose = Pose.at_rest(release)
-  for _ in 0..2 * test_steps {
+  for _ in 0..long_steps {
     expect not is_flip(pose, pose.next())
     pose = pose.next()
   }
 }
 
-test "a release that's too low doesn't flip in twice the test's time" (release: Release) {
-  if fate_of(release) == :too_low { expect_no_flip(release) }
+test "a release that's too low doesn't flip in the long test's time" (release: Release) {
+  if fate_of(release, :short) == :too_low { expect_no_flip(release) }
 }
 
 test "nor does one that's only just too low" {
@@ -48,13 +48,14 @@ test "nor does one whose lower arm starts a hair from upright" {
   hair = 10.pow(each(0..10))
   for share in [-70, -35, 0, 35, 70] {
     release = Release { upper: hair * share / 100, lower: 180_000_000_000 - hair }
-    expect fate_of(release) == :too_low
+    expect fate_of(release, :short) == :too_low
     expect_no_flip(release)
   }
 }
 
 test "a release and its mirror image have the same fate" (release: Release) {
-  expect fate_of(release) == fate_of(Release { upper: -release.upper, lower: -release.lower })
+  expect fate_of(release, :short)
+    == fate_of(Release { upper: -release.upper, lower: -release.lower }, :short)
 }
 
 test "180° and -180° are each a hair short of upright, on their own side" {

@@ -1,5 +1,5 @@
 // The figure that a pendulum's tip traces.
-import ./fate { Fate, fate_of, seconds, test_steps }
+import ./fate { Fate, fate_of, seconds, short_steps }
 import ./loops { period_of }
 import ./pendulum { Point }
 import ./release { Release }
@@ -13,7 +13,7 @@ pub const figure_size = 1000
 const margin = 60.0
 
 pub fn Figure.of(release: Release) -> Figure {
-  fate = fate_of(release)
+  fate = fate_of(release, :short)
   period = period_of(release)
   steps = steps_to_trace(fate, period)
   Figure { fate, period, path: path_through(tips(release, steps)), is_dense: seconds(steps) > 8.0 }
@@ -23,9 +23,9 @@ pub fn Figure.of(release: Release) -> Figure {
 fn steps_to_trace(fate: Fate, period: F64?) -> Int {
   if fate is :flips(step) { return step }
   if period is some(time) {
-    (time / 2.0 / seconds(1)).round().to_int_clamped(1, test_steps)
+    (time / 2.0 / seconds(1)).round().to_int_clamped(1, short_steps)
   } else {
-    test_steps
+    short_steps
   }
 }
 

@@ -1,5 +1,5 @@
 // The fifteen pendulums of a spot, swinging side by side.
-import ./fate { test_steps }
+import ./fate { short_steps }
 import ./pendulum { Point, steps_per_second }
 import ./spot { Spot, flock_size }
 import ./swing { Swing }
@@ -28,7 +28,7 @@ pub fn Flock.advance(edit self, seconds: F64) {
   claim every i in 0..flock_size { @swings[i].release == old @swings[i].release }
 
   @steps_owed += seconds * F64(steps_per_second)
-  steps = @steps_owed.to_int_clamped(0, test_steps)
+  steps = @steps_owed.to_int_clamped(0, short_steps)
   @steps_owed -= F64(steps)
   for _ in 0..steps { @step() }
 }
@@ -39,7 +39,7 @@ fn Flock.step(edit self) {
   for edit swing in @swings { swing.step() }
   tip = @lead().pose.tip()
   @trail.push_back(tip)
-  if @trail.size > test_steps { _ = @trail.pop_front() }
+  if @trail.size > short_steps { _ = @trail.pop_front() }
   for swing in @swings {
     @widest_spread = max(@widest_spread, swing.pose.tip().distance_to(tip))
   }

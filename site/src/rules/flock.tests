@@ -21,7 +21,7 @@ test "on an island they stay together, and in the chaos they scatter" {
   wild.advance(30.0)
   expect calm.harmony() == :together and calm.flipped_count() == 0
   expect wild.harmony() == :scattered and wild.flipped_count() == 15
-  expect wild.swings.all(swing => swing.fate_so_far() == fate_of(swing.release))
+  expect wild.swings.all(swing => swing.fate_so_far(:short) == fate_of(swing.release, :short))
 }
 
 test "the words go by the furthest that any tip has been from the first: half a meter, then two" {

@@ -4,7 +4,7 @@ import ./loops { period_of }
 
 test "each landmark is a loop on an island, where all fifteen stay together" {
   spot = landmarks[each(0..landmarks.size)].spot
-  expect fate_of(spot.release) == :outlasts and period_of(spot.release) is not none
+  expect fate_of(spot.release, :short) == :outlasts and period_of(spot.release) is not none
   var flock = Flock(spot)
   flock.advance(30.0)
   expect flock.harmony() == :together and flock.flipped_count() == 0

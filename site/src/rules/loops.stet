@@ -2,7 +2,7 @@
 // path to the start, and then do it all again. Its tip draws one clean figure. But no stop is quite
 // exact, and the error can grow with each lap, so a loop also has to show in its replay that it
 // repeats.
-import ./fate { fate_of, pose_after, seconds, test_seconds, test_steps }
+import ./fate { Test, fate_of, pose_after, seconds, short_steps }
 import ./pendulum { Point, Pose, steps_per_second }
 import ./release { Release, nearest_angle }
 import ./spot { Spot }
@@ -12,19 +12,19 @@ import ./swing { tips }
 pub fn period_of(release: Release) -> F64? {
   claim if result is some(period) { comes_back(release, period) }
   claim if result is some(period) { never_strays(release, period) }
-  claim if result is not none { fate_of(release) is not :flips(_) }
+  claim if result is not none { fate_of(release, :short) is not :flips(_) }
 
   // Its period is twice the time to its first stop, which comes in the first half of the test.
   spec stop = first_stop(release, 15 * 120)
   claim if result is some(period) { stop is some(time) and identical(period, 2.0 * time) }
 
   // No swing is refused for any other reason.
-  claim if stop is some(time) and fate_of(release) is not :flips(_) {
+  claim if stop is some(time) and fate_of(release, :short) is not :flips(_) {
     (result is not none) == (comes_back(release, 2.0 * time) and never_strays(release, 2.0 * time))
   }
 
-  if fate_of(release) is :flips(_) { return none }
-  rest = try first_still(lulls(release, test_steps / 2))
+  if fate_of(release, :short) is :flips(_) { return none }
+  rest = try first_still(lulls(release, short_steps / 2))
   period = 2.0 * rest.seconds
   if repeats(release, period) { period } else { none }
 }
@@ -38,10 +38,10 @@ const widest_stray = 0.2
 fn repeats(release: Release, period: F64) -> Bool {
   claim result == (comes_back(release, period) and never_strays(release, period))
 
-  path = tips(release, test_steps)
-  for lap in 1..=test_steps {
+  path = tips(release, short_steps)
+  for lap in 1..=short_steps {
     time = F64(lap) * period
-    if not (time <= F64(test_seconds)) { continue }
+    if not (time <= F64(Test.short.seconds)) { continue }
     if not (tip_at(path, time).distance_to(tip_at(path, 0.0)) <= widest_return) { return false }
   }
 
@@ -54,13 +54,13 @@ fn repeats(release: Release, period: F64) -> Bool {
 }
 
 fn tip_at(path: [Point], time: F64) -> Point {
-  path[(time * F64(steps_per_second)).round().to_int_clamped(0, test_steps)]
+  path[(time * F64(steps_per_second)).round().to_int_clamped(0, short_steps)]
 }
 
 // At each whole period within the test, the tip is within 5 cm of its start. A period is longer
 // than a step, so there are fewer laps than steps.
 spec fn comes_back(release: Release, period: F64) -> Bool {
-  every lap in 1..=test_steps {
+  every lap in 1..=short_steps {
     time = F64(lap) * period
     if time <= 30.0 {
       replayed_tip(release, time).distance_to(replayed_tip(release, 0.0)) <= 0.05
@@ -70,7 +70,7 @@ spec fn comes_back(release: Release, period: F64) -> Bool {
 
 // At no moment of the test is the tip over 20 cm from where it was at that point of the first lap.
 spec fn never_strays(release: Release, period: F64) -> Bool {
-  every step in 0..=test_steps {
+  every step in 0..=short_steps {
     first_lap = replayed_tip(release, seconds(step).floor_mod(period))
     pose_after(release, step).tip().distance_to(first_lap) <= 0.2
   }
@@ -78,7 +78,7 @@ spec fn never_strays(release: Release, period: F64) -> Bool {
 
 // Where a replay has the tip, at its nearest step to a time in the test.
 spec fn replayed_tip(release: Release, time: F64) -> Point {
-  pose_after(release, (time * 120.0).round().to_int_clamped(0, test_steps)).tip()
+  pose_after(release, (time * 120.0).round().to_int_clamped(0, short_steps)).tip()
 }
 
 // The time at which the arms first stop within this many steps, if they do. In one step their two
@@ -127,7 +127,7 @@ pub fn find_loop(spot: Spot) -> Release? {
 fn loop_within(spot: Spot, distance: Int) -> Release? {
   claim if result is some(found) { is_loop(found) and gap(found, spot.release) <= distance }
 
-  for lull in lulls(spot.release, test_steps / 2) {
+  for lull in lulls(spot.release, short_steps / 2) {
     found = home_in(spot, lull, distance) else continue
     if gap(found, spot.release) <= distance and is_loop(found) { return found }
   }
@@ -191,7 +191,7 @@ fn home_in(spot: Spot, first_lull: Lull, distance: Int) -> Release? {
 
 // The lull that a nearby release has at about the same time.
 fn same_lull(release: Release, lull: Lull) -> Lull? {
-  steps = ((lull.seconds + 0.25) / seconds(1)).to_int_clamped(0, test_steps)
+  steps = ((lull.seconds + 0.25) / seconds(1)).to_int_clamped(0, short_steps)
   lulls(release, steps).min_by(other => (other.seconds - lull.seconds).abs())
 }
 

@@ -140,7 +140,7 @@ test "wherever a search starts, what it finds repeats for the whole test" {
   var loops = 0
   for lower in -170..=170 by 20 {
     start = spot_at(upper, F64(lower), span)
-    if fate_of(start.release) is :flips(_) { continue }
+    if fate_of(start.release, :short) is :flips(_) { continue }
     found = find_loop(start) else continue
     period = period_of(found) else panic("a loop has a period")
     expect worst_return(found, period) <= 0.05 and worst_stray(found, period) <= 0.2

@@ -35,7 +35,9 @@ export fn survey(tile: Tile) -> Patch {
   Patch { pixels: grid.pixels(), disputes: grid.disputes() }
 }
 
-spec fn fate_at(tile: Tile, column: Int, row: Int) -> Fate { fate_of(tile.release_at(column, row)) }
+spec fn fate_at(tile: Tile, column: Int, row: Int) -> Fate {
+  fate_of(tile.release_at(column, row), :short)
+}
 
 // A pixel is clear exactly if its point is too low.
 spec fn shows(pixels: [u8], at: Int, fate: Fate) -> Bool {
@@ -89,7 +91,7 @@ fn Grid.of(tile: Tile) -> Grid {
     for column in -1..=tile_points { releases.push(tile.release_at(column, row)) }
   }
 
-  Grid { fates: fates_of(releases) }
+  Grid { fates: fates_of(releases, :short) }
 }
 
 fn Grid.at(self, column: Int, row: Int) -> Fate { @fates[(row + 1) * grid_points + column + 1] }

@@ -32,7 +32,7 @@ test "each pixel has its own release's color, with the lower angle growing upwar
   patch = survey(Tile { level: 2, column: 3, row: 1 })
   for i in 0..1024 by 7 {
     release = Release.from_degrees(91.40625 + 2.8125 * F64(i % 32), -1.40625 - 2.8125 * F64(i / 32))
-    color = color_of(fate_of(release))
+    color = color_of(fate_of(release, :short))
     expect patch.pixels[4 * i..4 * i + 4] == [color.red, color.green, color.blue, 255]
   }
 }

@@ -1,7 +1,5 @@
 // One pendulum in the middle of its swing.
-import ./fate {
-  Fate, fate_of, flips_at, has_energy_to_flip, has_no_flip_before, pose_after, test_steps,
-}
+import ./fate { Fate, Test, fate_of, flips_at, has_energy_to_flip, has_no_flip_before, pose_after }
 import ./pendulum { Point, Pose, is_flip }
 import ./release { Release }
 
@@ -35,14 +33,14 @@ pub fn Swing.step(edit self) {
   @pose = next
 }
 
-// The swing's fate, once it has gone far enough to show it.
-pub fn Swing.fate_so_far(self) -> Fate? {
-  claim if result is some(fate) { fate == fate_of(@release) }
-  claim if @steps >= test_steps { result is not none }
+// The swing's fate in a test, once it has gone far enough to show it.
+pub fn Swing.fate_so_far(self, test: Test) -> Fate? {
+  claim if result is some(fate) { fate == fate_of(@release, test) }
+  claim if @steps >= test.steps() { result is not none }
 
   if not has_energy_to_flip(@release) { return :too_low }
-  if @first_flip is some(step) and step <= test_steps { return :flips(step) }
-  if @steps >= test_steps { :outlasts } else { none }
+  if @first_flip is some(step) and step <= test.steps() { return :flips(step) }
+  if @steps >= test.steps() { :outlasts } else { none }
 }
 
 // Where the tip is at the start, and after each of this many steps.

@@ -1,12 +1,12 @@
 // How the page puts a swing's outcome into words.
-import ./fate { Fate, seconds, test_seconds }
+import ./fate { Fate, Test, seconds }
 import ./pins { Pin }
 import ./salvage { Salvage }
 
 pub fn headline(fate: Fate) -> Text {
   match fate {
     :too_low => "Too little energy to flip"
-    :outlasts => "Outlasts the {test_seconds} s test"
+    :outlasts => "Outlasts the {Test.short.seconds} s test"
     :flips(step) => "Flips after {seconds(step).to_fixed(2)} s"
   }
 }
