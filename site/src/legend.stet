@@ -12,7 +12,7 @@ pub view Legend() {
       <div class="scale">
         for i in 0..shades { <Swatch color={sea_color((F64(i) + 0.5) / F64(shades))}/> }
         for time in [1, 3, 10, Test.short.seconds] {
-          <small style.left="{100.0 * share_of_scale(F64(time))}%">"{time} s"</small>
+          <small style.left="{100.0 * share_of_scale(F64(time), :short)}%">"{time} s"</small>
         }
       </div>
     </li>

@@ -16,11 +16,14 @@ pub fn paint_map(canvas: HTMLCanvasElement, viewport: Viewport) {
   pen.fill_style = hatching(pen, density) else return
   pen.fill_rect(0, 0, canvas.width, canvas.height)
   pen.image_smoothing_enabled = false
-  for tile in tiles_in_view(viewport, finest_level(viewport)) {
+  for tile in tiles_in_view(viewport, :short, finest_level(viewport)) {
     paint_tile(pen, tile, place_on_canvas(tile, viewport, density))
   }
 
-  clear_round(pen, place_on_canvas(Tile { level: 0, column: 0, row: 0 }, viewport, density))
+  clear_round(
+    pen,
+    place_on_canvas(Tile { test: :short, level: 0, column: 0, row: 0 }, viewport, density),
+  )
 }
 
 fn paint_tile(pen: CanvasRenderingContext2D, tile: Tile, to: Area) {

@@ -28,7 +28,7 @@ pub var tiles_finished = 0
 // A picture is kept for as long as its tile is known, and no longer.
 tested claim @pictures.size == @atlas.known.size
 
-live needed = navigation.viewport.map(viewport => tiles_needed(viewport)) else []
+live needed = navigation.viewport.map(viewport => tiles_needed(viewport, :short)) else []
 live next_tile = @atlas.next_of(@needed)
 
 // From 0 to 100.

@@ -1,5 +1,6 @@
 // What's known of the map so far, and which tile to survey next.
 import ./camera { Viewport }
+import ./fate { Test }
 import ./patch { Disputes }
 import ./release { half_turn }
 import ./tile { Level, Tile, deepest_level, tile_points, tile_width }
@@ -20,15 +21,15 @@ pub fn finest_level(viewport: Viewport) -> Level {
 
 fn first_level(viewport: Viewport) -> Level { max(finest_level(viewport) - levels_of_detail, 0) }
 
-pub fn tiles_in_view(viewport: Viewport, level: Level) -> List<Tile> {
-  claim every tile in result { tile.level == level }
+pub fn tiles_in_view(viewport: Viewport, test: Test, level: Level) -> List<Tile> {
+  claim every tile in result { tile.test == test and tile.level == level }
 
   (left, right) = (viewport.upper_at(0.0), viewport.upper_at(viewport.frame.width))
   (bottom, top) = (viewport.lower_at(viewport.frame.height), viewport.lower_at(0.0))
   var tiles = List<Tile>()
   for row in index_at(level, bottom)..=index_at(level, top) {
     for column in index_at(level, left)..=index_at(level, right) {
-      tiles.push(Tile { level, column, row })
+      tiles.push(Tile { test, level, column, row })
     }
   }
 
@@ -40,10 +41,12 @@ fn index_at(level: Level, place: F64) -> Int {
 }
 
 // Every tile that a view needs, at all of its levels, with the coarsest first.
-pub fn tiles_needed(viewport: Viewport) -> List<Tile> {
+pub fn tiles_needed(viewport: Viewport, test: Test) -> List<Tile> {
+  claim every tile in result { tile.test == test }
+
   var tiles = List<Tile>()
   for level in first_level(viewport)..=finest_level(viewport) {
-    tiles.append(tiles_in_view(viewport, level))
+    tiles.append(tiles_in_view(viewport, test, level))
   }
 
   tiles
@@ -92,6 +95,7 @@ pub fn Atlas.reason_for(self, tile: Tile, coarsest: Level) -> Reason? {
 
 spec fn parent_of(tile: Tile) -> Tile {
   Tile {
+    test: tile.test,
     level: max(tile.level - 1, 0),
     column: tile.column.floor_div(2),
     row: tile.row.floor_div(2),
@@ -222,6 +226,9 @@ pub fn Atlas.best_cover(self, tile: Tile) -> Tile? {
   claim if result is some(cover) {
     @known.has(cover) and cover.level <= tile.level and cover == tile.ancestor(cover.level)
   }
+
+  // One test's work never stands in for the other's.
+  claim if result is some(cover) { cover.test == tile.test }
 
   claim every level in 0..=tile.level {
     if @known.has(tile.ancestor(level)) { result is some(cover) and cover.level >= level }

@@ -4,23 +4,23 @@ import ./tile { tile_edge }
 
 const frame = Frame { width: 1000.0, height: 800.0 }
 const small = Viewport { camera: whole_map, frame: Frame { width: 160.0, height: 160.0 } }
-const top = Tile { level: 0, column: 0, row: 0 }
+const top = Tile { test: :short, level: 0, column: 0, row: 0 }
 
 // The whole map is 720 pixels across, which takes 1,024 points, since 512 would be too wide.
 expect finest_level(Viewport { camera: whole_map, frame }) == 5
-expect tiles_needed(Viewport { camera: whole_map, frame }).size == 4 + 16 + 64 + 256 + 1024
+expect tiles_needed(Viewport { camera: whole_map, frame }, :short).size == 4 + 16 + 64 + 256 + 1024
 
 test "only the tiles that reach into the frame are in view" {
   // This shows 75° to 125° across, and 10° to 50° upward. A tile is 45° wide.
   viewport = Viewport { camera: Camera(100e9, 30e9, 40e9), frame }
-  places = tiles_in_view(viewport, 3).map(tile => (tile.column, tile.row))
+  places = tiles_in_view(viewport, :short, 3).map(tile => (tile.column, tile.row))
   expect places == [(5, 4), (6, 4), (5, 5), (6, 5)]
 }
 
 test "a view needs a bounded number of tiles, on any screen and at any zoom" (depth: u8) {
   (width, height) = each((1.0, 1.0), (390.0, 400.0), (3840.0, 2160.0), (5000.0, 300.0))
   camera = Camera(1e9, 1e9, F64(narrowest_span) * 1.075.powi(depth))
-  expect 1 <= tiles_needed(Viewport { camera, frame: Frame { width, height } }).size < 4000
+  expect 1 <= tiles_needed(Viewport { camera, frame: Frame { width, height } }, :short).size < 4000
 }
 
 fn view_of(middle: Release, depth: u8, width: u8, height: u8) -> Viewport {
@@ -37,13 +37,18 @@ test "a view needs the parent of each of its tiles, up to its coarsest" (
   width: u8,
   height: u8,
 ) {
-  needed = tiles_needed(view_of(middle, depth, width, height))
+  needed = tiles_needed(view_of(middle, depth, width, height), :short)
   (coarsest, all) = (needed[0].level, Set.of(needed))
   expect all.size == needed.size
   for tile in needed {
     if tile.level == coarsest { continue }
     expect tile.level > coarsest
-    expect all.has(Tile { level: tile.level - 1, column: tile.column / 2, row: tile.row / 2 })
+    expect all.has(Tile {
+      test: :short,
+      level: tile.level - 1,
+      column: tile.column / 2,
+      row: tile.row / 2,
+    })
   }
 }
 
@@ -54,7 +59,7 @@ test "whatever is under a corner of the frame is in a finest tile that the view 
   height: u8,
 ) {
   viewport = view_of(middle, depth, width, height)
-  (needed, level) = (tiles_needed(viewport), finest_level(viewport))
+  (needed, level) = (tiles_needed(viewport, :short), finest_level(viewport))
   for x in [0.0, viewport.frame.width] {
     for y in [0.0, viewport.frame.height] {
       upper = viewport.upper_at(x).clamp(-180e9, 180e9)
@@ -74,7 +79,7 @@ fn spans(level: Level, index: Int, place: F64) -> Bool {
 // Surveys all that a view needs, and returns the order. Only `coast` has disputes in it.
 fn order_of_work(viewport: Viewport, coast: Map<Tile, Disputes>) -> List<Tile> {
   var atlas = Atlas(), order = List<Tile>()
-  needed = tiles_needed(viewport)
+  needed = tiles_needed(viewport, :short)
   while atlas.next_of(needed) is some(tile) {
     atlas.finish(tile, coast.get(tile) else [0; 4])
     order.push(tile)
@@ -86,7 +91,7 @@ fn order_of_work(viewport: Viewport, coast: Map<Tile, Disputes>) -> List<Tile> {
 test "detail follows a disagreement to the finest level before it goes anywhere else" {
   var coast = Map<Tile, Disputes>()
   coast[top] = [0, 2, 0, 9]
-  coast[Tile { level: 1, column: 1, row: 1 }] = [0, 0, 3, 0]
+  coast[Tile { test: :short, level: 1, column: 1, row: 1 }] = [0, 0, 3, 0]
   order = order_of_work(small, coast).map(tile => (tile.level, tile.column, tile.row))
   expect order[..5] == [(0, 0, 0), (1, 1, 1), (1, 1, 0), (2, 2, 3), (1, 0, 0)]
   expect order.size == 1 + 4 + 16
@@ -96,23 +101,24 @@ test "a deep view is finished without the levels far above it" {
   viewport = Viewport { ..small, camera: Camera(100e9, 30e9, 1e6) }
   order = order_of_work(viewport, Map())
   expect order.all(tile => tile.level >= 16)
-  expect tiles_in_view(viewport, finest_level(viewport)).all(tile => order.has(tile))
+  expect tiles_in_view(viewport, :short, finest_level(viewport)).all(tile => order.has(tile))
 }
 
 test "two workers never get the same tile, and a child waits for its parent" {
   var atlas = Atlas()
   atlas.begin(top)
-  expect atlas.next_of(tiles_needed(small)) is none
+  expect atlas.next_of(tiles_needed(small, :short)) is none
   atlas.finish(top, [1, 0, 0, 0])
-  atlas.begin(Tile { level: 1, column: 0, row: 0 })
-  expect atlas.next_of(tiles_needed(small)) == Tile { level: 1, column: 1, row: 0 }
+  atlas.begin(Tile { test: :short, level: 1, column: 0, row: 0 })
+  expect atlas.next_of(tiles_needed(small, :short))
+    == Tile { test: :short, level: 1, column: 1, row: 0 }
 }
 
 test "a tile that isn't known is covered by its nearest known ancestor" {
   var atlas = Atlas()
-  wanted = Tile { level: 3, column: 5, row: 2 }
+  wanted = Tile { test: :short, level: 3, column: 5, row: 2 }
   expect atlas.best_cover(wanted) is none
-  for tile in [top, Tile { level: 1, column: 1, row: 0 }, wanted] {
+  for tile in [top, Tile { test: :short, level: 1, column: 1, row: 0 }, wanted] {
     atlas.finish(tile, [0; 4])
     expect atlas.best_cover(wanted) == tile
   }
@@ -121,14 +127,24 @@ test "a tile that isn't known is covered by its nearest known ancestor" {
 test "a small coarse disagreement is settled before a large fine one" {
   var coast = Map<Tile, Disputes>()
   coast[top] = [1, 0, 0, 2]
-  coast[Tile { level: 1, column: 1, row: 1 }] = [256; 4]
+  coast[Tile { test: :short, level: 1, column: 1, row: 1 }] = [256; 4]
   expect order_of_work(small, coast)[..4].map(tile => tile.level) == [0, 1, 1, 2]
 }
 
 test "old tiles are forgotten, unless they're needed or coarse" {
   var atlas = Atlas()
-  tiles = [top] + List.filled_by(6, column => Tile { level: 5, column, row: 0 })
+  tiles = [top] + List.filled_by(6, column => Tile { test: :short, level: 5, column, row: 0 })
   for tile in tiles { atlas.finish(tile, [0; 4]) }
   atlas.forget_old([tiles[2]], 2)
   expect atlas.known.keys() == [top, tiles[2], tiles[5], tiles[6]]
+}
+
+test "one test's tiles neither stand in for the other's nor guide its detail" {
+  var atlas = Atlas()
+  long_top = Tile { ..top, test: :long }
+  needed = tiles_needed(small, :long)
+  atlas.finish(top, [9, 0, 0, 0])
+  expect needed.all(tile => atlas.best_cover(tile) is none) and atlas.next_of(needed) == long_top
+  atlas.finish(long_top, [0, 0, 0, 1])
+  expect atlas.next_of(needed) == Tile { test: :long, level: 1, column: 1, row: 1 }
 }

@@ -1,6 +1,6 @@
 // The map's colors. Flips are a sea, which is darkest where they come soonest, and the releases
-// that outlast the test are its golden islands.
-import ./fate { Fate, Step, Test, seconds }
+// that outlast the test are its golden islands. The flips that only the long test sees are red.
+import ./fate { Fate, Test, is_lucky, seconds }
 
 pub data Color { red: u8, green: u8, blue: u8 }
 
@@ -12,19 +12,31 @@ pub fn color_of(fate: Fate) -> Color {
   claim (result == too_low_color) == (fate is :too_low)
   claim (result == outlasts_color) == (fate is :outlasts)
 
+  // Nor can a late flip be taken for an early one.
+  claim is_lucky(fate) == (result.red > 128 and result.green < 80 and result.blue <= 70)
+
   match fate {
     :too_low => too_low_color
     :outlasts => outlasts_color
-    :flips(step) => sea_color(share_of_scale(seconds(step)))
+    :flips(step) if is_lucky(fate) => late_color(share_of_late_scale(seconds(step)))
+    :flips(step) => sea_color(share_of_scale(seconds(step), :short))
   }
 }
 
 // The scale of flip times is logarithmic, and any that are sooner than this share its first color.
 const soonest_seconds = 0.3
 
-// How far along the scale a time is, from 0 to 1.
-pub fn share_of_scale(time: F64) -> F64 {
-  ((time / soonest_seconds).ln() / (F64(Test.short.seconds) / soonest_seconds).ln()).clamp(0.0, 1.0)
+// How far along a test's scale a time is, from 0 to 1.
+pub fn share_of_scale(time: F64, test: Test) -> F64 {
+  share_between(soonest_seconds, F64(test.seconds), time)
+}
+
+fn share_of_late_scale(time: F64) -> F64 {
+  share_between(F64(Test.short.seconds), F64(Test.long.seconds), time)
+}
+
+fn share_between(first: F64, last: F64, time: F64) -> F64 {
+  ((time / first).ln() / (last / first).ln()).clamp(0.0, 1.0)
 }
 
 // Every color of the sea has more blue in it than the other two fates have.
@@ -42,7 +54,17 @@ const sea: List<SeaColor> = [
 
 pub fn sea_color(share: F64) -> SeaColor {
   position = (share * F64((sea.size - 1) * 256)).to_int_clamped(0, (sea.size - 1) * 256 - 1)
-  (from, to, weight) = (sea[position / 256], sea[position / 256 + 1], position % 256)
+  blend(sea[position / 256], sea[position / 256 + 1], position % 256)
+}
+
+const first_late_color = Color { red: 136, green: 8, blue: 36 }
+const last_late_color = Color { red: 255, green: 56, blue: 70 }
+
+pub fn late_color(share: F64) -> Color {
+  blend(first_late_color, last_late_color, (share * 256.0).to_int_clamped(0, 256))
+}
+
+fn blend(from: Color, to: Color, weight: Int) -> Color {
   Color {
     red: mix(from.red, to.red, weight),
     green: mix(from.green, to.green, weight),
@@ -52,7 +74,7 @@ pub fn sea_color(share: F64) -> SeaColor {
 
 fn mix(from: u8, to: u8, weight: Int) -> u8 {
   require 0 <= weight <= 256
-  claim result >= min(from, to)
+  claim min(from, to) <= result <= max(from, to)
 
   u8((Int(from) * (256 - weight) + Int(to) * weight) / 256)
 }

@@ -16,7 +16,7 @@ pub type PointCount = u16 where it <= half_tile * half_tile
 pub data Patch { pixels: List<u8>, disputes: Disputes }
 
 export fn survey(tile: Tile) -> Patch {
-  // Each pixel shows the fate that the readout gives for its release.
+  // Each pixel shows the fate that the readout gives for its release, under the tile's test.
   claim result.pixels.size == 4 * tile_points * tile_points
   claim every i in 0..tile_points * tile_points {
     shows(result.pixels, i, fate_at(tile, i % tile_points, tile_points - 1 - i / tile_points))
@@ -36,7 +36,7 @@ export fn survey(tile: Tile) -> Patch {
 }
 
 spec fn fate_at(tile: Tile, column: Int, row: Int) -> Fate {
-  fate_of(tile.release_at(column, row), :short)
+  fate_of(tile.release_at(column, row), tile.test)
 }
 
 // A pixel is clear exactly if its point is too low.
@@ -91,7 +91,7 @@ fn Grid.of(tile: Tile) -> Grid {
     for column in -1..=tile_points { releases.push(tile.release_at(column, row)) }
   }
 
-  Grid { fates: fates_of(releases, :short) }
+  Grid { fates: fates_of(releases, tile.test) }
 }
 
 fn Grid.at(self, column: Int, row: Int) -> Fate { @fates[(row + 1) * grid_points + column + 1] }

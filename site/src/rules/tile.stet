@@ -1,4 +1,5 @@
 // The map is cut into square tiles, and each tile into four smaller ones with twice the detail.
+import ./fate { Test }
 import ./release { Angle, Release, half_turn, nearest_angle }
 
 // A tile is this many points across.
@@ -10,7 +11,8 @@ pub const deepest_level = 31
 pub type Level = Int where 0 <= it <= deepest_level
 
 // Level 0 is the whole map. Columns go along the upper angle and rows along the lower, from -180°.
-pub data Tile { level: Level, column: Int, row: Int }
+// Each test has tiles of its own, so that one's work can't be taken for the other's.
+pub data Tile { test: Test, level: Level, column: Int, row: Int }
 
 // How wide a tile is on the map.
 pub fn tile_width(level: Level) -> F64 { F64(2 * half_turn).ldexp(-level) }
@@ -39,11 +41,11 @@ pub fn Tile.ancestor(self, level: Level) -> Tile {
 
   // It's this many of these tiles across, and this one is among them.
   spec across = 1 << (@level - level)
-  claim result.level == level
+  claim result.test == @test and result.level == level
   claim result.column * across <= @column < (result.column + 1) * across
   claim result.row * across <= @row < (result.row + 1) * across
 
-  Tile { level, column: @column >> (@level - level), row: @row >> (@level - level) }
+  Tile { ..self, level, column: @column >> (@level - level), row: @row >> (@level - level) }
 }
 
 // Which quarter of its parent this is.
