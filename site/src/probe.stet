@@ -73,7 +73,7 @@ pub action close_loop() {
   skip if running
 
   (start, is_from_chosen, choices_before) = (@spot, @spot == @chosen, @choices)
-  found = await worker.run(() => find_loop(start)) else find_loop(start)
+  found = await worker.run(() => find_loop(start, :short)) else find_loop(start, :short)
   if @choices != choices_before { return }
   if found is some(release) {
     // The chosen spot may have narrowed meanwhile.

@@ -2,7 +2,9 @@
 // path to the start, and then do it all again. Its tip draws one clean figure. But no stop is quite
 // exact, and the error can grow with each lap, so a loop also has to show in its replay that it
 // repeats.
-import ./fate { Step, Test, fate_of, flips_at, long_steps, pose_after, seconds, short_steps }
+import ./fate {
+  Step, Test, fate_of, flips_at, has_energy_to_flip, long_steps, pose_after, seconds, short_steps,
+}
 import ./pendulum { Point, Pose, steps_per_second }
 import ./release { Release, nearest_angle }
 import ./spot { Spot }
@@ -191,32 +193,45 @@ spec fn is_return(period: F64, step: Int) -> Bool {
 // A search widens through these many of a spot's reaches. The last is about a third of the view.
 const search_reaches = [4, 12, 36]
 
-// Looks near a spot for a loop, and passes over swings that only seem to repeat.
-pub fn find_loop(spot: Spot) -> Release? {
+// Looks near a spot for a loop that lasts the test, and passes over swings that only seem to
+// repeat.
+pub fn find_loop(spot: Spot, test: Test) -> Release? {
   claim if result is some(found) {
-    is_loop(found) and gap(found, spot.release) <= 36 * spot.reach()
+    period_of(found) is not none and gap(found, spot.release) <= 36 * spot.reach()
+  }
+
+  // Under the long test it never fails in 300 seconds, and isn't too low unless the spot is.
+  claim if result is some(found) and test == :long {
+    period_of(found) is some(period)
+      and is_first_lapse(found, period, none)
+      and (has_energy_to_flip(found) or not has_energy_to_flip(spot.release))
   }
 
   for reaches in search_reaches {
-    if loop_within(spot, reaches * spot.reach()) is some(found) { return found }
+    if loop_within(spot, test, reaches * spot.reach()) is some(found) { return found }
   }
 
   none
 }
 
 // Prefers the loop that repeats soonest.
-fn loop_within(spot: Spot, distance: Int) -> Release? {
-  claim if result is some(found) { is_loop(found) and gap(found, spot.release) <= distance }
+fn loop_within(spot: Spot, test: Test, distance: Int) -> Release? {
+  claim if result is some(found) {
+    is_answer(spot, test, found) and gap(found, spot.release) <= distance
+  }
 
   for lull in lulls(spot.release, short_steps / 2) {
     found = home_in(spot, lull, distance) else continue
-    if gap(found, spot.release) <= distance and is_loop(found) { return found }
+    if gap(found, spot.release) <= distance and is_answer(spot, test, found) { return found }
   }
 
   none
 }
 
-fn is_loop(release: Release) -> Bool { period_of(release) is not none }
+fn is_answer(spot: Spot, test: Test, found: Release) -> Bool {
+  sinks = has_energy_to_flip(spot.release) and not has_energy_to_flip(found)
+  not (test == :long and sinks) and is_lasting(repetition_of(found, test))
+}
 
 fn gap(a: Release, b: Release) -> Int { max((a.upper - b.upper).abs(), (a.lower - b.lower).abs()) }
 
