@@ -14,7 +14,7 @@
 }
 
 html, body { background: var(--night) }
-.explorer :is(.input, input:not(.input *)) { border-color: #56628a; background: var(--night) }
+.explorer :is(.input, input:not(.input *, [role="switch"])) { border-color: #56628a; background: var(--night) }
 
 .explorer {
   display: grid;
@@ -39,7 +39,7 @@ html, body { background: var(--night) }
 .explorer h1 { margin: 0; font-size: 1.5rem; font-weight: 500 }
 .explorer > header > p { grid-column: 1 / -1; margin: 0; font-size: 13px; color: var(--muted-foreground) }
 
-.chart { grid-area: chart; display: grid; grid-template: minmax(0, 1fr) auto / minmax(0, 1fr) }
+.chart { grid-area: chart; container-type: inline-size; display: grid; grid-template: minmax(0, 1fr) auto / minmax(0, 1fr) }
 
 .panel {
   grid-area: panel;
@@ -61,7 +61,7 @@ html, body { background: var(--night) }
    that's too small for the panel beside a map scrolls too. The map never fills it, since it takes the wheel. */
 @media (max-width: 720px) and (orientation: portrait), (width < 35.5rem), (height < 15rem) {
   .explorer {
-    grid-template: "header" auto "chart" max(11.5rem, min(100vw + 3rem, 54svh)) "panel" auto / minmax(0, 1fr);
+    grid-template: "header" auto "chart" calc(max(11.5rem, min(100vw + 3rem, 54svh)) + var(--switch-line, 0px)) "panel" auto / minmax(0, 1fr);
     height: auto;
   }
 
@@ -71,6 +71,11 @@ html, body { background: var(--night) }
   .explorer > header > p { padding-right: 10px; font-size: 12px; line-height: 1.3 }
   .panel { padding: 10px 14px 24px; overflow: visible }
   .toasts { --toasts-inset: auto 12px 12px 12px }
+}
+
+/* The switch's line isn't taken from the map. */
+@media (width < 380px) {
+  .explorer { --switch-line: 24px }
 }
 
 /* This leaves the first screen to the map. The guide says it all too. */

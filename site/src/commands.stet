@@ -5,13 +5,14 @@ import ./pinboard
 import ./probe
 import ./sharing
 
-pub type Order = pin | find_loop | replay | pause | copy_link
+pub type Order = pin | find_loop | replay | pause | long_test | copy_link
 
 pub const commands: List<Command<Order>> = [
   Command { id: :pin, label: "Pin the swing under the cursor", keys: "p" },
   Command { id: :find_loop, label: "Find a loop nearby", keys: "l" },
   Command { id: :replay, label: "Replay from the start", keys: "r" },
   Command { id: :pause, label: "Pause or play", keys: "k" },
+  Command { id: :long_test, label: "Turn the long test on or off", keys: "t" },
   Command { id: :copy_link, label: "Copy a link", keys: "c" },
 ]
 
@@ -24,6 +25,7 @@ pub fn run_shortcut(event: KeyEvent) {
     :find_loop => if probe.can_close_loop { probe.close_loop() }
     :replay => probe.replay()
     :pause => probe.toggle_pause()
+    :long_test => probe.toggle_test()
     :copy_link => sharing.copy_link()
   }
 }

@@ -31,6 +31,12 @@ pub fn is_hatched(color: TestColor) -> Bool {
   color.a == 255 and 48 <= color.r <= 72 and color.r < color.g < color.b <= color.r + 10
 }
 
+pub fn is_late_shade(color: TestColor) -> Bool { color.a == 255 and color.r > 128 and color.g < 80 }
+
+pub fn is_gold(tab: BrowserTab, swatch: Str) -> Bool {
+  tab.attribute(css(swatch), "style") == "background-color: rgb(255, 190, 70);"
+}
+
 pub fn magnification(tab: BrowserTab) -> Text { tab.texts(css(".magnification")).join("") }
 
 // Surveying takes most of a test's time, so tests that don't look at the map's colors leave it out.

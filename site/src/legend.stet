@@ -1,23 +1,44 @@
-// What the map's colors mean.
-import ./rules/colors { Color, color_of, sea_color, share_of_scale }
+// What the map's colors mean, and the switch that chooses their test.
+import ./probe
+import ./rules/colors { Color, color_of, scale_color, share_of_scale }
 import ./rules/fate { Fate, Test }
 import ./rules/wording { headline }
 
 const shades = 48
 
 pub view Legend() {
-  <ul class="legend" aria-label="Colors">
+  <div class="legend">
+    <Colors test={probe.test}/>
+    <label data-tip="Test for {Test.long.seconds} seconds" data-tip-keys="T">
+      <input
+        type="checkbox"
+        role="switch"
+        checked={probe.test == :long}
+        on.change={probe.toggle_test()}
+      />
+      "Long test"
+    </label>
+  </div>
+}
+
+view Colors(test: Test) {
+  <ul aria-label="Colors">
     <li class="flips">
       "Lower arm flips after"
       <div class="scale">
-        for i in 0..shades { <Swatch color={sea_color((F64(i) + 0.5) / F64(shades))}/> }
-        for time in [1, 3, 10, Test.short.seconds] {
-          <small style.left="{100.0 * share_of_scale(F64(time), :short)}%">"{time} s"</small>
+        for i in 0..shades {
+          <Swatch color={scale_color((F64(i) + 0.5) / F64(shades), test)}/>
+        }
+        for time in [1, 3, 10, Test.short.seconds, Test.long.seconds] {
+          if time > test.seconds { continue }
+          <small style.left="{100.0 * share_of_scale(F64(time), test)}%">"{time} s"</small>
         }
       </div>
     </li>
-    <li><FateSwatch fate={:outlasts}/>{headline(:outlasts)}</li>
-    <li><FateSwatch fate={:too_low}/>{headline(:too_low)}</li>
+    <li class.shorter={test == :short}>
+      <FateSwatch fate={:outlasts}/>{headline(:outlasts, test)}
+    </li>
+    <li><FateSwatch fate={:too_low}/>{headline(:too_low, test)}</li>
   </ul>
 }
 

@@ -5,10 +5,11 @@ import ./canvases { blank_pen }
 import ./rules/atlas { finest_level, tiles_in_view }
 import ./rules/camera { Viewport }
 import ./rules/colors { too_low_color }
+import ./rules/fate { Test }
 import ./rules/tile { Tile, tile_edge, tile_points }
 import ./surveyor
 
-pub fn paint_map(canvas: HTMLCanvasElement, viewport: Viewport) {
+pub fn paint_map(canvas: HTMLCanvasElement, viewport: Viewport, test: Test) {
   pen = blank_pen(canvas) else return
   density = F64(canvas.width) / viewport.frame.width
 
@@ -16,14 +17,11 @@ pub fn paint_map(canvas: HTMLCanvasElement, viewport: Viewport) {
   pen.fill_style = hatching(pen, density) else return
   pen.fill_rect(0, 0, canvas.width, canvas.height)
   pen.image_smoothing_enabled = false
-  for tile in tiles_in_view(viewport, :short, finest_level(viewport)) {
+  for tile in tiles_in_view(viewport, test, finest_level(viewport)) {
     paint_tile(pen, tile, place_on_canvas(tile, viewport, density))
   }
 
-  clear_round(
-    pen,
-    place_on_canvas(Tile { test: :short, level: 0, column: 0, row: 0 }, viewport, density),
-  )
+  clear_round(pen, place_on_canvas(Tile { test, level: 0, column: 0, row: 0 }, viewport, density))
 }
 
 fn paint_tile(pen: CanvasRenderingContext2D, tile: Tile, to: Area) {

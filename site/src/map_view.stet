@@ -7,6 +7,7 @@ import ./map_input
 import ./map_picture { paint_map }
 import ./markers { Markers }
 import ./navigation
+import ./probe
 import ./rules/camera { Viewport, narrowest_span, whole_map }
 import ./rules/release { angle_text }
 import ./rules/ruler { marks }
@@ -50,17 +51,18 @@ pub view MapView() {
 }
 
 // The map's picture changes only when one of these does.
-live to_paint = (navigation.viewport, surveyor.tiles_finished, canvases.density)
+live to_paint = (probe.test, navigation.viewport, surveyor.tiles_finished, canvases.density)
 
-// Paints at most once a frame, and only after something has changed.
+// Paints only after something has changed, and at most once a frame unless the test has. The other
+// test's picture mustn't stay for a moment.
 fn keep_painted(canvas: HTMLCanvasElement) {
   ResizeObserver(_ => navigation.resize(F64(canvas.client_width), F64(canvas.client_height)))
     .observe(canvas)
   loop {
     painted = @to_paint
-    if navigation.viewport is some(viewport) { paint_map(canvas, viewport) }
+    if navigation.viewport is some(viewport) { paint_map(canvas, viewport, probe.test) }
     await until @to_paint != painted
-    _ = await Window.next_frame()
+    if probe.test == painted.0 { _ = await Window.next_frame() }
   }
 }
 

@@ -1,8 +1,9 @@
-import test_tabs { BrowserTab, css, wait }
+import test_tabs { BrowserTab, TestColor, css, wait }
 
 import ./crew { Crew }
 import ./helpers {
-  NoCrew, enter_angles, finish_map, is_hatched, magnification, map, open_page, solid, text_of,
+  NoCrew, enter_angles, finish_map, is_hatched, is_late_shade, magnification, map, open_page, solid,
+  text_of,
 }
 import ./rules/colors { color_of, outlasts_color }
 import ./rules/fate { fate_of, seconds }
@@ -31,6 +32,24 @@ test "the finished map shows each kind of fate in its place" {
   // The map ends at 180°.
   expect tab.color_at(map, 403.0, 200.0).a == 255 and tab.color_at(map, 405.0, 200.0).a == 0
   expect tab.color_at(map, 300.0, 21.0).a == 255 and tab.color_at(map, 300.0, 19.0).a == 0
+}
+
+test "on the finished map, the long test changes the color of the lucky points, and of no others" {
+  set_time_limit(240s)
+  tab = open_page()
+  tab.click("Pause")
+  places = [(100.0, 75.0), (-20.0, 30.0), (150.0, -60.0), (-100.0, 170.0), (58.0, 106.0)]
+  var pictures = List<List<TestColor>>()
+  for _ in 0..3 {
+    finish_map(tab)
+    wait(200ms)
+    pictures.push(places.map(((upper, lower)) => tab.color_at(map, 224.0 + upper, 200.0 - lower)))
+    tab.press("t")
+  }
+
+  [short, long, back] = pictures else panic("there are three")
+  expect short[0] == solid(outlasts_color) and is_hatched(short[1]) and long[..4] == short[..4]
+  expect short[4] == solid(outlasts_color) and is_late_shade(long[4]) and back == short
 }
 
 // Where the mark for an angle is, along the bottom ruler and down the left one.

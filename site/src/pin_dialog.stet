@@ -30,7 +30,7 @@ pub view PinDialog(pin: Pin, on.close) {
     <div class="picture"><FigurePicture figure={@figure}/></div>
     <p>"Released at {angle_text(@release.upper)}°, {angle_text(@release.lower)}°"</p>
     <p>
-      "{headline(@figure.fate)}."
+      "{headline(@figure.fate, :short)}."
       if @figure.period is some(period) { " {period_text(period)}." }
     </p>
     <footer>

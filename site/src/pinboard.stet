@@ -59,7 +59,7 @@ fn change<R: Owned>(make_change: pure fn(edit Board) -> R) -> R {
 }
 
 pub fn pin_watched_spot() {
-  (spot, name) = (probe.spot, kind_name(probe.fate, probe.period))
+  (spot, name) = (probe.spot, kind_name(probe.verdict))
   change(latest => latest.add(spot, name))
   probe.keep(spot)
 }

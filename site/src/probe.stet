@@ -1,15 +1,18 @@
-// Which spot of the map is being watched, and its pendulums.
+// Which spot of the map is being watched, under which test, and its pendulums.
 import worker
 import widgets/toasts
 
 import ./navigation
 import ./rules/camera { Camera }
-import ./rules/fate { fate_of }
+import ./rules/fate { Test }
 import ./rules/flock { Flock }
 import ./rules/landmarks { landmarks }
-import ./rules/loops { find_loop, period_of }
+import ./rules/loops { find_loop }
 import ./rules/release { Release }
 import ./rules/spot { Spot }
+import ./rules/verdict { Verdict }
+
+pub var test = Test.short
 
 // The spot that was last clicked. It's the one to watch whenever the cursor is off the map.
 pub var chosen = landmarks[0].spot
@@ -27,10 +30,8 @@ const parking_radius = 6.0
 
 pub live hovered = if @parked_at is none and @cursor is some((x, y)) { spot_at(x, y) } else { none }
 pub live spot = @hovered else @chosen
-pub live fate = fate_of(@spot.release, :short)
-pub live period = period_of(@spot.release)
-
-pub live can_close_loop = @fate is not :flips(_) and @period is none
+pub live verdict = Verdict.of(@spot.release, @test)
+pub live can_close_loop = @verdict.is_worth_a_search()
 
 pub var flock = Flock(landmarks[0].spot)
 pub var is_paused = navigation.prefers_stillness()
@@ -68,19 +69,27 @@ pub fn go_to(release: Release) {
   navigation.bring_into_view(release)
 }
 
+// A search that's under way would answer for the other test.
+pub fn toggle_test() {
+  close_loop.stop()
+  @test = if @test == :short { :long } else { :short }
+}
+
 // Moves to a nearby release whose swing repeats.
 pub action close_loop() {
   skip if running
 
   (start, is_from_chosen, choices_before) = (@spot, @spot == @chosen, @choices)
-  found = await worker.run(() => find_loop(start, :short)) else find_loop(start, :short)
+  its_test = @test
+  found = await worker.run(() => find_loop(start, its_test)) else find_loop(start, its_test)
   if @choices != choices_before { return }
   if found is some(release) {
     // The chosen spot may have narrowed meanwhile.
     choose(Spot { release, span: if is_from_chosen { @chosen.span } else { start.span } })
     navigation.bring_into_view(release)
   } else {
-    toasts.show("No loop closes near here. Try deeper inside an island.")
+    wanted = if its_test == :long { "lasting loop" } else { "loop" }
+    toasts.show("No {wanted} closes near here. Try deeper inside an island.")
   }
 }
 

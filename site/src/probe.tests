@@ -205,3 +205,42 @@ test "a known island and a link give their own zoom, even from a closer view" {
   press_often(tab, "Visit Wings", 1)
   expect magnification(tab) == "Zoom ×25" and copied_swing(tab).ends_with("_16000000000")
 }
+
+test "switching drops a search that's under way, even if it's switched straight back" {
+  // The first has a loop nearby under either test, and the second has none.
+  (upper, lower) = each((58, 106), (0, 0))
+  (presses_before, presses_after) = each((0, 1), (1, 1), (0, 2))
+  tab = open_page()
+  for _ in 0..presses_before { tab.press("t") }
+  click_at(tab, F64(upper), F64(lower))
+  tab.click("Find a loop")
+  for _ in 0..presses_after { tab.press("t") }
+  wait(1s)
+  expect angles(tab) == ("{upper}", "{lower}") and tab.count(css(".toast")) == 0
+}
+
+test "a new search can start as soon as the old one is dropped" {
+  tab = open_page()
+  click_at(tab, 58.0, 106.0)
+  for key in ["l", "t", "l"] { tab.press(key) }
+  wait(1s)
+  expect angles(tab) == ("84.338103426", "71.949819168")
+}
+
+test "switching keeps the view, the chosen spot and the fifteen under the cursor" {
+  tab = open_page()
+  press_often(tab, "Visit Lotus", 1)
+  lotus = copied_swing(tab)
+  tab.point_at(map, 100.0, 100.0)
+  wait(2s)
+  tab.press("k")
+  before = (angles(tab), text_of(tab, ".map, .clock, .harmony"))
+  for _ in 0..2 {
+    tab.press("t")
+    wait(1s)
+    expect (angles(tab), text_of(tab, ".map, .clock, .harmony")) == before
+  }
+
+  leave_map(tab)
+  expect copied_swing(tab) == lotus
+}

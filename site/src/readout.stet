@@ -26,9 +26,9 @@ pub view Readout() {
       />
     </div>
     <div class="fate">
-      <FateSwatch fate={probe.fate}/>
-      <h2>{headline(probe.fate)}</h2>
-      <p>{explanation(probe.fate, probe.period)}</p>
+      <FateSwatch fate={probe.verdict.fate}/>
+      <h2>{headline(probe.verdict.fate, probe.verdict.test)}</h2>
+      <p>{explanation(probe.verdict)}</p>
     </div>
     <div class="actions">
       <button disabled={not probe.can_close_loop} on.click={probe.close_loop()}>

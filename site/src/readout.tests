@@ -2,8 +2,8 @@ import test_tabs { BrowserTab, css, wait }
 
 import ./crew { Crew }
 import ./helpers {
-  NoCrew, angles, click_at, copied_swing, enter_angles, hover_at, leave_map, magnification, map,
-  open_page, text_of,
+  NoCrew, angles, click_at, copied_swing, enter_angles, hover_at, is_gold, leave_map, magnification,
+  map, open_page, text_of,
 }
 
 with test_tabs
@@ -192,4 +192,69 @@ test "a second click close by outlasts an unsteady hand too" {
   click_at(tab, 105.0, 75.0)
   hover_at(tab, 106.0, 75.0)
   expect angles(tab) == ("105", "75")
+}
+
+test "the long test carries on only the swings that outlast the short one" {
+  flipped = "That's when its lower arm first goes over the top."
+  (outlasts, lucky) = ("Outlasts the 30 s test", "It was only lucky for the first 30 s.")
+  low = "Too little energy to flip"
+  calm = "Outlasts the 300 s test It has the energy, so it might still flip later."
+  tab = open_page()
+  for (upper, lower, off, on) in [
+    ("-20", "30", low, "{low} It could swing forever and never get over the top."),
+    ("150", "-60", "Flips after 2.16 s", "Flips after 2.16 s {flipped}"),
+    ("56.248", "120", "Flips after 30.00 s", "Flips after 30.00 s {flipped}"),
+    ("49.068", "121.76", outlasts, "Flips after 30.01 s {lucky}"),
+    ("58", "106", outlasts, "Flips after 34.62 s {lucky}"),
+    ("50.889", "105.876", outlasts, "Flips after 300.00 s {lucky}"),
+    ("57.036", "96.057", outlasts, calm),
+    ("100", "75", outlasts, calm),
+  ] {
+    enter_angles(tab, upper, lower)
+    before = text_of(tab, ".fate")
+    expect text_of(tab, ".fate h2") == off
+    tab.click("Long test")
+    expect text_of(tab, ".fate") == on
+    expect is_gold(tab, ".fate i") == (on == calm)
+    expect tab.is_disabled("Find a loop") == on.ends_with(flipped)
+    tab.click("Long test")
+    expect text_of(tab, ".fate") == before
+  }
+}
+
+test "a brief loop says when it fails, in place of any other explanation" {
+  tab = open_page()
+  enter_angles(tab, "58.413741295", "114.082801306")
+  expect text_of(tab, ".fate")
+    == "Outlasts the 30 s test Repeats every 8.69 s, tracing one clean figure."
+  tab.click("Long test")
+  expect text_of(tab, ".fate") == "Flips after 70.30 s Repeats every 8.69 s, but only until 60.7 s."
+  tab.click("Visit Wings")
+  expect text_of(tab, ".fate")
+    == "Outlasts the 300 s test Repeats every 8.99 s, tracing one clean figure."
+}
+
+test "under the long test, a search goes to a lasting loop, from a lucky swing or a brief loop" {
+  tab = open_page()
+  click_at(tab, 58.0, 106.0)
+  tab.click("Find a loop")
+  wait(1s)
+  expect angles(tab) == ("58.29006822", "105.473927857") and tab.is_disabled("Find a loop")
+  tab.click("Long test")
+  expect text_of(tab, ".fate p").ends_with(", but only until 60.3 s.")
+  if each(false, true) { click_at(tab, 58.0, 106.0) }
+  tab.click("Find a loop")
+  wait(1s)
+  expect text_of(tab, ".fate").starts_with("Outlasts the 300 s test Repeats every")
+  expect text_of(tab, ".fate p").ends_with("clean figure.") and tab.is_disabled("Find a loop")
+}
+
+test "where there's no lasting loop outside the lowland, it says so and stays put" {
+  (upper, lower, span) = each(("86", "-51", 400_000_000_000), ("58", "106", 1_000_000))
+  tab = open_page("/?swing={upper}_{lower}_{span}")
+  tab.click("Long test")
+  tab.click("Find a loop")
+  wait(1s)
+  expect tab.is_visible("No lasting loop closes near here. Try deeper inside an island.")
+  expect angles(tab) == (upper, lower)
 }

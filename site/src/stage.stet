@@ -62,7 +62,7 @@ view Controls() {
 
 // Each pendulum has a dot, which takes its color from the map once its fate has been seen.
 view Tally() {
-  live fates = probe.flock.swings.map(swing => swing.fate_so_far(:short))
+  live fates = probe.flock.swings.map(swing => swing.fate_so_far(probe.test))
 
   <div class="tally">
     <p>"{probe.flock.flipped_count()} of {flock_size} flipped"</p>

@@ -129,3 +129,23 @@ test "for someone who wants less motion, nothing moves until it's asked to" {
   wait(1s)
   expect text_of(tab, ".clock") == "0.0 s" and tab.is_visible("Play")
 }
+
+test "no dot turns gold before the chosen test is over" {
+  set_time_limit(180s)
+  gold = css(`.dots i[style*="255, 190, 70"]`)
+  tab = open_page("/?swing=100_75_1562500000")
+  tab.press("t")
+  tab.click("Replay")
+  wait(31s)
+  expect text_of(tab, ".clock") == "31.0 s" and tab.count(css(".dots i")) == 0
+  tab.press("t")
+  expect tab.count(gold) == 15
+  wait(1s)
+  tab.press("t")
+  expect text_of(tab, ".clock") == "32.0 s" and tab.count(css(".dots i")) == 0
+  tab.click("4× speed")
+  wait(66_900ms)
+  expect text_of(tab, ".clock") == "299.6 s" and tab.count(css(".dots i")) == 0
+  wait(200ms)
+  expect tab.count(gold) == 15
+}

@@ -3,10 +3,11 @@ import browser
 
 import ./crew { Crew }
 import ./navigation
+import ./probe
 import ./rules/atlas { Atlas, tiles_needed }
 import ./rules/tile { Tile, tile_points }
 
-// Once there are more pictures than `most`, all but the newest `kept` may be dropped.
+// Once the two tests have more pictures than `most`, all but the newest `kept` may be dropped.
 pub data Limits { most: Size, kept: Size } where kept < most
 
 // The limits are behind a port, so that a test can reach them with a few tiles.
@@ -28,7 +29,7 @@ pub var tiles_finished = 0
 // A picture is kept for as long as its tile is known, and no longer.
 tested claim @pictures.size == @atlas.known.size
 
-live needed = navigation.viewport.map(viewport => tiles_needed(viewport, :short)) else []
+live needed = navigation.viewport.map(viewport => tiles_needed(viewport, probe.test)) else []
 live next_tile = @atlas.next_of(@needed)
 
 // From 0 to 100.

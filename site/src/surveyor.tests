@@ -1,6 +1,7 @@
 import test_tabs { BrowserTab, css, open_blank_tab, wait }
 
-import ./helpers { finish_map, map, open_page }
+import ./helpers { finish_map, is_late_shade, map, open_page, solid }
+import ./rules/colors { outlasts_color }
 import ./rules/patch { Patch }
 
 with test_tabs
@@ -61,12 +62,12 @@ CountingCrew is Crew {
 }
 
 // The map's box is about 132 by 74 pixels, and nothing glides, so a view needs only some 35 tiles.
-fn open_small_map() -> BrowserTab {
+fn open_small_map(address: Str = "/") -> BrowserTab {
   tab = open_blank_tab()
   tab.resize(132, 180)
   tab.set_frame_rate(10)
   tab.set_reduced_motion(true)
-  tab.visit("/")
+  tab.visit(address)
   tab
 }
 
@@ -124,5 +125,47 @@ test "the oldest pictures are dropped when there are too many, and made again wh
 
 test "the real limits leave room after the largest view and the coarsest tiles" {
   limits = FullAlbum {}.limits()
-  expect limits.kept + 4000 + 21 < limits.most <= 10_000
+  expect limits.kept + 4000 + 2 * 21 < limits.most <= 10_000
+}
+
+// These are the real workers, whose every tile takes 10 ms of a test's time. All of this view flips
+// at about 35 s.
+test "one test's tiles never show under the other, even those that were under way at the switch" {
+  set_time_limit(180s)
+  tab = open_small_map("/?swing=58_106_1000000")
+  tab.set_frame_rate(200)
+  var is_long = false, seen = Set<Bool>()
+  for looks in [3, 1, 1, 5, 2, 4, 3] {
+    expect tab.count(css(".progress")) == 1
+    for _ in 0..looks {
+      color = tab.color_at(map, 70.0, 30.0)
+      if color.a > 0 {
+        expect if is_long { is_late_shade(color) } else { color == solid(outlasts_color) }
+        seen.add(is_long)
+      }
+
+      wait(5ms)
+    }
+
+    tab.press("t")
+    is_long = not is_long
+  }
+
+  expect seen.size == 2
+}
+
+test "the limit on pictures is for both tests together"
+    with Crew = CountingCrew {}, Album = SmallAlbum { most: 90, kept: 20 } {
+  set_time_limit(180s)
+  tab = open_small_map()
+
+  // Neither test has so many pictures by itself, and there's room for both of the first view's.
+  for _ in 0..3 {
+    expect tiles_at(tab, "Lotus") == [(8, 1)]
+    tab.press("t")
+  }
+
+  expect tiles_at(tab, "Mask") == [(8, 1)]
+  tab.press("t")
+  expect tiles_at(tab, "Lotus") == [(8, 2)]
 }

@@ -31,6 +31,16 @@ pub fn share_of_scale(time: F64, test: Test) -> F64 {
   share_between(soonest_seconds, F64(test.seconds), time)
 }
 
+// The color of the flips that are this far along a test's scale.
+pub fn scale_color(share: F64, test: Test) -> Color {
+  sea_end = share_of_scale(F64(Test.short.seconds), test)
+  if share <= sea_end {
+    sea_color(share / sea_end)
+  } else {
+    late_color((share - sea_end) / (1.0 - sea_end))
+  }
+}
+
 fn share_of_late_scale(time: F64) -> F64 {
   share_between(F64(Test.short.seconds), F64(Test.long.seconds), time)
 }
@@ -52,7 +62,7 @@ const sea: List<SeaColor> = [
   Color { red: 214, green: 250, blue: 240 },
 ]
 
-pub fn sea_color(share: F64) -> SeaColor {
+fn sea_color(share: F64) -> SeaColor {
   position = (share * F64((sea.size - 1) * 256)).to_int_clamped(0, (sea.size - 1) * 256 - 1)
   blend(sea[position / 256], sea[position / 256 + 1], position % 256)
 }
@@ -60,7 +70,7 @@ pub fn sea_color(share: F64) -> SeaColor {
 const first_late_color = Color { red: 136, green: 8, blue: 36 }
 const last_late_color = Color { red: 255, green: 56, blue: 70 }
 
-pub fn late_color(share: F64) -> Color {
+fn late_color(share: F64) -> Color {
   blend(first_late_color, last_late_color, (share * 256.0).to_int_clamped(0, 256))
 }
 

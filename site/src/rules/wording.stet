@@ -1,23 +1,41 @@
 // How the page puts a swing's outcome into words.
-import ./fate { Fate, Test, seconds }
+import ./fate { Fate, Test, is_lucky, seconds }
+import ./loops { Repetition, is_lasting }
 import ./pins { Pin }
 import ./salvage { Salvage }
+import ./verdict { Verdict }
 
-pub fn headline(fate: Fate) -> Text {
+pub fn headline(fate: Fate, test: Test) -> Text {
   match fate {
     :too_low => "Too little energy to flip"
-    :outlasts => "Outlasts the {Test.short.seconds} s test"
+    :outlasts => "Outlasts the {test.seconds} s test"
     :flips(step) => "Flips after {seconds(step).to_fixed(2)} s"
   }
 }
 
 pub fn period_text(period: F64) -> Text { "Repeats every {period.to_fixed(2)} s" }
 
-pub fn explanation(fate: Fate, period: F64?) -> Text {
-  if period is some(time) { return "{period_text(time)}, tracing one clean figure." }
-  match fate {
+pub fn repetition_text(repetition: Repetition) -> Text {
+  period = period_text(repetition.period)
+  if repetition.until is some(step) {
+    "{period}, but only until {rough_time(step)}"
+  } else {
+    period
+  }
+}
+
+fn rough_time(step: Int) -> Text { "{seconds(step).to_fixed(1)} s" }
+
+pub fn explanation(verdict: Verdict) -> Text {
+  if verdict.repetition is some(found) {
+    ending = if found.until is none { ", tracing one clean figure." } else { "." }
+    return repetition_text(found) + ending
+  }
+
+  match verdict.fate {
     :too_low => "It could swing forever and never get over the top."
     :outlasts => "It has the energy, so it might still flip later."
+    :flips(_) if is_lucky(verdict.fate) => "It was only lucky for the first {Test.short.seconds} s."
     :flips(_) => "That's when its lower arm first goes over the top."
   }
 }
@@ -33,11 +51,13 @@ pub fn caption(fate: Fate, period: F64?) -> Text {
 }
 
 // What a new pin is called.
-pub table kind_name(fate: Fate, period: F64?) -> Literal {
-  _         | some(_) => "Loop"
-  :too_low  | _       => "Lowland"
-  :outlasts | _       => "Island"
-  :flips(_) | _       => "Tumble"
+pub fn kind_name(verdict: Verdict) -> Literal {
+  if is_lasting(verdict.repetition) { return "Loop" }
+  match verdict.fate {
+    :too_low => "Lowland"
+    :outlasts => "Island"
+    :flips(_) => "Tumble"
+  }
 }
 
 // There's none if nothing was damaged.
@@ -64,4 +84,4 @@ pub fn undo_refusal(removed: Pin, rival: Pin) -> Text {
   "{name} wasn't put back, since {swing} swing is now pin {rival.number}."
 }
 
-expect headline(:flips(259)) == "Flips after 2.16 s"
+expect headline(:flips(259), :short) == "Flips after 2.16 s"
