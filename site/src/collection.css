@@ -16,9 +16,9 @@ ul {
 .tile.playing { border-color: var(--gold) }
 
 .replay { display: block; width: 100%; padding: 6px; border-radius: 10px; text-align: center }
-.replay b, .replay small { display: block; overflow: hidden; text-overflow: ellipsis; white-space: nowrap }
-.replay b { font-size: 12px; font-weight: 600; line-height: 16px; height: 16px }
-.replay small { margin: 0 -5px; font-size: 11px; color: var(--muted-foreground) }
+.replay b, .replay small { display: block }
+.replay b { overflow: hidden; text-overflow: ellipsis; white-space: nowrap; font-size: 12px; font-weight: 600; line-height: 16px; height: 16px }
+.replay small { margin: 0 -5px; font-size: 11px; white-space: normal; text-wrap: balance; color: var(--muted-foreground) }
 
 .number { position: absolute; top: 5px; left: 8px; font-size: 11px; font-weight: 700; color: var(--pin); pointer-events: none }
 .more { position: absolute; top: 0; right: 0; color: var(--muted-foreground) }

@@ -81,6 +81,7 @@ view Pins() {
 view Card(spot: Spot, name: Str, label: Str, children: view()) {
   live release = spot.release
   live figure = Figure.of(@release)
+  live verdict = @figure.verdict.under(probe.test)
 
   // On a small screen, the pendulums may have been scrolled out of sight.
   fn visit() {
@@ -92,7 +93,7 @@ view Card(spot: Spot, name: Str, label: Str, children: view()) {
     <button class="plain replay" aria-label={label} on.click={visit()}>
       <FigurePicture figure={@figure}/>
       <b>{name}</b>
-      <small>{caption(@figure.fate, @figure.period)}</small>
+      <small>{caption(@verdict)}</small>
     </button>
     children()
   </li>

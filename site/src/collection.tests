@@ -266,3 +266,70 @@ test "each control can be seen when the keyboard reaches it, in each layout" {
 
   expect stops > 18
 }
+
+test "the known islands' cards follow the switch" {
+  tab = open_page()
+  before = text_of(tab, ".tile")
+  tab.click("Long test")
+  expect tab.texts(css(".tile")) == [
+    "Wings Repeats in 9.0 s", "Tweezers Repeats until 38.8 s", "Lotus Repeats until 96.6 s",
+    "Mask Repeats in 8.2 s", "Scissors Repeats until 174.9 s", "Moth Repeats until 236.6 s",
+  ]
+  tab.click("Long test")
+  expect text_of(tab, ".tile") == before
+}
+
+// What a pin's dialog says of its swing, and the picture that it saves.
+fn look_at_pin(tab: BrowserTab, number: Int) -> (Text, Text) {
+  tab.click("Open pin {number}")
+  words = text_of(tab, "dialog p + p")
+  tab.click("Save as SVG")
+  tab.click("Close")
+  (words, tab.downloads().last()?.text() else panic("there's a download"))
+}
+
+fn figures(tab: BrowserTab) -> List<(Text?, Text?)> {
+  [1, 2].map(place => {
+    picture = ".pins li:nth-child({place}) .replay svg"
+    (tab.attribute(css(picture), "class"), tab.attribute(css("{picture} path"), "d"))
+  })
+}
+
+test "old pins are judged afresh by the long test, but keep their names, figures and pictures" {
+  set_time_limit(120s)
+  tab = open_page()
+  pin_at(tab, 58.0, 106.0)
+  pin_at(tab, 100.0, 75.0)
+  saved = tab.stored(:unsent, "map-of-every-swing.pins") else panic("the pins are saved")
+  (drawn, lucky, calm) = (figures(tab), look_at_pin(tab, 1), look_at_pin(tab, 2))
+  tab.click("Long test")
+  expect cards(tab) == ["Island Outlasts 300 s 2", "Island Flips at 34.6 s 1"]
+  expect look_at_pin(tab, 1) == ("Flips after 34.62 s.", lucky.1)
+  expect look_at_pin(tab, 2) == ("Outlasts the 300 s test.", calm.1)
+  tab.click("Replay pin 1")
+  expect tab.is_checked("Long test") and figures(tab) == drawn
+  expect tab.stored(:unsent, "map-of-every-swing.pins") == saved
+  tab.click("Long test")
+  expect cards(tab) == ["Island Outlasts the test 2", "Island Outlasts the test 1"]
+  expect look_at_pin(tab, 1) == lucky
+}
+
+test "a new pin is named Loop only if it's lasting, and keeps its name when the switch is off" {
+  set_time_limit(120s)
+  tab = open_page()
+  pin_at(tab, 58.0, 106.0)
+  pin_at(tab, 100.0, 75.0)
+  tab.click("Long test")
+  for island in ["Wings", "Tweezers", "Lotus"] {
+    for button in ["Known islands", "Visit {island}", "Pin this swing"] { tab.click(button) }
+  }
+
+  names = "Tumble | Island | Loop | Island | Island"
+  expect text_of(tab, ".pins b") == names
+  expect look_at_pin(tab, 3).0 == "Outlasts the 300 s test. Repeats every 8.99 s."
+  (words, picture) = look_at_pin(tab, 4)
+  expect words == "Outlasts the 300 s test. Repeats every 4.45 s, but only until 38.8 s."
+  tab.reload()
+  expect not tab.is_checked("Long test") and text_of(tab, ".pins b") == names
+  expect cards(tab)[0] == "Tumble Repeats in 19.6 s 5" and look_at_pin(tab, 4).1 == picture
+}

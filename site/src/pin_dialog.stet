@@ -5,14 +5,16 @@ import widgets/dialog
 
 import ./figure_view { FigurePicture }
 import ./pinboard
+import ./probe
 import ./rules/figure { Figure }
 import ./rules/pins { Pin }
 import ./rules/release { angle_text }
-import ./rules/wording { headline, period_text }
+import ./rules/wording { headline, repetition_text }
 
 pub view PinDialog(pin: Pin, on.close) {
   live release = pin.spot.release
   live figure = Figure.of(@release)
+  live verdict = @figure.verdict.under(probe.test)
 
   <dialog.Dialog class="pin-dialog" aria-label="Pin {pin.number}" on.close={on.close()}>
     <header>
@@ -30,8 +32,8 @@ pub view PinDialog(pin: Pin, on.close) {
     <div class="picture"><FigurePicture figure={@figure}/></div>
     <p>"Released at {angle_text(@release.upper)}°, {angle_text(@release.lower)}°"</p>
     <p>
-      "{headline(@figure.fate, :short)}."
-      if @figure.period is some(period) { " {period_text(period)}." }
+      "{headline(@verdict.fate, @verdict.test)}."
+      if @verdict.repetition is some(found) { " {repetition_text(found)}." }
     </p>
     <footer>
       <button

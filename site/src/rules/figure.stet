@@ -1,28 +1,27 @@
-// The figure that a pendulum's tip traces.
-import ./fate { Fate, fate_of, seconds, short_steps }
-import ./loops { period_of }
+// The figure that a pendulum's tip traces. It goes by the short test, whichever test is chosen.
+import ./fate { seconds, short_steps }
 import ./pendulum { Point }
 import ./release { Release }
 import ./swing { tips }
+import ./verdict { Verdict }
 
 // The path is in SVG's notation, and fills a square of `figure_size`. A dense one is long,
 // and crosses itself too often for a bold line.
-pub data Figure { fate: Fate, period: F64?, path: Text, is_dense: Bool }
+pub data Figure { verdict: Verdict, path: Text, is_dense: Bool }
 
 pub const figure_size = 1000
 const margin = 60.0
 
 pub fn Figure.of(release: Release) -> Figure {
-  fate = fate_of(release, :short)
-  period = period_of(release)
-  steps = steps_to_trace(fate, period)
-  Figure { fate, period, path: path_through(tips(release, steps)), is_dense: seconds(steps) > 8.0 }
+  verdict = Verdict.of(release, :short)
+  steps = steps_to_trace(verdict)
+  Figure { verdict, path: path_through(tips(release, steps)), is_dense: seconds(steps) > 8.0 }
 }
 
 // A figure ends with the flip or the test. A loop's ends halfway, since it then retraces its path.
-fn steps_to_trace(fate: Fate, period: F64?) -> Int {
-  if fate is :flips(step) { return step }
-  if period is some(time) {
+fn steps_to_trace(verdict: Verdict) -> Int {
+  if verdict.fate is :flips(step) { return step }
+  if verdict.repetition?.period is some(time) {
     (time / 2.0 / seconds(1)).round().to_int_clamped(1, short_steps)
   } else {
     short_steps

@@ -22,6 +22,13 @@ pub fn Verdict.of(release: Release, test: Test) -> Verdict {
   Verdict { release, test, fate, repetition }
 }
 
+// The same swing's verdict in a test, which may be the one that it has had.
+pub fn Verdict.under(self, test: Test) -> Verdict {
+  claim result.release == @release and result.test == test
+
+  if test == @test { self } else { Verdict.of(@release, test) }
+}
+
 pub fn Verdict.is_worth_a_search(self) -> Bool {
   claim result == (fate_of(@release, :short) is not :flips(_) and not is_lasting(@repetition))
 

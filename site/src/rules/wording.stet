@@ -13,10 +13,8 @@ pub fn headline(fate: Fate, test: Test) -> Text {
   }
 }
 
-pub fn period_text(period: F64) -> Text { "Repeats every {period.to_fixed(2)} s" }
-
 pub fn repetition_text(repetition: Repetition) -> Text {
-  period = period_text(repetition.period)
+  period = "Repeats every {repetition.period.to_fixed(2)} s"
   if repetition.until is some(step) {
     "{period}, but only until {rough_time(step)}"
   } else {
@@ -41,12 +39,17 @@ pub fn explanation(verdict: Verdict) -> Text {
 }
 
 // The same in a few words, for under a figure.
-pub fn caption(fate: Fate, period: F64?) -> Text {
-  if period is some(time) { return "Repeats in {time.to_fixed(1)} s" }
-  match fate {
+pub fn caption(verdict: Verdict) -> Text {
+  if verdict.repetition is some(found) {
+    if found.until is some(step) { return "Repeats until {rough_time(step)}" }
+    return "Repeats in {found.period.to_fixed(1)} s"
+  }
+
+  match verdict.fate {
     :too_low => "Too low to flip"
+    :outlasts if verdict.test == :long => "Outlasts {verdict.test.seconds} s"
     :outlasts => "Outlasts the test"
-    :flips(step) => "Flips at {seconds(step).to_fixed(1)} s"
+    :flips(step) => "Flips at {rough_time(step)}"
   }
 }
 
