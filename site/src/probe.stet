@@ -70,10 +70,12 @@ pub fn go_to(release: Release) {
 }
 
 // A search that's under way would answer for the other test.
-pub fn toggle_test() {
+pub fn choose_test(choice: Test) {
   close_loop.stop()
-  @test = if @test == :short { :long } else { :short }
+  @test = choice
 }
+
+pub fn toggle_test() { choose_test(if @test == :short { :long } else { :short }) }
 
 // Moves to a nearby release whose swing repeats.
 pub action close_loop() {

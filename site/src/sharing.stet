@@ -1,4 +1,4 @@
-// Links that lead to one exact swing.
+// Links that lead to one exact swing, and to the test that it was seen under.
 import browser
 import router
 import widgets/toasts
@@ -6,9 +6,11 @@ import widgets/toasts
 import ./navigation
 import ./probe
 import ./rules/camera { Camera }
+import ./rules/fate { Test }
 import ./rules/link { link_text, parse_link }
 
 task follow_link {
+  if router.query("test") == "{Test.long.seconds}" { probe.choose_test(:long) }
   text = router.query("swing") else return
   if parse_link(text) is some(spot) {
     probe.choose(spot)
@@ -21,7 +23,9 @@ task follow_link {
 pub action copy_link() {
   skip if running
 
-  address = "{window.location.origin}{window.location.pathname}?swing={link_text(probe.spot)}"
+  ending = if probe.test == :long { "&test={probe.test.seconds}" } else { "" }
+  query = "swing={link_text(probe.spot)}{ending}"
+  address = "{window.location.origin}{window.location.pathname}?{query}"
   if await Clipboard.write(address) {
     toasts.show("Copied a link to this swing.", kind: :success)
   } else {

@@ -1,7 +1,9 @@
 import test_tabs { wait }
 
 import ./crew { Crew }
-import ./helpers { NoCrew, angles, enter_angles, magnification, notices, open_page }
+import ./helpers {
+  NoCrew, angles, copied_swing, enter_angles, magnification, notices, open_page, text_of,
+}
 
 with test_tabs
 with Crew = NoCrew {}
@@ -23,4 +25,23 @@ test "a damaged link says so" {
   tab = open_page("/?swing=12_oops")
   expect tab.is_visible("That link doesn't lead to a swing, so here's the whole map.")
   expect magnification(tab) == "Zoom ×1"
+}
+
+test "a link has the long test for just as long as the switch is on" {
+  tab = open_page("/?swing=100_75_1562500000&test=300")
+  expect tab.is_checked("Long test") and text_of(tab, ".fate h2") == "Outlasts the 300 s test"
+  wait(3s)
+  expect copied_swing(tab) == "100_75_1562500000&test=300"
+  tab.press("t")
+  expect copied_swing(tab) == "100_75_1562500000"
+}
+
+test "any other test in a link opens the same swing with the switch off" {
+  ending = each("", "&test=7", "&test=30", "&test=", "&test=0300", "&test=3000")
+  tab = open_page("/?swing=100_75_1562500000{ending}")
+  expect not tab.is_checked("Long test") and angles(tab) == ("100", "75") and notices(tab) == ""
+}
+
+test "a link's test holds even if its swing is missing or damaged" {
+  expect open_page(each("/?test=300", "/?swing=12_oops&test=300")).is_checked("Long test")
 }

@@ -133,8 +133,8 @@ test "for someone who wants less motion, nothing moves until it's asked to" {
 test "no dot turns gold before the chosen test is over" {
   set_time_limit(180s)
   gold = css(`.dots i[style*="255, 190, 70"]`)
-  tab = open_page("/?swing=100_75_1562500000")
-  tab.press("t")
+  tab = open_page("/?swing=100_75_1562500000&test=300")
+  wait(100ms)
   tab.click("Replay")
   wait(31s)
   expect text_of(tab, ".clock") == "31.0 s" and tab.count(css(".dots i")) == 0
