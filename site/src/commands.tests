@@ -103,6 +103,8 @@ test "the guide opens and closes" {
     css("dialog"),
     "the whole 30-second test, and nothing is promised after that.",
   )
+  expect tab.has_text(css("dialog"), "Nothing is promised after 300 seconds.")
+  expect tab.has_text(css("dialog .shortcuts"), "Turn the long test on or off")
   tab.click("Close")
   expect tab.count(css("dialog")) == 0
 }

@@ -51,6 +51,12 @@ view Guide() {
     "that. A pin keeps its exact angles, and replays the same swing every time."
   </p>
   <p>
+    <b>"The long test. "</b>
+    "Turn on Long test, by the legend, to swing each point for {Test.long.seconds} seconds. Those "
+    "that were only lucky turn red, a loop that falls apart says when, and a search finds only "
+    "loops that last. Nothing is promised after {Test.long.seconds} seconds."
+  </p>
+  <p>
     <b>"Getting about. "</b>
     "Drag to move, and scroll, pinch or double-click to zoom. While the map has the focus, the "
     "arrow keys, + and − do the same, and 0 shows it all."
