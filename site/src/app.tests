@@ -70,6 +70,7 @@ test "every control can be reached in the smallest window of each layout" with C
   tab.resize(width, height)
   for (opener, controls) in [
     ("Pause", "Zoom in,Zoom out,Show all,Play,Replay,4× speed,Upper arm,Lower arm,Copy a link"),
+    ("Long test", "Long test"),
     ("Known islands", "Find a loop,Pinned,Visit Wings,Visit Moth"),
     ("How it works", "Close"),
     ("Close", "Your figures (1)"),
@@ -80,6 +81,32 @@ test "every control can be reached in the smallest window of each layout" with C
     tab.click(opener)
     for control in controls.split(',') { expect_in_reach(tab, control, width, height) }
     expect not tab.overflows_horizontally(css("html, dialog"))
+  }
+}
+
+test "the switch is in reach, and what the long test says is whole" with Crew = NoCrew {} {
+  set_time_limit(180s)
+  (width, height) = each((1280, 720), (390, 800), (320, 180), (568, 240), (732, 400))
+  tab = open_page()
+  tab.click("Visit Moth")
+  tab.click("Pause")
+  tab.resize(width, height)
+  expect_in_reach(tab, "Long test", width, height)
+  tab.focus("Play")
+  for _ in 0..3 {
+    if not tab.is_focused("Long test") { tab.press("shift+tab") }
+  }
+
+  tab.press("space")
+  expect tab.is_checked("Long test") and text_of(tab, ".fate p").ends_with("until 236.6 s.")
+  expect_room_for_map(tab)
+  expect not tab.overflows_horizontally(css(".legend, .fate, .tile, .tile small"))
+  legend = tab.bounding_box(css(".legend"))
+  switch = tab.bounding_box(css(".legend label"))
+  for part in tab.bounding_boxes(css(".legend li, .legend small")) {
+    expect legend.x <= part.x and part.x + part.width <= legend.x + legend.width
+    expect legend.y <= part.y and part.y + part.height <= legend.y + legend.height
+    expect not part.overlaps(switch)
   }
 }
 

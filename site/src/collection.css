@@ -11,7 +11,7 @@ ul {
   list-style: none;
 }
 
-.tile { position: relative; margin: 0; border: 1px solid var(--line); border-radius: 10px; background: var(--night) }
+.tile { position: relative; container-type: inline-size; margin: 0; border: 1px solid var(--line); border-radius: 10px; background: var(--night) }
 .tile:hover { border-color: #56628a }
 .tile.playing { border-color: var(--gold) }
 
@@ -19,6 +19,9 @@ ul {
 .replay b, .replay small { display: block }
 .replay b { overflow: hidden; text-overflow: ellipsis; white-space: nowrap; font-size: 12px; font-weight: 600; line-height: 16px; height: 16px }
 .replay small { margin: 0 -5px; font-size: 11px; white-space: normal; text-wrap: balance; color: var(--muted-foreground) }
+
+/* A brief loop's words are the longest, and a second line would make a narrow card too tall for a low window. */
+.replay .brief { font-size: min(11px, 10.2cqi) }
 
 .number { position: absolute; top: 5px; left: 8px; font-size: 11px; font-weight: 700; color: var(--pin); pointer-events: none }
 .more { position: absolute; top: 0; right: 0; color: var(--muted-foreground) }

@@ -93,7 +93,7 @@ view Card(spot: Spot, name: Str, label: Str, children: view()) {
     <button class="plain replay" aria-label={label} on.click={visit()}>
       <FigurePicture figure={@figure}/>
       <b>{name}</b>
-      <small>{caption(@verdict)}</small>
+      <small class.brief={@verdict.repetition?.until is not none}>{caption(@verdict)}</small>
     </button>
     children()
   </li>

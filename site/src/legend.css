@@ -37,6 +37,7 @@ input { margin: 0 }
 
 /* Where there's no room beside the colors, the switch has a line of its own. */
 @container (width < 380px) {
+  .legend { min-height: 80px }
   ul { flex-basis: 100%; max-width: none }
   label { flex-direction: row; gap: 8px; height: 24px }
 }

@@ -9,4 +9,4 @@ h2 { margin: 0; font: 600 1rem/1.4 var(--font-sans); font-variant-numeric: tabul
 p { grid-column: 2; margin: 0; font-size: 13px; color: var(--muted-foreground) }
 
 .actions { display: flex; gap: 8px }
-.actions button:not(.icon) { flex: 1 }
+.actions button:not(.icon) { flex: 1; padding-inline: 8px }
