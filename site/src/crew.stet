@@ -2,6 +2,8 @@
 import browser
 import worker
 
+import ./rules/batch { lane_count }
+import ./rules/fate { Fate }
 import ./rules/patch { Patch }
 import ./rules/tile { Tile }
 
@@ -25,6 +27,21 @@ pub OtherCores is Crew {
 
     // If a worker can't be started, the page does the work itself, between frames.
     _ = await Window.next_frame()
-    :done(patch.survey(tile))
+    :done(if tile.test == :long { await survey_in_parts(tile) } else { patch.survey(tile) })
   }
+}
+
+// A tile can take a second under the long test, so this lets a frame through every few milliseconds.
+fn survey_in_parts(tile: Tile) -> Patch {
+  var fates = List<Fate>(), resumed = Clock.monotonic()
+  for part in patch.releases_to_survey(tile).chunks(lane_count) {
+    if Clock.monotonic() - resumed > 4ms {
+      _ = await Window.next_frame()
+      resumed = Clock.monotonic()
+    }
+
+    fates.append(patch.survey_part(part, tile.test))
+  }
+
+  patch.patch_of(fates)
 }

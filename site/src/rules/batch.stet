@@ -30,7 +30,7 @@ fn fate_given(release: Release, test: Test, flip: Step?) -> Fate {
   if flip is some(step) { :flips(step) } else { :outlasts }
 }
 
-const lane_count = 16
+pub const lane_count = 16
 
 // The lanes take this many steps between looks at which have finished.
 const stride = 24

@@ -2,7 +2,7 @@
 // points disagree.
 import ./batch { fates_of }
 import ./colors { color_of }
-import ./fate { Fate, fate_of }
+import ./fate { Fate, Test, fate_of }
 import ./release { Release }
 import ./tile { Quarter, Tile, tile_points }
 
@@ -31,9 +31,12 @@ export fn survey(tile: Tile) -> Patch {
     }
   }
 
-  grid = Grid.of(tile)
-  Patch { pixels: grid.pixels(), disputes: grid.disputes() }
+  Grid.of(tile).patch()
 }
+
+// These two make a survey in parts, from the fates of all that `releases_to_survey` gives.
+export fn survey_part(releases: [Release], test: Test) -> List<Fate> { fates_of(releases, test) }
+export fn patch_of(take fates: List<Fate>) -> Patch { Grid { fates }.patch() }
 
 spec fn fate_at(tile: Tile, column: Int, row: Int) -> Fate {
   fate_of(tile.release_at(column, row), tile.test)
@@ -81,6 +84,15 @@ fn Grid.of(tile: Tile) -> Grid {
     every column in -1..=tile_points { result.at(column, row) == fate_at(tile, column, row) }
   }
 
+  Grid { fates: fates_of(releases_to_survey(tile), tile.test) }
+}
+
+pub fn releases_to_survey(tile: Tile) -> List<Release> {
+  claim result.size == grid_points * grid_points
+  claim every i, release in result {
+    release == tile.release_at(i % grid_points - 1, i / grid_points - 1)
+  }
+
   var releases = List<Release>()
   for row in -1..=tile_points {
     invariant releases.size == (row + 1) * grid_points
@@ -91,8 +103,10 @@ fn Grid.of(tile: Tile) -> Grid {
     for column in -1..=tile_points { releases.push(tile.release_at(column, row)) }
   }
 
-  Grid { fates: fates_of(releases, tile.test) }
+  releases
 }
+
+fn Grid.patch(self) -> Patch { Patch { pixels: @pixels(), disputes: @disputes() } }
 
 fn Grid.at(self, column: Int, row: Int) -> Fate { @fates[(row + 1) * grid_points + column + 1] }
 

@@ -48,3 +48,10 @@ test "a tile's colors and disputes are those of its own test" {
     expect short.pixels[4 * i..4 * i + 4] == [255, 190, 70, 255]
   }
 }
+
+test "a survey that's made in parts gives the same patch" {
+  tile = Tile { test: :long, level: 3, column: 5, row: 6 }
+  var fates = List<Fate>()
+  for part in releases_to_survey(tile).chunks(16) { fates.append(survey_part(part, :long)) }
+  expect patch_of(fates) == survey(tile)
+}

@@ -18,7 +18,8 @@ if (!chromium) {
 
 const types = { ".html": "text/html", ".js": "text/javascript" }
 const server = createServer((request, response) => {
-  const file = join(SITE, request.url === "/" ? "index.html" : request.url)
+  const [path] = request.url.split("?")
+  const file = join(SITE, path === "/" ? "index.html" : path)
   try {
     const body = readFileSync(file)
     response.writeHead(200, { "content-type": types[extname(file)] ?? "text/plain" }).end(body)
@@ -32,7 +33,7 @@ process.on("exit", () => rmSync(profile, { recursive: true, force: true, maxRetr
 
 // Opens the page, passes `use` a function that runs code in it, and then kills the browser.
 // `setup` is code to run before the page's own.
-export async function visit(use, { setup = "", width = 800, height = 456 } = {}) {
+export async function visit(use, { setup = "", query = "", width = 800, height = 456 } = {}) {
   const flags = ["--headless", "--remote-debugging-pipe", `--user-data-dir=${profile}`]
   if (STET_NO_BROWSER_SANDBOX) flags.push("--no-sandbox")
   const browser = spawn(chromium, [...flags, "about:blank"], {
@@ -61,9 +62,9 @@ export async function visit(use, { setup = "", width = 800, height = 456 } = {})
     await call("Emulation.setDeviceMetricsOverride", screen, sessionId)
     await call("Page.enable", {}, sessionId)
     await call("Page.addScriptToEvaluateOnNewDocument", { source: setup }, sessionId)
-    await call("Page.navigate", { url: `http://127.0.0.1:${server.address().port}/` }, sessionId)
+    await call("Page.navigate", { url: `http://127.0.0.1:${server.address().port}/${query}` }, sessionId)
     await use(async expression => {
-      return (await call("Runtime.evaluate", { expression }, sessionId))?.result.value
+      return (await call("Runtime.evaluate", { expression, awaitPromise: true, returnByValue: true }, sessionId))?.result.value
     })
   } finally {
     process.kill(-browser.pid, "SIGKILL")
