@@ -31,7 +31,8 @@ pub OtherCores is Crew {
   }
 }
 
-// A tile can take a second under the long test, so this lets a frame through every few milliseconds.
+// A tile can take a second under the long test, so this lets a frame through every few
+// milliseconds.
 fn survey_in_parts(tile: Tile) -> Patch {
   var fates = List<Fate>(), resumed = Clock.monotonic()
   for part in patch.releases_to_survey(tile).chunks(lane_count) {

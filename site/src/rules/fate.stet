@@ -7,7 +7,11 @@ pub table Test | seconds: Int {
   long         | 300
 }
 
-pub fn Test.steps(self) -> Size { @seconds * steps_per_second }
+pub fn Test.steps(self) -> Size {
+  claim result == if self == :long { 36_000 } else { 3600 }
+
+  @seconds * steps_per_second
+}
 
 pub const short_steps = Test.short.steps()
 pub const long_steps = Test.long.steps()

@@ -138,11 +138,15 @@ fn first_lapse(release: Release, period: F64) -> Step? {
   (start, returns) = (tips(release, short_steps), return_steps(period))
   var swing = Swing(release)
   for step in 1..=long_steps {
+    invariant swing.release == release and swing.steps == step - 1 and swing.first_flip is none
+    invariant every earlier in 1..step { not lapses_at(release, period, earlier) }
+
     swing.step()
     tip = swing.pose.tip()
     is_repeating = swing.first_flip is none
       and tip.distance_to(tip_at(start, seconds(step).floor_mod(period))) <= widest_stray
       and (not returns[step] or tip.distance_to(tip_at(start, 0.0)) <= widest_return)
+    prove is_repeating == not lapses_at(release, period, step)
     if not is_repeating { return step }
   }
 
@@ -156,6 +160,11 @@ fn return_steps(period: F64) -> List<Bool> {
 
   var returns = List.filled(long_steps + 1, false)
   for lap in 1..=long_steps {
+    invariant returns.size == long_steps + 1
+    invariant every step in 0..=long_steps {
+      returns[step] == any earlier in 1..lap { lap_ends_at(period, earlier, step) }
+    }
+
     time = F64(lap) * period
     if time <= F64(Test.long.seconds) {
       returns[(time * F64(steps_per_second)).round().to_int_clamped(0, long_steps)] = true
@@ -184,10 +193,12 @@ spec fn lapses_at(release: Release, period: F64, step: Int) -> Bool {
 }
 
 spec fn is_return(period: F64, step: Int) -> Bool {
-  any lap in 1..=long_steps {
-    time = F64(lap) * period
-    time <= 300.0 and (time * 120.0).round().to_int_clamped(0, long_steps) == step
-  }
+  any lap in 1..=long_steps { lap_ends_at(period, lap, step) }
+}
+
+spec fn lap_ends_at(period: F64, lap: Int, step: Int) -> Bool {
+  time = F64(lap) * period
+  time <= 300.0 and (time * 120.0).round().to_int_clamped(0, long_steps) == step
 }
 
 // A search widens through these many of a spot's reaches. The last is about a third of the view.

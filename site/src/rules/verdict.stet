@@ -30,7 +30,8 @@ pub fn Verdict.under(self, test: Test) -> Verdict {
 }
 
 pub fn Verdict.is_worth_a_search(self) -> Bool {
-  claim result == (fate_of(@release, :short) is not :flips(_) and not is_lasting(@repetition))
+  spec is_done = @repetition is some(found) and found.until is none
+  claim result == (fate_of(@release, :short) is not :flips(_) and not is_done)
 
   (@fate is not :flips(_) or is_lucky(@fate)) and not is_lasting(@repetition)
 }
