@@ -51,6 +51,7 @@ fn first_flips(releases: [Release], test: Test) -> List<Step?> {
   var trials = List.filled<Trial?>(lane_count, none)
   var lanes = Lanes {}
   while not waiting.is_empty() or trials.any(trial => trial is not none) {
+    // No release is dropped, and each busy lane is on its own release's swing.
     invariant is_none_lost(releases, test, flips, waiting, trials)
     invariant every lane in 0..lane_count {
       is_on_track(releases, test, trials[lane], lanes.pose(lane))
@@ -102,6 +103,7 @@ fn worth_testing(releases: [Release]) -> List<Int> {
 
   var indexes = List<Int>()
   for i, release in releases {
+    // None so far has been missed.
     invariant every j in 0..i {
       if has_energy_to_flip(releases[j]) { indexes.has(j) }
     }

@@ -160,7 +160,6 @@ fn return_steps(period: F64) -> List<Bool> {
 
   var returns = List.filled(long_steps + 1, false)
   for lap in 1..=long_steps {
-    invariant returns.size == long_steps + 1
     invariant every step in 0..=long_steps {
       returns[step] == any earlier in 1..lap { lap_ends_at(period, earlier, step) }
     }

@@ -95,6 +95,7 @@ pub fn releases_to_survey(tile: Tile) -> List<Release> {
 
   var releases = List<Release>()
   for row in -1..=tile_points {
+    // The rows so far are in the order that `Grid.at` reads them.
     invariant releases.size == (row + 1) * grid_points
     invariant every i, release in releases {
       release == tile.release_at(i % grid_points - 1, i / grid_points - 1)
