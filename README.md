@@ -12,7 +12,7 @@ the 30-second test, and the hatched lowland hasn't the energy to flip at all.
   map's zoom. Its fifteen start again, and its ring, its link, "Find a loop" and a new pin use that
   zoom. A pin, a known island or a link still gives its own.
 - **Find a loop** moves from an island to a nearby swing that repeats, and so traces one clean figure.
-  It repeats for the 30 seconds of the test, and nothing is promised after that.
+  It repeats for the length of the chosen test, and nothing is promised after that.
 - **Pin this swing** keeps its figure in this browser. Click its card or its marker to replay it, or
   open the card to name it, save it as SVG or remove it. Any swing can be pinned, calm or not.
 - **Long test**, by the legend or with T, makes the test last 300 seconds, to tell calm from lucky.
@@ -48,13 +48,16 @@ way. The map starts blank wherever it hasn't been worked out under the chosen te
 
 - **A loop may stray by 20 cm** from its first lap. About one in 17 of those that are found strays by
   over 10 cm, as Tweezers does.
-- **A loop needn't finish a second lap in the test.** One whose period is over 15 s doesn't, such as
+- **A loop needn't finish a second lap in the 30 s test.** One whose period is over 15 s doesn't, such as
   Lotus or Moth.
 - **A period goes by the first stop,** and so can be a multiple of the one that shows. 99.1°, 77.22°
   repeats every 3.03 s, and 99.1°, 77.3°, which just misses that stop, every 21.22 s.
 - **The fifteen stop at the map's edge,** so fewer may differ there: in a corner, as few as 11.
 - **180° and -180° each mean a hair short of upright,** on their own side, and so can have different
   fates. 30°, 180° flips after 1.58 s, and 30°, -180° after 0.01 s.
+- **The long test takes up to ten times as long** over a golden view. Switching it on also holds the
+  page up while the cards are judged, by about 5 ms for each calm pin on the shelf. A browser without
+  workers is held up for a whole search, which can be half a second.
 
 The page fits any window from 320 by 180 pixels up, with a map of at least 200 by 100, every control
 in reach and no sideways scrolling. That's tested at a range of sizes. Where the panel won't fit beside
@@ -76,14 +79,29 @@ proof covers what a view or a canvas draws, or which rule a button calls.
 - Proved: a point is called too low exactly when it fails the energy check, both on the map and in
   the readout. No release with the lower arm upright fails that check.
 - Proved: the readout's flip is the swing's first, and one that it says outlasts the test has no flip
-  in those 30 seconds. Neither of the two fates that don't flip shares its color with any other.
-- Proved: the map's faster code gives every release the readout's fate, to the step. Each pixel of a
-  tile has the color of its own point's fate, and is left clear, for the hatching, exactly when
-  that's too low.
+  in that test's 30 or 300 seconds. Neither of the two fates that don't flip shares its color with
+  any other.
+- Proved: the map's faster code gives every release the readout's fate, to the step, under either
+  test. Each pixel of a tile has the color of its own point's fate, and is left clear, for the
+  hatching, exactly when that's too low.
 - Only tested: that the check puts the lowland's shore in its place, to two billionths of a degree,
   what counts as a flip, and that releases that are too low really don't flip. So are the angles of a
   tile's points, the sea's shades, painting the tiles on the canvas, and that the map's Wasm and the
   readout's JavaScript work out the same numbers.
+
+**Nothing is gold, or said to outlast the chosen test, on the strength of a shorter one. The long test
+only carries the same swing on.**
+- Proved: what's too low, or flips within 30 s, has the same fate in the long test, to the step. Any
+  other swing outlasts it or flips after 30 s, and only those flips are red.
+- Proved: a view needs only the tiles of the test that it asks for, each is surveyed under its own
+  test, and none stands in for one of the other's. A pendulum's dot gets no fate but that of the test
+  that's asked for.
+- Only tested: that the map, the readout, the dots, the cards and the dialogs ask for the chosen test,
+  that the old picture goes at once, and that the reds are far from every other color. So is putting a
+  tile together from parts, which a browser without workers does for the long test.
+
+**Switching never changes a pin, and switching back gives exactly the same answers.** That's only
+tested. So are that it keeps the view, the map's size and the fifteen, and that it drops a search.
 
 **Detail goes first where neighboring points disagree.** They disagree if their fates are of
 different kinds, or if one flips over a fifth later than the other. A view gets a coarse first look,
@@ -97,8 +115,8 @@ then detail where there's disagreement, from coarse to fine, and last of all det
 - Only tested: which tiles a view needs, and that their parents are among them. So are a quarter's
   count when it isn't zero, and that several workers never survey the same tile at once.
 
-**The map keeps at most 10,000 tiles' pictures.** Past that it drops all but the newest 4,000, those
-that the view needs and the coarsest, and surveys a tile again if it's wanted.
+**The map keeps at most 10,000 tiles' pictures, for both tests together.** Past that it drops all but
+the newest 4,000, those that the view needs and the coarsest, and surveys a tile again if it's wanted.
 - Proved: no tile that the view needs is forgotten, and one that isn't known yet has its nearest
   known ancestor to stand in for it.
 - Only tested, with smaller limits: which tiles are forgotten, and that their pictures go and no
@@ -148,19 +166,30 @@ otherwise under `map-of-every-swing.pins.unread`, `.unread.2` and so on.
 - Only tested: finding the pins in the text, the count, showing the notice, and keeping the text.
 - A damaged pin's number isn't used again, unless the saved count of numbers is lost too.
 
-**Whatever is called a loop repeats for the whole test.** A loop doesn't flip in the test, and brings
+**Whatever is called a loop repeats for the whole 30 s test.** A loop doesn't flip in it, and brings
 both arms to a stop together, to within a ten-thousandth of their top speed until then. Its period is
 twice the time to its first stop, which comes in the first 15 seconds. In its own replay, its tip is
 within 5 cm of its start at every whole period in the test, and is never over 20 cm from where it was
 at that point of its first lap. Those times are taken at the nearest step, and a stop on a straight
 line between two steps. Any other swing is shown by its fate, even if its pin is named "Loop".
-Nothing is promised after the 30 seconds: Lotus is a loop, and flips at about 101 s.
+That promises nothing after the 30 seconds: Lotus is a loop, and flips at about 101 s.
 - Checked on every call, by replaying the swing. It's proved that a swing gets a period exactly when
   the readout gives it no flip, it has such a stop, and it keeps both distances, and that the period
   is twice the time to the first stop. The search finds no other kind of swing.
 - Only tested: the formulas for a distance and for how near a step comes to a stop, which the claims
   have too. So are that the search finds any loop, that "Find a loop" brings it into view, and that
   the readout, the names, the cards and the pictures all follow this rule.
+
+**A lasting loop repeats for all 300 s.** Nothing is promised after 300 s.
+- Checked on every call, by replaying the swing. It's proved that the long test has the same loops,
+  with the same periods, and that a brief one's step is the first at which it flips or breaks either
+  distance. A lasting one has no such step.
+- Checked on every search. It's proved that one under the long test finds only a lasting loop, and
+  one that's too low only if it started from a swing that's too low.
+- Proved: a swing is worth a search exactly when it has no flip in the first 30 s, and isn't a loop
+  that lasts the chosen test.
+- Only tested: that the search finds any lasting loop, and that the button, the words and a new pin's
+  name follow these rules.
 
 It's also proved that the middle of the view stays on the map, and the zoom within its limits.
 
@@ -172,7 +201,8 @@ surveyor, probe and pinboard) and its views. Tiles are surveyed by workers, in W
 
 The scripts in site/test try the built page in browsers that a page test can't give. One is killed.
 One can't start workers, so the page surveys the map and finds loops itself. One refuses the
-clipboard, so the link is shown until it's dismissed.
+clipboard, so the link is shown until it's dismissed. long-test.mjs counts the map's pixels as the
+test is switched, with workers and without.
 
 Of Stet's parts it uses the look, gestures, zoomable's buttons, tabs, dialog, toasts, tooltips,
 shortcuts and icons. It leaves these:
