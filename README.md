@@ -42,7 +42,22 @@ does. With it on:
   figure is still drawn in gold above "Flips at 34.6 s".
 
 Switching keeps the view, the chosen spot, the fifteen and every pin, and drops a search that's under
-way. The map starts blank wherever it hasn't been worked out under the chosen test.
+way.
+
+### The map after a switch
+
+The map keeps its picture, in as much detail as before, and the chosen test's work fills in over it.
+Each place is drawn from the test that has it in more detail, or from the chosen one if they're equal.
+That holds through pans, zooms and more switches, and only a place that neither has reached is blank.
+
+- **The sea and the lowland stay as they were,** since the two tests agree on them. A rougher look
+  never replaces them.
+- **Switching on turns the islands gray,** because 30 s isn't enough to call them gold. They keep their
+  outlines, and the long test's gold and red fill them in, roughly at first. A point stays gray while
+  the rough look has it in the sea or the lowland.
+- **Switching off turns the red to gold** at once, since a late flip did outlast 30 s.
+- **"Adding detail…" shows until the chosen test has finished the view,** even if nothing seems to
+  change. The map is then exactly that of a page opened there under that test, and has no gray islands.
 
 ## Limits
 
