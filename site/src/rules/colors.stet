@@ -1,11 +1,15 @@
 // The map's colors. Flips are a sea, which is darkest where they come soonest, and the releases
 // that outlast the test are its golden islands. The flips that only the long test sees are red.
-import ./fate { Fate, Test, is_lucky, seconds }
+import ./fate { Fate, Test, fate_of, is_lucky, long_test_carries_on, seconds }
+import ./release { Release }
 
 pub data Color { red: u8, green: u8, blue: u8 }
 
 pub const too_low_color = Color { red: 48, green: 52, blue: 58 }
 pub const outlasts_color = Color { red: 255, green: 190, blue: 70 }
+
+// An island that only the short test has reached. It's no fate's color.
+pub const undecided_color = Color { red: 150, green: 146, blue: 138 }
 
 pub fn color_of(fate: Fate) -> Color {
   // No other fate can be taken for either of the two that don't flip.
@@ -21,6 +25,32 @@ pub fn color_of(fate: Fate) -> Color {
     :flips(step) if is_lucky(fate) => late_color(share_of_late_scale(seconds(step)))
     :flips(step) => sea_color(share_of_scale(seconds(step), :short))
   }
+}
+
+// Whether it's gold or red. The islands are all that the two tests can disagree on.
+pub fn Color.is_island(self) -> Bool { @red > 128 and @blue <= 70 }
+
+// What the other test's islands look like under this one.
+pub table borrowed_island_color(test: Test) -> Color {
+  :short => outlasts_color
+  :long  => undecided_color
+}
+
+// What one test found may be shown under the other, once its islands are given that color.
+pub proof fn borrowed_colors_are_true(release: Release) {
+  spec short = color_of(fate_of(release, :short))
+  spec long = color_of(fate_of(release, :long))
+
+  // The islands have the same outlines, and everything else has the same color.
+  claim short.is_island() == (fate_of(release, :short) is :outlasts)
+  claim long.is_island() == short.is_island()
+  claim if not short.is_island() { long == short }
+
+  // The long test settles the short one's answer, and the short one never gives gold or red.
+  claim if long.is_island() { borrowed_island_color(:short) == short }
+  claim not borrowed_island_color(:long).is_island()
+
+  long_test_carries_on(release)
 }
 
 // The scale of flip times is logarithmic, and any that are sooner than this share its first color.

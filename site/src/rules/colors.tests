@@ -25,3 +25,10 @@ test "every late shade is far from gold, from the hatching and from every earlie
     for other in early { expect gap(shade, other) > 120 }
   }
 }
+
+test "an undecided island's gray is far from the color of every fate" {
+  flips = List.filled_by(36_000, i => color_of(:flips(i + 1)))
+  for color in Set.of(flips + [outlasts_color, too_low_color]) {
+    expect gap(undecided_color, color) > 120
+  }
+}
