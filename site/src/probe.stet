@@ -75,9 +75,7 @@ pub fn choose_test(choice: Test) {
   @test = choice
 }
 
-pub fn toggle_test() {
-  choose_test(if @test == :short { :long } else { :short })
-}
+pub fn toggle_test() { choose_test(@test.other()) }
 
 // Moves to a nearby release whose swing repeats.
 pub action close_loop() {

@@ -209,25 +209,27 @@ pub fn Atlas.finish(edit self, tile: Tile, disputes: Disputes) {
   @known[tile] = disputes
 }
 
-// Forgets all but the newest `kept` tiles, apart from those that are needed now and the coarsest
-// few, which stand in for everything.
+// Forgets all but the newest `kept` tiles, apart from those that are needed now or that stand in
+// for one that is, and the coarsest few, which stand in for everything.
 pub fn Atlas.forget_old(edit self, needed: [Tile], kept: Size) {
   claim every tile in needed { @known.has(tile) == old @known.has(tile) }
+  claim every tile in needed { @sharpest_cover(tile) == old @sharpest_cover(tile) }
   claim every tile, disputes in @known { (old @known).get(tile) == disputes }
   claim identical(@under_way, old @under_way)
 
+  // A tile that's known is its own cover, so this spares at most one for each that's needed.
+  covers = needed.filter_map(tile => @sharpest_cover(tile))
   tiles = @known.keys()
-  spared = Set.of(tiles[max(tiles.size - kept, 0)..] + needed)
+  spared = Set.of(tiles[max(tiles.size - kept, 0)..] + covers)
   @known.retain((tile, _) => tile.level <= 2 or spared.has(tile))
 }
 
-// The most detailed tile that's known and that covers this one.
+// The most detailed tile of the same test that's known and that covers this one.
 pub fn Atlas.best_cover(self, tile: Tile) -> Tile? {
   claim if result is some(cover) {
     @known.has(cover) and cover.level <= tile.level and cover == tile.ancestor(cover.level)
   }
 
-  // One test's work never stands in for the other's.
   claim if result is some(cover) { cover.test == tile.test }
 
   claim every level in 0..=tile.level {
@@ -239,4 +241,38 @@ pub fn Atlas.best_cover(self, tile: Tile) -> Tile? {
   }
 
   none
+}
+
+// The same from either test. The other's is taken only if it has more detail.
+pub fn Atlas.sharpest_cover(self, tile: Tile) -> Tile? {
+  spec own = @best_cover(tile)
+  spec other = @best_cover(tile.twin())
+  claim result == if detail_of(other) > detail_of(own) { other } else { own }
+
+  for level in reverse 0..=tile.level {
+    cover = tile.ancestor(level)
+    if @known.has(cover) { return cover }
+    if @known.has(cover.twin()) { return cover.twin() }
+  }
+
+  none
+}
+
+spec fn detail_of(cover: Tile?) -> Int { cover?.level else -1 }
+
+// A switch neither blanks a place nor blurs it.
+pub proof fn switch_keeps_detail(atlas: Atlas, tile: Tile) {
+  claim detail_of(atlas.sharpest_cover(tile.twin())) == detail_of(atlas.sharpest_cover(tile))
+}
+
+// Nor does any work that comes in afterward, however rough it is.
+pub proof fn work_keeps_detail(before: Atlas, after: Atlas, tile: Tile) {
+  require every known, _ in before.known { after.known.has(known) }
+  claim detail_of(after.sharpest_cover(tile)) >= detail_of(before.sharpest_cover(tile))
+}
+
+// A tile that's known owes nothing to the other test.
+pub proof fn finished_tile_shows_itself(atlas: Atlas, tile: Tile) {
+  require atlas.known.has(tile)
+  claim atlas.sharpest_cover(tile) == tile
 }

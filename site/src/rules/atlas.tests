@@ -139,7 +139,7 @@ test "old tiles are forgotten, unless they're needed or coarse" {
   expect atlas.known.keys() == [top, tiles[2], tiles[5], tiles[6]]
 }
 
-test "one test's tiles neither stand in for the other's nor guide its detail" {
+test "one test's tiles neither count as the other's nor guide its detail" {
   var atlas = Atlas()
   long_top = Tile { ..top, test: :long }
   needed = tiles_needed(small, :long)
@@ -147,4 +147,30 @@ test "one test's tiles neither stand in for the other's nor guide its detail" {
   expect needed.all(tile => atlas.best_cover(tile) is none) and atlas.next_of(needed) == long_top
   atlas.finish(long_top, [0, 0, 0, 1])
   expect atlas.next_of(needed) == Tile { test: :long, level: 1, column: 1, row: 1 }
+}
+
+test "the other test's tile is the sharpest cover until the chosen test has as much detail" {
+  var atlas = Atlas()
+  wanted = Tile { test: each(Test.short, Test.long), level: 3, column: 5, row: 2 }
+  borrowed = wanted.ancestor(2).twin()
+  expect atlas.sharpest_cover(wanted) is none and borrowed.test != wanted.test
+  for (finished, sharpest) in [
+    (borrowed, borrowed),
+    (wanted.ancestor(1), borrowed),
+    (wanted.ancestor(2), wanted.ancestor(2)),
+    (wanted.twin(), wanted.twin()),
+    (wanted, wanted),
+  ] {
+    atlas.finish(finished, [0; 4])
+    expect atlas.sharpest_cover(wanted) == sharpest
+  }
+}
+
+test "an old tile of the other test is kept for as long as it stands in for one that's needed" {
+  var atlas = Atlas()
+  old_tiles = List.filled_by(3, column => Tile { test: :short, level: 5, column, row: 0 })
+  needed = [old_tiles[0].twin(), old_tiles[1].twin()]
+  for tile in old_tiles + [needed[0]] { atlas.finish(tile, [0; 4]) }
+  atlas.forget_old(needed, 0)
+  expect atlas.known.keys() == [old_tiles[1], needed[0]]
 }

@@ -13,6 +13,10 @@ pub fn Test.steps(self) -> Size {
   @seconds * steps_per_second
 }
 
+pub fn Test.other(self) -> Test {
+  if self == :short { :long } else { :short }
+}
+
 pub const short_steps = Test.short.steps()
 pub const long_steps = Test.long.steps()
 

@@ -48,6 +48,9 @@ pub fn Tile.ancestor(self, level: Level) -> Tile {
   Tile { ..self, level, column: @column >> (@level - level), row: @row >> (@level - level) }
 }
 
+// The same square of the map, under the other test.
+pub fn Tile.twin(self) -> Tile { Tile { ..self, test: @test.other() } }
+
 // Which quarter of its parent this is.
 pub type Quarter = Int where 0 <= it < 4
 
