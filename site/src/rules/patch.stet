@@ -1,7 +1,7 @@
 // A patch is what's learned by testing each point of a tile: its colors, and where neighboring
 // points disagree.
 import ./batch { fates_of }
-import ./colors { Color, color_of }
+import ./colors { color_of }
 import ./fate { Fate, Test, fate_of }
 import ./release { Release }
 import ./tile { Quarter, Tile, tile_points }
@@ -37,27 +37,6 @@ export fn survey(tile: Tile) -> Patch {
 // These two make a survey in parts, from the fates of all that `releases_to_survey` gives.
 export fn survey_part(releases: [Release], test: Test) -> List<Fate> { fates_of(releases, test) }
 export fn patch_of(take fates: List<Fate>) -> Patch { Grid { fates }.patch() }
-
-// The same pixels, with all but the islands left clear. There's none if it has no islands.
-pub fn Patch.islands(self) -> List<u8>? {
-  claim (result is none) == every at in 0..@pixels.size / 4 { not is_island(@pixels, at) }
-  claim if result is some(kept) {
-    kept.size == @pixels.size and every i in 0..4 * (kept.size / 4) {
-      kept[i] == if i % 4 == 3 and not is_island(@pixels, i / 4) { 0 } else { @pixels[i] }
-    }
-  }
-
-  var kept = @pixels, has_island = false
-  for at in 0..@pixels.size / 4 {
-    if is_island(@pixels, at) { has_island = true } else { kept[4 * at + 3] = 0 }
-  }
-
-  if has_island { kept } else { none }
-}
-
-fn is_island(pixels: [u8], at: Int) -> Bool {
-  Color { red: pixels[4 * at], green: pixels[4 * at + 1], blue: pixels[4 * at + 2] }.is_island()
-}
 
 spec fn fate_at(tile: Tile, column: Int, row: Int) -> Fate {
   fate_of(tile.release_at(column, row), tile.test)

@@ -55,20 +55,3 @@ test "a survey that's made in parts gives the same patch" {
   for part in releases_to_survey(tile).chunks(16) { fates.append(survey_part(part, :long)) }
   expect patch_of(fates) == survey(tile)
 }
-
-test "a patch's islands are the points with no flip in 30 s, under either test" {
-  // This tile runs from 45° to 90° across, and from 90° to 135° upward. It has every kind of fate.
-  tile = Tile { test: each(Test.short, Test.long), level: 3, column: 5, row: 6 }
-  patch = survey(tile)
-  islands = patch.islands() else panic("it has some")
-  for i in 0..1024 {
-    is_kept = fate_of(tile.release_at(i % 32, 31 - i / 32), :short) is :outlasts
-    expect islands[4 * i..4 * i + 3] == patch.pixels[4 * i..4 * i + 3]
-    expect islands[4 * i + 3] == if is_kept { 255 } else { 0 }
-  }
-}
-
-test "the lowland and the open sea have no islands" {
-  (column, row) = each((4, 4), (7, 2))
-  expect survey(Tile { test: :short, level: 3, column, row }).islands() is none
-}
