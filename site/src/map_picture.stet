@@ -1,4 +1,4 @@
-// Paints the map from the tiles that are known.
+// Paints the map from the tiles that are known, under either test.
 import browser
 
 import ./canvases { blank_pen }
@@ -25,8 +25,8 @@ pub fn paint_map(canvas: HTMLCanvasElement, viewport: Viewport, test: Test) {
 }
 
 fn paint_tile(pen: CanvasRenderingContext2D, tile: Tile, to: Area) {
-  if surveyor.atlas.best_cover(tile) is some(cover)
-      and surveyor.pictures.get(cover) is some(picture) {
+  if surveyor.atlas.sharpest_cover(tile) is some(cover)
+      and surveyor.picture_under(tile.test, cover) is some(picture) {
     from = part_of_picture(cover, tile)
     pen.draw_image(
       picture, from.x, from.y, from.width, from.height, to.x, to.y, to.width, to.height,

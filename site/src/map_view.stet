@@ -54,7 +54,7 @@ pub view MapView() {
 live to_paint = (probe.test, navigation.viewport, surveyor.tiles_finished, canvases.density)
 
 // Paints only after something has changed, and at most once a frame unless the test has. The other
-// test's picture mustn't stay for a moment.
+// test's gold mustn't stay for a moment.
 fn keep_painted(canvas: HTMLCanvasElement) {
   ResizeObserver(_ => navigation.resize(F64(canvas.client_width), F64(canvas.client_height)))
     .observe(canvas)

@@ -5,6 +5,8 @@ import ./crew { Crew }
 import ./navigation
 import ./probe
 import ./rules/atlas { Atlas, tiles_needed }
+import ./rules/fate { Test }
+import ./rules/sheet { Sheet }
 import ./rules/tile { Tile, tile_points }
 
 // Once the two tests have more pictures than `most`, all but the newest `kept` may be dropped.
@@ -18,12 +20,19 @@ pub port Album {
 pub data FullAlbum {}
 
 pub FullAlbum is Album {
-  // A tile's picture takes 4 KB, and a view needs fewer than 4,000 of them.
+  // A tile's picture takes 4 KB, or 8 if it has islands, and a view needs fewer than 4,000 of them.
   fn limits(self) -> Limits { Limits { most: 10_000, kept: 4000 } }
 }
 
+// What a picture was last drawn for: its own test, or the other one and that test's best tile
+// there.
+type Coloring = own | borrowed(rough: Tile?)
+
+// Only a tile with islands ever has to be drawn again, so no other keeps its sheet.
+data Picture { bitmap: ImageBitmap, sheet: Sheet?, coloring: Coloring = :own }
+
 pub var atlas = Atlas()
-pub var pictures = Map<Tile, ImageBitmap>()
+var pictures = Map<Tile, Picture>()
 pub var tiles_finished = 0
 
 // A picture is kept for as long as its tile is known, and no longer.
@@ -42,15 +51,17 @@ task hire_workers {
 action work(limits: Limits) {
   overlap if running
 
-  easel = OffscreenCanvas(tile_points, tile_points)
-  pen = easel.get_context("2d", will_read_frequently: true) else return
   loop {
     await until @next_tile is not none
     tile = @next_tile else continue
     @atlas.begin(tile)
     :done(found) = await Crew.survey(tile) else return
-    pen.put_image_data(ImageData(found.pixels, tile_points, tile_points), 0, 0)
-    @pictures[tile] = easel.transfer_to_image_bitmap()
+    sheet = Sheet { tile, pixels: found.pixels }
+    @pictures[tile] = Picture {
+      bitmap: bitmap_of(sheet.pixels) else return,
+      sheet: if sheet.has_islands() { sheet } else { none },
+    }
+
     @atlas.finish(tile, found.disputes)
     @tiles_finished += 1
     if @pictures.size > limits.most { forget_old(limits.kept) }
@@ -61,7 +72,38 @@ fn forget_old(kept: Size) {
   @atlas.forget_old(@needed, kept)
   for tile in @pictures.keys() {
     if not @atlas.known.has(tile) and @pictures.swap_remove(tile) is some(picture) {
-      picture.close()
+      picture.bitmap.close()
     }
   }
+}
+
+// A known tile's picture, as it looks under a test. It's drawn again only if that look has changed.
+pub fn picture_under(test: Test, tile: Tile) -> ImageBitmap? {
+  picture = try @pictures.get(tile)
+  sheet = picture.sheet else return picture.bitmap
+  coloring: Coloring = if tile.test == test {
+    :own
+  } else {
+    :borrowed(@atlas.best_cover(tile.twin()))
+  }
+
+  if coloring == picture.coloring { return picture.bitmap }
+  bitmap = try match coloring {
+    :own => bitmap_of(sheet.pixels)
+    :borrowed(rough) => bitmap_of(sheet.borrowed(sheet_of(rough)))
+  }
+
+  picture.bitmap.close()
+  @pictures[tile] = Picture { ..picture, bitmap, coloring }
+  bitmap
+}
+
+fn sheet_of(tile: Tile?) -> Sheet? { (try @pictures.get(try tile)).sheet }
+
+var easel = OffscreenCanvas(tile_points, tile_points)
+
+fn bitmap_of(pixels: [u8]) -> ImageBitmap? {
+  pen = try @easel.get_context("2d", will_read_frequently: true)
+  pen.put_image_data(ImageData(pixels, tile_points, tile_points), 0, 0)
+  @easel.transfer_to_image_bitmap()
 }

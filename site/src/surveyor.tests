@@ -1,7 +1,7 @@
 import test_tabs { BrowserTab, css, open_blank_tab, wait }
 
 import ./helpers { finish_map, is_late_shade, map, open_page, solid }
-import ./rules/colors { outlasts_color }
+import ./rules/colors { outlasts_color, undecided_color }
 import ./rules/patch { Patch }
 
 with test_tabs
@@ -130,16 +130,18 @@ test "the real limits leave room after the largest view and the coarsest tiles" 
 
 // These are the real workers, whose every tile takes 10 ms of a test's time. All of this view flips
 // at about 35 s.
-test "one test's tiles never show under the other, even those that were under way at the switch" {
+test "one test's answer never shows under the other, even from tiles under way at the switch" {
   set_time_limit(180s)
   tab = open_small_map("/?swing=58_106_1000000")
   tab.set_frame_rate(200)
-  var is_long = false, seen = Set<Bool>()
+  var is_long = false, seen = Set<Bool>(), was_drawn = false
   for looks in [3, 1, 1, 5, 2, 4, 3] {
     expect tab.count(css(".progress")) == 1
     for _ in 0..looks {
       color = tab.color_at(map, 70.0, 30.0)
-      if color.a > 0 {
+      expect color.a > 0 or not was_drawn
+      was_drawn = color.a > 0
+      if was_drawn and not (is_long and color == solid(undecided_color)) {
         expect if is_long { is_late_shade(color) } else { color == solid(outlasts_color) }
         seen.add(is_long)
       }
@@ -168,4 +170,54 @@ test "the limit on pictures is for both tests together"
   expect tiles_at(tab, "Mask") == [(8, 1)]
   tab.press("t")
   expect tiles_at(tab, "Lotus") == [(8, 2)]
+}
+
+// One worker, who never gets past a level of the long test. It paints a tile with a red that's its
+// level, and a green that's 1 for the short test and 2 for the long one.
+data RoughCrew { last_level: Int }
+
+RoughCrew is Crew {
+  fn size(self) -> Int { 1 }
+
+  fn survey(self, tile: Tile) -> Crew.survey {
+    if tile.test == :long and tile.level > @last_level { return :canceled }
+    color = [u8(tile.level), if tile.test == :long { 2 } else { 1 }, 0, 255]
+    :done(Patch { pixels: List.filled_by(4096, i => color[i % 4]), disputes: [1; 4] })
+  }
+}
+
+fn shown_at(tab: BrowserTab, x: F64) -> (Int, Int)? {
+  wait(1s)
+  color = tab.color_at(map, x, 36.0)
+  if color.a == 0 { none } else { (color.r, color.g) }
+}
+
+test "the picture from before a switch outlives the rough look, even when the album is full"
+    with Crew = RoughCrew { last_level: 7 }, Album = SmallAlbum { most: 20, kept: 5 } {
+  set_time_limit(120s)
+  tab = open_small_map()
+  expect tiles_at(tab, "Lotus") == [(8, 1)]
+  tab.press("t")
+  for x in [4.0, 70.0, 128.0] { expect shown_at(tab, x) == some((8, 1)) }
+  expect Crew.survey.calls.any(call => call.args.tile.test == :long and call.args.tile.level == 7)
+  expect tab.count(css(".progress")) == 1
+
+  // One step out, the long test has as much detail, and so takes over.
+  tab.press_in(map, "-")
+  expect shown_at(tab, 70.0) == some((7, 2))
+}
+
+test "the picture from before a switch moves with the map, and it's blank where neither test has been"
+    with Crew = RoughCrew { last_level: -1 }, Album = SmallAlbum { most: 20, kept: 5 } {
+  set_time_limit(120s)
+  tab = open_small_map("/?swing=58_106_1000000")
+  expect finished_tiles(tab) == [(20, 1)]
+  tab.press("t")
+  tab.press_in(map, "+")
+  expect shown_at(tab, 70.0) == some((20, 1))
+  tab.press_in(map, "-")
+  tab.press_in(map, "-")
+  expect shown_at(tab, 70.0) == some((19, 1))
+  tab.click("Visit Wings")
+  expect shown_at(tab, 70.0) is none
 }
