@@ -1,0 +1,153 @@
+// Switches tests in the built page, and looks at every pixel of the map in every frame afterward.
+import assert from "node:assert/strict"
+
+import { button, expectSoon, visit } from "./chromium.mjs"
+
+// These run in the page.
+const helpers = `
+  var flipSwitch = () => document.querySelector("[role=switch]").click()
+  var nextFrame = () => new Promise(requestAnimationFrame)
+  var isUnfinished = () => document.querySelector(".progress") !== null
+
+  // A pixel is one number, with its red in the lowest byte.
+  function pixels() {
+    const map = document.querySelector("#map")
+    return new Uint32Array(map.getContext("2d").getImageData(0, 0, map.width, map.height).data.buffer)
+  }
+
+  var [gold, gray] = [0xff46beff, 0xff8a9296]
+  var isIsland = pixel => (pixel & 255) > 128 && (pixel >> 16 & 255) <= 70
+  var isHatched = pixel => {
+    const [red, green, blue] = [pixel & 255, pixel >> 8 & 255, pixel >> 16 & 255]
+    return 48 <= red && red <= 72 && red < green && green < blue && blue <= red + 10
+  }
+
+  var fingerprint = () => pixels().reduce((sum, pixel) => (Math.imul(sum, 31) + pixel) | 0, 0)
+
+  // Workers get no tiles while this is a list, so a late first frame still comes before any new work.
+  var held = null
+  const post = Worker.prototype.postMessage
+  Worker.prototype.postMessage = function (...message) {
+    if (held) held.push(() => post.apply(this, message))
+    else post.apply(this, message)
+  }
+
+  // Calls act at the start of each frame, until the map is finished. Gives the most pixels of each
+  // kind that any frame had, with what the first frame had and the count of frames that were unfinished.
+  async function watch(act) {
+    const before = pixels(), most = {}
+    let first, unfinished = 0
+    held = []
+    for (let frame = 0, calm = 0; calm < 3; frame++) {
+      act(frame)
+      await nextFrame()
+      held?.forEach(send => send())
+      held = null
+      const now = pixels()
+      const counts = { changed: 0, changedOffIslands: 0, flooded: 0, blank: 0, gold: 0, red: 0, gray: 0 }
+      for (let at = 0; at < now.length; at++) {
+        const pixel = now[at]
+        if (pixel === 0) counts.blank++
+        else if (pixel === gray) counts.gray++
+        else if (pixel === gold) counts.gold++
+        else if (isIsland(pixel)) counts.red++
+        if (pixel === before[at]) continue
+        counts.changed++
+        if (!isIsland(before[at])) counts.changedOffIslands++
+        else if (pixel !== gray && !isIsland(pixel)) counts.flooded++
+      }
+
+      first ??= counts
+      for (const kind in counts) most[kind] = Math.max(most[kind] ?? 0, counts[kind])
+      if (isUnfinished()) unfinished++
+      calm = isUnfinished() ? 0 : calm + 1
+    }
+
+    return { first, most, unfinished, size: before.length }
+  }`
+
+const breakWorkers = `Worker = function () { throw new DOMException("Refused", "SecurityError") }`
+const switchOnce = `watch(frame => frame === 0 && flipSwitch())`
+const earlyFlips = "?swing=150_60_20000000000"
+
+export async function trySwitches(window) {
+  // Opens a link without a glide, so that the view is its own from the first frame.
+  async function open(query, use, { hasWorkers = true } = {}) {
+    const still = `const realMatch = matchMedia; matchMedia = query => realMatch(query.includes("reduced-motion") ? "all" : query)`
+    await visit(async run => {
+      await expectSoon(run, `document.querySelector(".ruler") !== null`, "the page didn't open")
+      await use(run)
+    }, { setup: `${helpers}; ${still}; ${hasWorkers ? "" : breakWorkers}`, query, ...window })
+  }
+
+  // Gives the finished map's fingerprint.
+  async function finish(run) {
+    await expectSoon(run, `!isUnfinished()`, "the map wasn't finished", 600)
+    return run(`nextFrame().then(nextFrame).then(fingerprint)`)
+  }
+
+  // Where every point flips early, a switch changes nothing, either way.
+  let finishedEarlyFlips
+  for (const hasWorkers of [true, false]) {
+    for (const ending of ["", "&test=300"]) {
+      await open(earlyFlips + ending, async run => {
+        finishedEarlyFlips ??= await finish(run)
+        assert.equal(await finish(run), finishedEarlyFlips)
+        const { most, unfinished } = await run(switchOnce)
+        assert.deepEqual([most.changed, most.blank], [0, 0])
+        assert.ok(unfinished > 0, "the page didn't say that it was adding detail")
+      }, { hasWorkers })
+    }
+  }
+
+  await open("?swing=-20_30_10000000000", async run => {
+    await finish(run)
+    assert.ok(await run(`pixels().every(isHatched)`), "the lowland isn't hatched")
+    assert.equal((await run(switchOnce)).most.changed, 0)
+  })
+
+  await open("?swing=150_-60_4000000000", async run => {
+    await finish(run)
+    const { most, size } = await run(switchOnce)
+    assert.ok(most.changed < size / 1000 && most.changedOffIslands === 0, "the streaks were blurred")
+  })
+
+  // Only the islands change, their outlines stay, and the map ends as it would have with no switch.
+  for (const query of ["?", "?swing=54_108_20000000000&"]) {
+    let short, long
+    await open(query, async run => {
+      short = await finish(run)
+      const { first, most } = await run(switchOnce)
+      assert.deepEqual([first.gold, first.red], [0, 0], "the short test's gold stayed")
+      assert.ok(first.gray > 0 && first.gray === first.changed, "the islands didn't turn gray")
+      assert.deepEqual([most.changedOffIslands, most.flooded], [0, 0])
+      long = await finish(run)
+      assert.equal(await run(`flipSwitch(), nextFrame().then(fingerprint)`), short)
+    })
+
+    await open(`${query}test=300`, async run => {
+      assert.equal(await finish(run), long)
+      assert.equal(await run(`flipSwitch(), nextFrame().then(fingerprint)`), short)
+      assert.equal((await run(`watch(() => {})`)).most.changed, 0)
+    })
+  }
+
+  await open(earlyFlips, async run => {
+    await finish(run)
+    const { most, unfinished } = await run(`watch(frame => frame === 0 && (flipSwitch(), ${button("Zoom in")}.click()))`)
+    assert.ok(most.blank === 0 && unfinished > 0, "zooming blanked the map")
+    assert.equal(await run(`document.querySelector(".magnification").textContent`), "Zoom ×40")
+  })
+
+  // Five switches, as soon as the first rough look covers the view.
+  for (const hasWorkers of [true, false]) {
+    await open(earlyFlips, async run => {
+      const { most, unfinished } = await run(`(async () => {
+        while (pixels().includes(0)) await nextFrame()
+        return watch(frame => frame < 5 && flipSwitch())
+      })()`)
+      assert.ok(most.blank === 0 && unfinished > 0, "an early switch blanked the map")
+      assert.equal(await finish(run), finishedEarlyFlips)
+    }, { hasWorkers })
+  }
+}
