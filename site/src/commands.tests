@@ -104,6 +104,7 @@ test "the guide opens and closes" {
     "the whole 30-second test, and nothing is promised after that.",
   )
   expect tab.has_text(css("dialog"), "Nothing is promised after 300 seconds.")
+  expect tab.has_text(css("dialog"), "The islands are gray until this test reaches them.")
   expect tab.has_text(css("dialog .shortcuts"), "Turn the long test on or off")
   tab.click("Close")
   expect tab.count(css("dialog")) == 0

@@ -54,7 +54,8 @@ view Guide() {
     <b>"The long test. "</b>
     "Turn on Long test, by the legend, to swing each point for {Test.long.seconds} seconds. Those "
     "that were only lucky turn red, a loop that falls apart says when, and a search finds only "
-    "loops that last. Nothing is promised after {Test.long.seconds} seconds."
+    "loops that last. The islands are gray until this test reaches them. Nothing is promised after "
+    "{Test.long.seconds} seconds."
   </p>
   <p>
     <b>"Getting about. "</b>
