@@ -250,7 +250,11 @@ pub fn Atlas.sharpest_cover(self, tile: Tile) -> Tile? {
   claim result == if detail_of(other) > detail_of(own) { other } else { own }
 
   for level in reverse 0..=tile.level {
+    // Neither test has a tile that's finer than this level.
+    invariant detail_of(own) <= level and detail_of(other) <= level
+
     cover = tile.ancestor(level)
+    prove cover.twin() == tile.twin().ancestor(level)
     if @known.has(cover) { return cover }
     if @known.has(cover.twin()) { return cover.twin() }
   }

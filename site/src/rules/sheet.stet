@@ -1,5 +1,5 @@
 // A sheet is a tile's pixels, kept so that its islands can be recolored for the other test.
-import ./colors { Color, borrowed_island_color }
+import ./colors { Color, borrowed_island_color, undecided_color }
 import ./tile { Tile, tile_points }
 
 const pixel_count = tile_points * tile_points
@@ -50,6 +50,13 @@ pub fn Sheet.borrowed(self, rough: Sheet?) -> List<u8> {
 
 // A rough look can color an island, but can't flood it.
 fn Sheet.island_color(self, at: Int, rough: Sheet?) -> Color {
+  claim result.is_island() or result == undecided_color
+
+  // The short test's island is gold or red only where the long test has found that very color.
+  claim if @tile.test == :short and result.is_island() {
+    rough is some(look) and result == color_at(look.pixels, pixel_above(@tile, at, look.tile))
+  }
+
   if rough is some(look) {
     color = color_at(look.pixels, pixel_above(@tile, at, look.tile))
     if color.is_island() { return color }
