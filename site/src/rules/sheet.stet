@@ -38,6 +38,21 @@ pub fn Sheet.borrowed(self, rough: Sheet?) -> List<u8> {
 
   var pixels = @pixels
   for at in 0..pixel_count {
+    // The pixels so far have their new colors, and no other byte has changed.
+    invariant pixels.size == @pixels.size
+    invariant every i in 0..pixels.size {
+      if i >= 4 * at or i % 4 == 3 { pixels[i] == @pixels[i] }
+    }
+
+    invariant every done in 0..at {
+      color_at(pixels, done)
+        == if color_at(@pixels, done).is_island() {
+          @island_color(done, rough)
+        } else {
+          color_at(@pixels, done)
+        }
+    }
+
     if not color_at(@pixels, at).is_island() { continue }
     color = @island_color(at, rough)
     pixels[4 * at] = color.red
