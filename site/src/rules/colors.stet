@@ -50,6 +50,7 @@ pub proof fn borrowed_colors_are_true(release: Release) {
   claim if long.is_island() { borrowed_island_color(:short) == short }
   claim not borrowed_island_color(:long).is_island()
 
+  // The two fates differ only if the short test is outlasted.
   long_test_carries_on(release)
 }
 
