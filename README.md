@@ -73,6 +73,8 @@ That holds through pans, zooms and more switches, and only a place that neither 
 - **The long test takes up to ten times as long** over a golden view. Switching it on also holds the
   page up while the cards are judged, by about 5 ms for each calm pin on the shelf. A browser without
   workers is held up for a whole search, which can be half a second.
+- **A switch recolors the islands in view before its first frame.** That takes up to about a fifth of a
+  second if they fill a large map.
 
 The page fits any window from 320 by 180 pixels up, with a map of at least 200 by 100, every control
 in reach and no sideways scrolling. That's tested at a range of sizes. Where the panel won't fit beside
@@ -108,12 +110,26 @@ proof covers what a view or a canvas draws, or which rule a button calls.
 only carries the same swing on.**
 - Proved: what's too low, or flips within 30 s, has the same fate in the long test, to the step. Any
   other swing outlasts it or flips after 30 s, and only those flips are red.
-- Proved: a view needs only the tiles of the test that it asks for, each is surveyed under its own
-  test, and none stands in for one of the other's. A pendulum's dot gets no fate but that of the test
-  that's asked for.
+- Proved: a view needs only the tiles of the test that it asks for, and each is surveyed under its own
+  test. A pendulum's dot gets no fate but that of the test that's asked for.
+- Proved: when a short test's tile is recolored for the long one, each pixel of its islands is either
+  gray or has the color of a pixel of the long test's rough look. That it's the pixel at the same place
+  is only tested.
 - Only tested: that the map, the readout, the dots, the cards and the dialogs ask for the chosen test,
-  that the old picture goes at once, and that the reds are far from every other color. So is putting a
-  tile together from parts, which a browser without workers does for the long test.
+  that the other test's tiles are recolored from the first frame, and that the reds and the gray are far
+  from every other color. So is putting a tile together from parts, which a browser without workers does
+  for the long test.
+
+**A switch never takes away the sea's bands or the lowland's shore, and the finished map owes nothing
+to the other test.**
+- Proved: a release is on an island under both tests or under neither, and off the islands it has the
+  same color under both. Recoloring a tile changes only its islands' colors, and leaves them gold, red
+  or gray.
+- Proved: the tile that's chosen for a place is the most detailed that either test has there. So it has
+  as much detail after a switch, and never less once more tiles are known. If the chosen test has the
+  place's own tile, that's the one.
+- Only tested: that the canvas shows those tiles in every frame, through pans, zooms and early switches,
+  and ends the same, pixel for pixel, as a page that never switched. So is "Adding detail…".
 
 **Switching never changes a pin, and switching back gives exactly the same answers.** That's only
 tested. So are that it keeps the view, the map's size and the fifteen, and that it drops a search.
@@ -131,9 +147,10 @@ then detail where there's disagreement, from coarse to fine, and last of all det
   count when it isn't zero, and that several workers never survey the same tile at once.
 
 **The map keeps at most 10,000 tiles' pictures, for both tests together.** Past that it drops all but
-the newest 4,000, those that the view needs and the coarsest, and surveys a tile again if it's wanted.
-- Proved: no tile that the view needs is forgotten, and one that isn't known yet has its nearest
-  known ancestor to stand in for it.
+the newest 4,000, the coarsest, and those that the view needs or that stand in for them. It surveys a
+tile again if it's wanted. A tile with islands also keeps its 4 KB of pixels, to be recolored from.
+- Proved: no tile that the view needs is forgotten, and nor is the one of either test that stands in
+  for a needed tile that isn't known yet.
 - Only tested, with smaller limits: which tiles are forgotten, and that their pictures go and no
   others. No test checks that the browser frees a dropped picture at once.
 
@@ -217,7 +234,8 @@ surveyor, probe and pinboard) and its views. Tiles are surveyed by workers, in W
 The scripts in site/test try the built page in browsers that a page test can't give. One is killed.
 One can't start workers, so the page surveys the map and finds loops itself. One refuses the
 clipboard, so the link is shown until it's dismissed. long-test.mjs counts the map's pixels as the
-test is switched, with workers and without.
+test is switched, with workers and without, and switch.mjs compares each frame after a switch with the
+one before it. site/slow/switch.mjs does that at 1280 by 720, and is run by hand, as its top says.
 
 Of Stet's parts it uses the look, gestures, zoomable's buttons, tabs, dialog, toasts, tooltips,
 shortcuts and icons. It leaves these:
