@@ -89,8 +89,15 @@ simulation's own. That the steps follow the textbook's equations and keep the en
 
 ## The rules that it keeps
 
-The proofs are about calls that return. That the work ends, and without a panic, is only tested. No
-proof covers what a view or a canvas draws, or which rule a button calls.
+A *release* is a pair of starting angles. Its *fate* is that it's too low to flip, flips at some step,
+or outlasts the test. A *spot* is a release with a zoom, and the *readout* gives its fate beside the map.
+The map is worked out in *tiles* of 32 by 32 points, and each tile is the *parent* of four with twice
+its detail.
+
+The proofs cover the calculations. For every rule below, these are only tested:
+- What the page draws and says, and that each control uses the right calculation, under the chosen test.
+- Keeping pins in the browser, and getting them back.
+- That a calculation ends, and without a panic.
 
 **Too little energy is never confused with outlasting the test.**
 - Proved: a point is called too low exactly when it fails the energy check, both on the map and in
@@ -103,33 +110,33 @@ proof covers what a view or a canvas draws, or which rule a button calls.
   hatching, exactly when that's too low.
 - Only tested: that the check puts the lowland's shore in its place, to two billionths of a degree,
   what counts as a flip, and that releases that are too low really don't flip. So are the angles of a
-  tile's points, the sea's shades, painting the tiles on the canvas, and that the map's Wasm and the
-  readout's JavaScript work out the same numbers.
+  tile's points, the sea's shades, and that the map's Wasm and the readout's JavaScript work out the
+  same numbers. So is putting a tile together from parts, which a browser without workers does for the
+  long test.
 
 **Nothing is gold, or said to outlast the chosen test, on the strength of a shorter one. The long test
 only carries the same swing on.**
 - Proved: what's too low, or flips within 30 s, has the same fate in the long test, to the step. Any
   other swing outlasts it or flips after 30 s, and only those flips are red.
-- Proved: a view needs only the tiles of the test that it asks for, and each is surveyed under its own
-  test. A pendulum's dot gets no fate but that of the test that's asked for.
-- Proved: when a short test's tile is recolored for the long one, each pixel of its islands is either
-  gray or has the color of a pixel of the long test's rough look. That it's the pixel at the same place
-  is only tested.
-- Only tested: that the map, the readout, the dots, the cards and the dialogs ask for the chosen test,
-  that the other test's tiles are recolored from the first frame, and that the reds and the gray are far
-  from every other color. So is putting a tile together from parts, which a browser without workers does
-  for the long test.
+- Proved: the tiles that are worked out for a test, and the fates of the fifteen's dots, are that
+  test's own.
+- Proved: when a short test's tile is recolored for the long one, each pixel of its islands turns gray,
+  or takes a color from a rougher tile of the long test. That it's the color at the same place is only
+  tested.
+- Only tested: that tiles are recolored from the first frame after a switch, and that the reds and the
+  gray are far from every other color.
 
 **A switch never takes away the sea's bands or the lowland's shore, and the finished map owes nothing
 to the other test.**
 - Proved: a release is on an island under both tests or under neither, and off the islands it has the
-  same color under both. Recoloring a tile changes only its islands' colors, and leaves them gold, red
-  or gray.
-- Proved: the tile that's chosen for a place is the most detailed that either test has there. So it has
-  as much detail after a switch, and never less once more tiles are known. If the chosen test has the
-  place's own tile, that's the one.
-- Only tested: that the canvas shows those tiles in every frame, through pans, zooms and early switches,
-  and ends the same, pixel for pixel, as a page that never switched. So is "Adding detail…".
+  same color under both. Recoloring a tile changes only its islands, and leaves each in an island's
+  color or gray.
+- Proved: each place gets the most detailed tile that either test has there, up to the detail that the
+  zoom calls for. So it has as much detail after a switch, and never less as more tiles come in. Once
+  the chosen test has that place in full detail, its own tile is the one.
+- Only tested: that switching off turns every red to gold, and that the map shows those tiles in every
+  frame, through pans, zooms and early switches. So are "Adding detail…", and that the map ends the
+  same, pixel for pixel, as one that never switched.
 
 **Switching never changes a pin, and switching back gives exactly the same answers.** That's only
 tested. So are that it keeps the view, the map's size and the fifteen, and that it drops a search.
@@ -139,12 +146,12 @@ different kinds, or if one flips over a fifth later than the other. A view gets 
 then detail where there's disagreement, from coarse to fine, and last of all detail everywhere else.
 - Proved: two fates disagree exactly as that says. A quarter of a tile counts as agreeing exactly
   when none of its points disagrees with any of its four neighbors, even one in the next tile.
-- Proved: tiles are chosen in that order, each by its own quarter of its parent, and within a level
-  by that quarter's count of disputed points. One that's known or under way is never chosen, and any
-  other waits only for its parent. So work doesn't stop until every tile that a view needs is known,
-  provided that the view needs their parents too, up to its coarsest level.
-- Only tested: which tiles a view needs, and that their parents are among them. So are a quarter's
-  count when it isn't zero, and that several workers never survey the same tile at once.
+- Proved: tiles are chosen in that order, each judged by the quarter of its parent that it covers.
+  Among those of one size, the one with the most points that disagree goes first.
+- Proved: no tile is chosen that's finished or under way, and any other waits only for its parent. So
+  there's work until the view is finished, provided that its list of tiles has their parents too.
+- Only tested: that list, the count of points that disagree when it isn't zero, and that several workers
+  never take the same tile at once.
 
 **The map keeps at most 10,000 tiles' pictures, for both tests together.** Past that it drops all but
 the newest 4,000, the coarsest, and those that the view needs or that stand in for them. It surveys a
@@ -159,32 +166,31 @@ tile again if it's wanted. A tile with islands also keeps its 4 KB of pixels, to
   spot's exact angles, and no other's angle differs from those by over a hundredth of the view at
   the spot's zoom. They all differ, unless the map's edge is nearer than that.
 - Only tested: turning the cursor into a spot, whether that spot or the chosen one is watched, how
-  many steps a frame takes, the words for how close they stay, and the drawing.
+  many steps a frame takes, and the words for how close they stay.
 
 **Zooming never changes the chosen angles, or any saved pin, and never widens a spot.** The map is at
 rest once a glide has ended, a drag or a pinch is let go, and the wheel has been still for 0.15 s.
-- Proved: narrowing a spot keeps its angles. One that's in view gets the closer of its own zoom and
-  the map's, and any other is unchanged.
-- Only tested: what's in view, when the map is at rest, that it's then that the chosen spot narrows,
-  that the pins are left alone, and that a search that's under way still gives its answer.
+- Proved: a spot that takes the map's zoom keeps its angles. It takes it exactly when it's in view and
+  the map's zoom is closer than its own.
+- Only tested: what's in view, that this happens when the map comes to rest, that the pins are left
+  alone, and that a search that's under way still gives its answer.
 
 **A pin stores its exact starting angles, and replays the same swing.** Angles are whole billionths
 of a degree, so nothing rounds them.
 - Proved: a pendulum's pose follows from its release and its count of steps alone, to the last bit,
   whatever the frame rate or the speed. Once it has swung far enough, its fate is the readout's.
-- Proved: a new pin has the spot and the name that it was given, and a number that the board hasn't
-  used before. A spot reads back from its JSON unchanged, and no release is pinned twice.
+- Proved: a new pin has the spot and the name that it was given, and the next number by the saved count,
+  which never goes down. A spot reads back from its JSON unchanged, and no release is pinned twice.
 - Proved: adding, renaming, removing or restoring one pin changes no other, adds no other, and
   leaves the rest in their order. Pins that are in the order of their numbers stay so, and then
   undoing a removal at once gives back the very same pins.
-- Proved: an Undo either puts the pin back, or changes nothing and gives a pin that now has its swing
-  or its number. That the page then says so, with the old name, is only tested.
-- Only tested: the browser's storage, a whole board's JSON, links, the figures, and the buttons that
-  lead to all of this. So are that the step's arithmetic stays as it was when a pin was saved, that a
-  pin outlasts a browser that's killed, that an older build's pins are kept, and that the page says
-  when a pin couldn't be saved.
-- Builds that saved pins in `:local` don't share them with this one after its first change. A
-  rollback shows the pins from before that, and hides the later ones until it's undone.
+- Proved: an Undo puts the pin back unless another now has its swing or its number, and then it changes
+  nothing. That the page then says so, with the old name, is only tested.
+- Only tested: the JSON of the whole list of pins, links and the figures. So are that the step's
+  arithmetic stays as it was when a pin was saved, that a pin outlasts a browser that's killed, that an
+  older build's pins are kept, and that the page says when a pin couldn't be saved.
+- Older builds saved pins in another place, `:local`. This build reads them from there only until it
+  first changes a pin. After that, neither build sees the other's changes.
 
 **Every saved pin that can be read is shown, with its number and name, and replays exactly the same
 swing. The page never loses a pin without saying so.** Pins are read one at a time, and a later one
@@ -193,9 +199,12 @@ couldn't be read, or that none could. If the text is cut off or isn't JSON, its 
 show, and the page says that more may be missing. It says so at each opening until the pins are next
 changed. The damaged text then stays in the browser, in `:local` if an older build saved it, and
 otherwise under `map-of-every-swing.pins.unread`, `.unread.2` and so on.
-- Proved: of the pins that were read, each is on the board with its number, name and spot, unless an
-  earlier one that's there has its number or its swing, and the board has no others.
+- Proved: each pin that's found in damaged text is kept with its number, name and spot, unless an
+  earlier one that's kept has its number or its swing. No other pin is added.
 - Only tested: finding the pins in the text, the count, showing the notice, and keeping the text.
+- That no pin is lost without a word isn't proved, and fails in two known cases, which REVIEWS.md gives.
+  A pin that's made as the page reopens after a crash can erase those made just before the crash, and of
+  two that are made in two tabs at the same instant, one can be lost.
 - A damaged pin's number isn't used again, unless the saved count of numbers is lost too.
 
 **Whatever is called a loop repeats for the whole 30 s test.** A loop doesn't flip in it, and brings
@@ -208,20 +217,19 @@ That promises nothing after the 30 seconds: Lotus is a loop, and flips at about 
 - Checked on every call, by replaying the swing. It's proved that a swing gets a period exactly when
   the readout gives it no flip, it has such a stop, and it keeps both distances, and that the period
   is twice the time to the first stop. The search finds no other kind of swing.
-- Only tested: the formulas for a distance and for how near a step comes to a stop, which the claims
-  have too. So are that the search finds any loop, that "Find a loop" brings it into view, and that
-  the readout, the names, the cards and the pictures all follow this rule.
+- Only tested: the formulas for a distance and for how near a step comes to a stop, since the proofs
+  use the same ones. So are that a search ever finds a loop, and that it's then brought into view.
 
 **A lasting loop repeats for all 300 s.** Nothing is promised after 300 s.
 - Checked on every call, by replaying the swing. It's proved that the long test has the same loops,
   with the same periods, and that a brief one's step is the first at which it flips or breaks either
   distance. A lasting one has no such step.
-- Checked on every search. It's proved that one under the long test finds only a lasting loop, and
-  one that's too low only if it started from a swing that's too low.
-- Proved: a swing is worth a search exactly when it has no flip in the first 30 s, and isn't a loop
-  that lasts the chosen test.
-- Only tested: that the search finds any lasting loop, and that the button, the words and a new pin's
-  name follow these rules.
+- Checked on every search. It's proved that a search under the long test finds only lasting loops, and
+  never ends in the lowland unless it started there.
+- Proved: the rule for offering "Find a loop". It's offered exactly when the swing has no flip in the
+  first 30 s, and isn't already a loop that lasts the chosen test.
+- Only tested: that a search ever finds a lasting loop, and that a new pin is named "Loop" only if
+  it's lasting.
 
 It's also proved that the middle of the view stays on the map, and the zoom within its limits.
 
