@@ -2,7 +2,7 @@ import json
 import test_tabs { BrowserTab, TabStorageArea, css }
 
 import ./crew { Crew }
-import ./helpers { NoCrew, angles, notices, open_page, pin_at, remove_pin, text_of }
+import ./helpers { NoCrew, angles, enter_angles, notices, open_page, pin_at, remove_pin, text_of }
 
 with test_tabs
 with Crew = NoCrew {}
@@ -186,12 +186,94 @@ test "whatever another tab does meanwhile, Undo puts the pin back or gives its n
   }
 }
 
+const complaint = "Your changes couldn't be saved on this device."
+
 test "a pin that isn't saved says so" {
   tab = open_page()
   pin_at(tab, 150.0, -60.0)
-  complaint = "Your changes couldn't be saved on this device."
   expect not tab.is_visible(complaint)
   tab.set_storage_full(true)
   pin_at(tab, 100.0, 75.0)
   expect tab.is_visible(complaint)
+}
+
+fn pin_upper(tab: BrowserTab, upper: Int) {
+  enter_angles(tab, "{upper}", "5")
+  tab.click("Pin this swing")
+}
+
+fn name_pin(tab: BrowserTab, number: Int, name: Str) {
+  tab.click("Open pin {number}")
+  tab.type("Name", name)
+  tab.click("Close")
+}
+
+fn dismiss_complaint(tab: BrowserTab) {
+  expect tab.is_visible(complaint)
+  tab.click("Dismiss")
+  expect not tab.is_visible(complaint)
+}
+
+// Each pin's number, name and upper angle, in the order of the numbers.
+fn listing(tab: BrowserTab) -> List<Text> {
+  tab.texts(css(".number")).reversed().map(number => {
+    tab.click("Open pin {number}")
+    (name, place) = (tab.value("Name"), tab.texts(css("dialog p"))[0])
+    tab.click("Close")
+    "{number} {name} {place.replace("Released at ", "").replace(", 5°", "")}"
+  })
+}
+
+// Pin 1, at 10°, is saved. Pin 2, at 20°, isn't, though there's room again now.
+fn open_with_unsaved_pin() -> BrowserTab {
+  tab = open_page()
+  pin_upper(tab, 10)
+  tab.set_storage_full(true)
+  pin_upper(tab, 20)
+  dismiss_complaint(tab)
+  tab.set_storage_full(false)
+  tab
+}
+
+test "once there's room, the next change saves every pin, and keeps another tab's" {
+  set_time_limit(120s)
+  tab = open_with_unsaved_pin()
+  other = open_page()
+  pin_upper(other, 30)
+  other.close()
+  for upper in [40, 50, 60] { pin_upper(tab, upper) }
+  shown = listing(tab)
+  expect not tab.is_visible(complaint)
+  tab.reload()
+  expect listing(tab) == shown
+  expect shown == [
+    "1 Lowland 10°", "2 Lowland 30°", "3 Lowland 20°", "4 Lowland 40°", "5 Lowland 50°",
+    "6 Lowland 60°",
+  ]
+}
+
+test "an unsaved pin gives way to another tab's pin of the same swing" {
+  set_time_limit(120s)
+  tab = open_with_unsaved_pin()
+  other = open_page()
+  pin_upper(other, 20)
+  name_pin(other, 2, "Heron")
+  other.close()
+  for upper in [40, 50, 60] { pin_upper(tab, upper) }
+  tab.reload()
+  expect listing(tab)
+    == ["1 Lowland 10°", "2 Heron 20°", "3 Lowland 40°", "4 Lowland 50°", "5 Lowland 60°"]
+}
+
+test "each change that isn't saved says so, though the last notice was dismissed" {
+  tab = open_page()
+  tab.set_storage_full(true)
+  for upper in [10, 20] {
+    pin_upper(tab, upper)
+    dismiss_complaint(tab)
+  }
+
+  name_pin(tab, 2, "Heron")
+  dismiss_complaint(tab)
+  expect listing(tab) == ["1 Lowland 10°", "2 Heron 20°"]
 }
