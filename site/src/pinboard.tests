@@ -1,8 +1,11 @@
 import json
-import test_tabs { BrowserTab, TabStorageArea, css }
+import random
+import test_tabs { BrowserTab, TabStorageArea, css, wait }
 
 import ./crew { Crew }
-import ./helpers { NoCrew, angles, enter_angles, notices, open_page, pin_at, remove_pin, text_of }
+import ./helpers {
+  NoCrew, angles, enter_angles, hover_at, notices, open_page, pin_at, remove_pin, text_of,
+}
 
 with test_tabs
 with Crew = NoCrew {}
@@ -276,4 +279,81 @@ test "each change that isn't saved says so, though the last notice was dismissed
   name_pin(tab, 2, "Heron")
   dismiss_complaint(tab)
   expect listing(tab) == ["1 Lowland 10°", "2 Heron 20°"]
+}
+
+// A pin as the explorer knows it. All of these have the same lower angle.
+data Seen { number: Int, name: Text, upper: Int }
+
+fn shown_pins(tab: BrowserTab) -> List<Seen> {
+  (numbers, names) = (tab.texts(css(".pin")), tab.texts(css(".pins b")).reversed())
+  if numbers.is_empty() { return [] }
+  markers = tab.bounding_boxes(css(".pin"))
+  List.filled_by(numbers.size, i => Seen {
+    number: numbers[i].to_int() else panic("a marker has a number"),
+    name: names[i],
+    upper: (markers[i].x + 10.0 - 224.0).to_int_clamped(),
+  })
+}
+
+fn stored_pins(tab: BrowserTab) -> List<Seen> {
+  text = tab.stored(:unsent, saved_key) else return []
+  sound = undamaged_board(text) else panic("the page saves sound text")
+  sound.pins.map(pin => Seen {
+    number: pin.number,
+    name: pin.name,
+    upper: pin.spot.release.upper / 1_000_000_000,
+  })
+}
+
+test "whatever two tabs do as storage fills and empties, a pin is saved or is said not to be" {
+  set_time_limit(240s)
+  var rng = random.new(each(1, 2, 3))
+  tabs = [open_page(), open_page()]
+  for tab in tabs { tab.click("Pause") }
+
+  // The swings that each tab has pinned and nobody has removed since, and the pins that were.
+  var wanted = [List<Int>(), List<Int>()], removed = List<Seen>()
+  for step in 0..24 {
+    (side, upper, is_full) = (rng.below(2), 20 * rng.below(5), rng.below(2) == 0)
+    tab = tabs[side]
+    (before, stored_before) = (shown_pins(tab), stored_pins(tab))
+    for open in tabs { open.set_storage_full(is_full) }
+    var name: Text? = "Lowland"
+    match before.first_where(pin => pin.upper == upper) {
+      none => {
+        hover_at(tab, F64(upper), 5.0)
+        tab.press("p")
+        wanted[side].push(upper)
+      }
+      some(pin) if rng.below(2) == 0 => {
+        name = "{step}"
+        name_pin(tab, pin.number, "{step}")
+      }
+      some(pin) => {
+        name = none
+        remove_pin(tab, pin.number)
+        removed.push(pin)
+        for edit uppers in wanted { uppers.retain(other => other != upper) }
+      }
+    }
+
+    // The change shows, and is the only one. It's saved with all the rest, or the page says not.
+    (after, stored) = (shown_pins(tab), stored_pins(tab))
+    expect after.first_where(pin => pin.upper == upper)?.name == name
+    expect after.filter(pin => pin.upper != upper) == before.filter(pin => pin.upper != upper)
+    expect tab.is_visible(complaint) or after == stored
+    if not is_full { expect after == stored and not tab.is_visible(complaint) }
+    wait(11s)  // Any Undo has gone by then.
+    if tab.is_visible(complaint) { dismiss_complaint(tab) }
+
+    // A saved pin keeps its number until it's removed, and no tab has lost a pin of its own.
+    for pin in stored_before {
+      expect (stored + removed).any(kept => kept.upper == pin.upper and kept.number == pin.number)
+    }
+
+    for i, open in tabs {
+      shown = shown_pins(open)
+      expect wanted[i].all(swing => shown.any(pin => pin.upper == swing))
+    }
+  }
 }
