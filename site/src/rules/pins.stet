@@ -140,5 +140,33 @@ pub fn is_undone_exactly(board: Board, at: Int) -> Bool {
   edited.pins == board.pins
 }
 
+// Changes that couldn't be saved: the board as it was saved then, and what it should have become.
+pub data Unsaved { before: Board, after: Board }
+
+// The same pin, whatever it's called.
+fn is_same(a: Pin, b: Pin) -> Bool { a.number == b.number and a.spot == b.spot }
+
+// Makes those changes to this board, which another tab may have changed meanwhile. Where the two
+// clash, that tab's change is the later one, and stands.
+pub fn Board.merge(edit self, unsaved: Unsaved) {
+  (before, after) = (unsaved.before, unsaved.after)
+  for pin in before.pins {
+    if not @pins.has(pin) { continue }
+    match after.pins.first_where(kept => is_same(kept, pin)) {
+      some(kept) => @rename(pin.number, kept.name)
+      none => @remove(pin.number)
+    }
+  }
+
+  // A number is taken even if its pin has gone again. New ones come after those of both boards.
+  last_taken = @last_number
+  @last_number = max(@last_number, after.last_number)
+  for pin in after.pins {
+    if before.pins.any(saved => is_same(saved, pin)) { continue }
+    is_taken = before.last_number < pin.number <= last_taken
+    if is_taken or @restore(pin) is not none { @add(pin.spot, pin.name) }
+  }
+}
+
 // Saving changes no digit of a pin's angles.
 pub proof fn is_saved_exactly(spot: Spot) { claim json.try_decode<Spot>(json.encode(spot)) == spot }

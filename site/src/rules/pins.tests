@@ -29,3 +29,75 @@ test "a board reads back as it was saved" (pins: List<(Spot, Text)>) {
   for (spot, name) in pins { board.add(spot, name) }
   expect json.try_decode<Board>(json.encode(board)) == board
 }
+
+fn with_pins(board: Board, uppers: [Int]) -> Board {
+  var result = board
+  for upper in uppers { result.add(spot_at(upper), "Island") }
+  result
+}
+
+fn merged(take saved: Board, before: Board, after: Board) -> List<(Int, Int, Text)> {
+  saved.merge(Unsaved { before, after })
+  saved.pins.map(pin => (pin.number, pin.spot.release.upper, pin.name))
+}
+
+test "an unsaved pin gets a new number only if its own was taken, even by a pin that has gone" {
+  before = with_pins(Board(), [10])
+  after = with_pins(before, [20, 40])
+  var saved = with_pins(before, [30])
+  expect merged(saved, before, after)
+    == [(1, 10, "Island"), (2, 30, "Island"), (3, 40, "Island"), (4, 20, "Island")]
+  saved.remove(2)
+  expect merged(saved, before, after) == [(1, 10, "Island"), (3, 40, "Island"), (4, 20, "Island")]
+}
+
+test "an unsaved pin gives way to a saved pin of its swing, whatever that one's number" {
+  var saved = with_pins(Board(), [30, 20])
+  saved.rename(2, "Heron")
+  expect merged(saved, Board(), with_pins(Board(), [20])) == [(1, 30, "Island"), (2, 20, "Heron")]
+}
+
+test "an unsaved name or removal holds, unless another tab has changed that pin since" {
+  before = with_pins(Board(), [10, 20, 30, 40, 50])
+  var after = copy before, saved = copy before
+  for number in [1, 2, 3] { after.rename(number, "Mine") }
+  for number in [4, 5] { after.remove(number) }
+  for number in [2, 5] { saved.rename(number, "Theirs") }
+  saved.remove(3)
+  expect merged(saved, before, after) == [(1, 10, "Mine"), (2, 20, "Theirs"), (5, 50, "Theirs")]
+}
+
+test "an Undo that wasn't saved keeps its pin's number" {
+  after = with_pins(Board(), [10, 20])
+  var before = copy after
+  before.remove(1)
+  expect merged(with_pins(before, [30]), before, after)
+    == [(1, 10, "Island"), (2, 20, "Island"), (3, 30, "Island")]
+}
+
+type Few = Int where 1 <= it <= 4
+type Edit = add(Few) | rename(Few, Text) | remove(Few)
+
+fn after_edits(take board: Board, edits: [Edit]) -> Board {
+  for step in edits {
+    match step {
+      :add(upper) => board.add(spot_at(upper), "Island")
+      :rename(number, name) => board.rename(number, name)
+      :remove(number) => board.remove(number)
+    }
+  }
+
+  board
+}
+
+test "if only one tab has changed the pins, a merge gives that tab's" (
+  earlier: List<Edit>,
+  later: List<Edit>,
+) {
+  before = after_edits(Board(), earlier)
+  after = after_edits(before, later)
+  var mine = copy before, theirs = copy after
+  mine.merge(Unsaved { before, after })
+  theirs.merge(Unsaved { before, after: before })
+  expect mine == after and theirs == after
+}
