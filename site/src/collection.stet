@@ -8,6 +8,7 @@ import ./pinboard
 import ./probe
 import ./rules/figure { Figure }
 import ./rules/landmarks { landmarks }
+import ./rules/release { Release }
 import ./rules/spot { Spot }
 import ./rules/wording { caption }
 
@@ -51,11 +52,18 @@ view KnownIslands() {
 }
 
 view Pins() {
-  var opened: Int? = none
+  // The dialog goes by the swing, since an unsaved pin's number can change while it's open.
+  var opened: Release? = none
+  live opened_pin = pinboard.pins.first_where(pin => pin.spot.release == @opened)
 
-  if pinboard.pins.first_where(pin => pin.number == @opened) is some(pin) {
-    <PinDialog pin={pin} on.close={@opened = none}/>
+  // If another tab removes the pin, pinning that swing again mustn't bring the dialog back.
+  task forget_removed {
+    run while @opened_pin is none
+
+    @opened = none
   }
+
+  if @opened_pin is some(pin) { <PinDialog pin={pin} on.close={@opened = none}/> }
   if pinboard.pins.is_empty() {
     <p class="hint">
       "Click a golden island and pin it. The figure that its pendulum traces is kept here."
@@ -68,7 +76,7 @@ view Pins() {
           <button
             class="ghost icon small more"
             aria-label="Open pin {pin.number}"
-            on.click={@opened = pin.number}
+            on.click={@opened = pin.spot.release}
           >
             <Icon name={icons.maximize_2}/>
           </button>

@@ -234,6 +234,8 @@ test "a pin that another tab removes takes its dialog with it" {
   expect first.count(css("dialog")) == 1
   remove_pin(second, 1)
   expect first.count(css("dialog")) == 0
+  pin_at(second, 100.0, 75.0)
+  expect first.count(css("dialog")) == 0 and text_of(first, ".pin") == "2"
 }
 
 test "the angles aren't hidden behind the pendulums when the keyboard goes back to them" {

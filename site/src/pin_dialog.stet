@@ -23,7 +23,7 @@ pub view PinDialog(pin: Pin, on.close) {
         placeholder="Name this figure"
         maxlength="40"
         value={pin.name}
-        on.input={pinboard.rename(pin.number, value)}
+        on.input={pinboard.rename(@release, value)}
       />
       <button class="ghost icon" aria-label="Close" autofocus on.click={on.close()}>
         <Icon name={icons.x}/>
@@ -38,7 +38,7 @@ pub view PinDialog(pin: Pin, on.close) {
     <footer>
       <button
         on.click={
-          pinboard.remove(pin)
+          pinboard.remove(@release)
           on.close()
         }
       >

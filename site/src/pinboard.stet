@@ -4,7 +4,8 @@ import widgets/toasts
 
 import ./probe
 import ./rules/camera { Viewport }
-import ./rules/pins { Board, Pin }
+import ./rules/pins { Board, Pin, Unsaved }
+import ./rules/release { Release }
 import ./rules/salvage { Salvage, salvage, undamaged_board }
 import ./rules/wording { damage_notice, kind_name, undo_refusal }
 
@@ -28,12 +29,19 @@ live newer_text = storage.slot(
 live readable = (@newer_text.found else @older_text.found).map(text => salvage(text))
   else Salvage {}
 
-// This slot refuses damaged text, and so sets it aside under a key of its own when it next saves.
-live saved = storage.slot(storage_key, @readable.board, from_text: undamaged_board, area: :unsent)
+// The pins are written through this slot, which refuses damaged text, and so first sets it aside
+// under a key of its own. They aren't read from it, since it stops hearing other tabs once a save
+// has failed.
+live writer =
+  storage.slot(storage_key, Board(), from_text: undamaged_board, area: :unsent, shows_notice: false)
 
-// Until then, the pins that can be read stand in, unless the slot holds a change that wasn't saved.
-live salvaged = if @saved.is_unreadable and not @saved.has_failed { @readable.board } else { none }
-live board = @salvaged else @saved.value
+var unsaved: Unsaved? = none
+live board = with_changes(@readable.board, @unsaved)
+
+fn with_changes(take saved: Board, changes: Unsaved?) -> Board {
+  if changes is some(pending) { saved.merge(pending) }
+  saved
+}
 
 pub live pins = @board.pins
 
@@ -47,15 +55,39 @@ fn report_damage() {
 }
 
 fn change<R: Owned>(make_change: pure fn(edit Board) -> R) -> R {
-  // A tab that was asleep may not have heard of some damage yet.
+  // A tab that was asleep may not have heard of another's pins, or of some damage.
   @older_text.read_again()
   @newer_text.read_again()
-  @saved.read_again()
-  stand_in = @salvaged
-  @saved.change(latest => {
-    if stand_in is some(whole) { latest = whole }
-    make_change(edit latest)
-  })
+  var edited = copy @board
+  answer = make_change(edit edited)
+  save(edited)
+  answer
+}
+
+// Only what reads back from the browser counts as saved.
+fn save(edited: Board) {
+  if edited != @readable.board {
+    @writer.set(edited)
+    @newer_text.read_again()
+  }
+
+  if edited == @readable.board {
+    @unsaved = none
+    report_unsaved.stop()
+  } else {
+    @unsaved = Unsaved { before: @readable.board, after: edited }
+    report_unsaved()
+  }
+}
+
+// A slot's own notice doesn't come back once it's dismissed. This one does, at the next change.
+action report_unsaved() {
+  skip if running
+
+  text = "Your changes couldn't be saved on this device."
+  while await toasts.show_with_button(text, "Try again", kind: :error, duration: 0s) {
+    change(_ => {})
+  }
 }
 
 pub fn pin_watched_spot() {
@@ -64,12 +96,20 @@ pub fn pin_watched_spot() {
   probe.keep(spot)
 }
 
-pub fn rename(number: Int, name: Str) { change(latest => latest.rename(number, name)) }
+// A pin is found by its swing, since an unsaved one's number may go to another tab's pin.
+pub fn rename(release: Release, name: Str) {
+  change(latest => if latest.pin_at(release) is some(pin) { latest.rename(pin.number, name) })
+}
 
-pub action remove(pin: Pin) {
+pub action remove(release: Release) {
   overlap if running
 
-  change(latest => latest.remove(pin.number))
+  pin = change(latest => {
+    found = copy try latest.pin_at(release)
+    latest.remove(found.number)
+    some(found)
+  }) else return
+
   if not await toasts.show_with_button("Pin {pin.number} removed", "Undo") { return }
   if change(latest => latest.restore(pin)) is some(rival) {
     toasts.show(undo_refusal(pin, rival), kind: :warning, duration: 0s)

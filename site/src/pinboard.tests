@@ -281,6 +281,41 @@ test "each change that isn't saved says so, though the last notice was dismissed
   expect listing(tab) == ["1 Lowland 10°", "2 Heron 20°"]
 }
 
+test "a name that isn't saved gets one notice, which stays until a later try works" {
+  tab = open_page()
+  pin_upper(tab, 10)
+  tab.set_storage_full(true)
+  name_pin(tab, 1, "Heron")
+  wait(20s)
+  tab.click("Try again")
+  expect notices(tab) == "{complaint} Try again F8"
+  tab.set_storage_full(false)
+  wait(1s)  // Or else the next would be a double click.
+  tab.click("Try again")
+  expect notices(tab) == ""
+  tab.reload()
+  expect listing(tab) == ["1 Heron 10°"]
+}
+
+test "an unsaved pin's dialog stays with it when its number is taken, even if the tab slept" {
+  tab = open_with_unsaved_pin()
+  tab.click("Open pin 2")
+  texts: List<Text> = [pin_text(1, "Heron", 10, 5), pin_text(2, "Kite", 30, 5)]
+  tab.store(:unsent, saved_key, board_text(texts, 2), is_heard: each(true, false))
+  if each(true, false) {
+    tab.type("Name", "Swift")
+    tab.click("Close")
+  } else {
+    tab.click("Remove pin")
+    expect notices(tab) == "Pin 3 removed Undo" and text_of(tab, ".pins b") == "Kite | Heron"
+    tab.click("Undo")
+    name_pin(tab, 3, "Swift")
+  }
+
+  tab.reload()
+  expect listing(tab) == ["1 Heron 10°", "2 Kite 30°", "3 Swift 20°"]
+}
+
 // A pin as the explorer knows it. All of these have the same lower angle.
 data Seen { number: Int, name: Text, upper: Int }
 
