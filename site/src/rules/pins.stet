@@ -146,24 +146,110 @@ pub data Unsaved { before: Board, after: Board }
 // The same pin, whatever it's called.
 fn is_same(a: Pin, b: Pin) -> Bool { a.number == b.number and a.spot == b.spot }
 
+fn Unsaved.is_new(self, pin: Pin) -> Bool { not @before.pins.any(saved => is_same(saved, pin)) }
+
 // Makes those changes to this board, which another tab may have changed meanwhile. Where the two
 // clash, that tab's change is the later one, and stands.
 pub fn Board.merge(edit self, unsaved: Unsaved) {
-  (before, after) = (unsaved.before, unsaved.after)
-  for pin in before.pins {
+  // No saved pin is lost or changed, unless this tab changed that very pin.
+  claim every pin in old @pins {
+    if not unsaved.before.pins.has(pin) or unsaved.after.pins.has(pin) { @pins.has(pin) }
+  }
+
+  // One that it only renamed has its new name, and its old number.
+  claim every pin in old @pins {
+    every edited in unsaved.after.pins {
+      if unsaved.before.pins.has(pin) and is_same(edited, pin) { @pins.has(edited) }
+    }
+  }
+
+  // An unsaved pin's swing is pinned. It has its own spot and name, unless a saved pin had that
+  // swing.
+  claim every pin in unsaved.after.pins {
+    if unsaved.is_new(pin) {
+      has_swing(@pins, pin) and (has_alike(@pins, pin) or has_swing(old @pins, pin))
+    }
+  }
+
+  // It has its own number too, if no saved pin has had that.
+  claim every pin in unsaved.after.pins {
+    if unsaved.is_new(pin) and pin.number > old @last_number and not has_swing(old @pins, pin) {
+      @pins.has(pin)
+    }
+  }
+
+  // There's no pin but the other tab's and this one's, so one that it removed stays removed.
+  claim every pin in @pins {
+    ((old @pins).has(pin) and not unsaved.before.pins.has(pin))
+      or has_alike(unsaved.after.pins, pin)
+  }
+
+  @redo_edits(unsaved)
+  @redo_pinning(unsaved)
+}
+
+spec fn has_swing(pins: [Pin], pin: Pin) -> Bool {
+  any other in pins { other.spot.release == pin.spot.release }
+}
+
+spec fn has_alike(pins: [Pin], pin: Pin) -> Bool {
+  any other in pins { other.spot == pin.spot and other.name == pin.name }
+}
+
+fn Board.redo_edits(edit self, unsaved: Unsaved) {
+  for at, pin in unsaved.before.pins {
+    spec done = unsaved.before.pins[..at]
+
+    invariant @last_number == old @last_number
+    invariant every saved in old @pins {
+      if not done.has(saved) { @pins.has(saved) }
+    }
+
+    invariant every saved in old @pins {
+      every edited in unsaved.after.pins {
+        if done.has(saved) and is_same(edited, saved) { @pins.has(edited) }
+      }
+    }
+
+    invariant every kept in @pins {
+      any saved in old @pins { is_same(saved, kept) }
+    }
+
+    invariant every kept in @pins {
+      ((old @pins).has(kept) and not done.has(kept)) or unsaved.after.pins.has(kept)
+    }
+
     if not @pins.has(pin) { continue }
-    match after.pins.first_where(kept => is_same(kept, pin)) {
+    match unsaved.after.pins.first_where(kept => is_same(kept, pin)) {
       some(kept) => @rename(pin.number, kept.name)
       none => @remove(pin.number)
     }
   }
+}
 
+fn Board.redo_pinning(edit self, unsaved: Unsaved) {
   // A number is taken even if its pin has gone again. New ones come after those of both boards.
   last_taken = @last_number
-  @last_number = max(@last_number, after.last_number)
-  for pin in after.pins {
-    if before.pins.any(saved => is_same(saved, pin)) { continue }
-    is_taken = before.last_number < pin.number <= last_taken
+  @last_number = max(@last_number, unsaved.after.last_number)
+  for at, pin in unsaved.after.pins {
+    spec done = unsaved.after.pins[..at]
+
+    invariant @last_number >= unsaved.after.last_number
+    invariant every saved in old @pins { @pins.has(saved) }
+    invariant every kept in @pins {
+      (old @pins).has(kept)
+        or done.has(kept)
+        or (has_alike(done, kept) and kept.number > unsaved.after.last_number)
+    }
+
+    invariant every added in done {
+      if unsaved.is_new(added) and not has_swing(old @pins, added) {
+        has_alike(@pins, added) and (added.number <= last_taken or @pins.has(added))
+      }
+    }
+
+    if not unsaved.is_new(pin) { continue }
+    is_taken = unsaved.before.last_number < pin.number <= last_taken
     if is_taken or @restore(pin) is not none { @add(pin.spot, pin.name) }
   }
 }
