@@ -2,7 +2,7 @@
 import assert from "node:assert/strict"
 import { spawn, spawnSync } from "node:child_process"
 import { once } from "node:events"
-import { mkdtempSync, readFileSync, rmSync, writeFileSync } from "node:fs"
+import { mkdirSync, mkdtempSync, readFileSync, rmSync, writeFileSync } from "node:fs"
 import { createServer } from "node:http"
 import { tmpdir } from "node:os"
 import { extname, join } from "node:path"
@@ -31,8 +31,15 @@ await once(server.listen(0, "127.0.0.1").unref(), "listening")
 const profile = mkdtempSync(join(tmpdir(), "swing-profile-"))
 process.on("exit", () => rmSync(profile, { recursive: true, force: true, maxRetries: 5 }))
 
-// Opens the page, passes `use` a function that runs code in it, and then kills the browser.
-// `setup` is code to run before the page's own.
+// Does what the browser's setting does, for every later visit.
+export function blockSiteData() {
+  mkdirSync(join(profile, "Default"), { recursive: true })
+  const settings = { profile: { default_content_setting_values: { cookies: 2 } } }
+  writeFileSync(join(profile, "Default", "Preferences"), JSON.stringify(settings))
+}
+
+// Opens the page, passes `use` a function that runs code in it and one that sends it a DevTools
+// command, and then kills the browser. `setup` is code to run before the page's own.
 export async function visit(use, { setup = "", query = "", width = 800, height = 456 } = {}) {
   const flags = ["--headless", "--remote-debugging-pipe", `--user-data-dir=${profile}`]
   if (STET_NO_BROWSER_SANDBOX) flags.push("--no-sandbox")
@@ -63,9 +70,10 @@ export async function visit(use, { setup = "", query = "", width = 800, height =
     await call("Page.enable", {}, sessionId)
     await call("Page.addScriptToEvaluateOnNewDocument", { source: setup }, sessionId)
     await call("Page.navigate", { url: `http://127.0.0.1:${server.address().port}/${query}` }, sessionId)
-    await use(async expression => {
-      return (await call("Runtime.evaluate", { expression, awaitPromise: true, returnByValue: true }, sessionId))?.result.value
-    })
+    const send = (method, params) => call(method, params, sessionId)
+    const run = async expression =>
+      (await send("Runtime.evaluate", { expression, awaitPromise: true, returnByValue: true }))?.result.value
+    await use(run, send)
   } finally {
     process.kill(-browser.pid, "SIGKILL")
     await once(browser, "exit")
@@ -93,4 +101,11 @@ export async function enterAngles(run, upper, lower) {
     await run(`${field(label)}.dispatchEvent(new Event("input", { bubbles: true }))`)
     await run(`${field(label)}.dispatchEvent(new KeyboardEvent("keydown", { key: "Enter", bubbles: true }))`)
   }
+}
+
+// Clicks with the browser's own mouse, so it misses whatever is covered.
+export async function click(run, send, element) {
+  const box = await run(`${element}.getBoundingClientRect().toJSON()`)
+  const place = { x: box.x + box.width / 2, y: box.y + box.height / 2, button: "left", clickCount: 1 }
+  for (const type of ["mousePressed", "mouseReleased"]) await send("Input.dispatchMouseEvent", { type, ...place })
 }
