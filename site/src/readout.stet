@@ -1,4 +1,5 @@
 // The watched spot's angles and fate, and what can be done with it.
+import browser
 import icons { Icon }
 import widgets/toasts
 
@@ -68,6 +69,11 @@ view AngleField(label: Str, angle: Angle, on.enter: Angle) {
     }
   }
 
+  // A field is blurred when its tab or window is left too, but then it's still the active element.
+  fn leave(blur: Event?) {
+    if blur?.target?.as<Element>() != document.active_element { commit() }
+  }
+
   <label>
     {label}
     <span class="input">
@@ -79,7 +85,7 @@ view AngleField(label: Str, angle: Angle, on.enter: Angle) {
         on.input={@draft = value}
         on.keydown.enter={commit()}
         on.keydown.escape={@draft = none}
-        on.blur={commit()}
+        on.blur={leave(event_of(event.handle))}
       />
       <span>"°"</span>
     </span>
