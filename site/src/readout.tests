@@ -3,7 +3,7 @@ import test_tabs { BrowserTab, css, wait }
 import ./crew { Crew }
 import ./helpers {
   NoCrew, angles, click_at, copied_swing, enter_angles, hover_at, is_gold, leave_map, magnification,
-  map, open_page, text_of,
+  map, notices, open_page, text_of,
 }
 
 with test_tabs
@@ -64,6 +64,22 @@ test "an angle that's off the map is refused, and Escape drops a half-typed one"
   tab.press("escape")
   leave_map(tab)
   expect angles(tab) == ("150", "-60")
+}
+
+test "a degree sign may only come last" {
+  tab = open_page()
+  enter_angles(tab, "100", "50")
+  for text in ["1°30", "1°2°3", "1.°5", "°45", "45°°"] {
+    tab.type("Upper arm", text)
+    tab.press("enter")
+    expect angles(tab) == ("100", "50")
+    expect notices(tab) == "An angle is a number of degrees from -180 to 180."
+    tab.click("Dismiss")
+    wait(1s)  // Or else the next would be a double click.
+  }
+
+  enter_angles(tab, "45°", "−45.5°")
+  expect angles(tab) == ("45", "-45.5") and notices(tab) == ""
 }
 
 test "on an island, it finds a swing that repeats" {

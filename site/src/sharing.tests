@@ -22,7 +22,7 @@ test "a copied link opens the same swing at the same zoom" {
 }
 
 test "a damaged link says so" {
-  tab = open_page("/?swing=12_oops")
+  tab = open_page(each("/?swing=12_oops", "/?swing=1%C2%B030_5_9000", "/?swing=5_%C2%B045_9000"))
   expect tab.is_visible("That link doesn't lead to a swing, so here's the whole map.")
   expect magnification(tab) == "Zoom ×1"
 }
