@@ -14,3 +14,48 @@ test "text that isn't an angle on the map is refused" {
 test "an angle reads back exactly from its text" (angle: Angle) {
   expect parse_angle(angle_text(angle)) == angle
 }
+
+const keys: List<Text> = ["0", "1", "7", ".", "-", "−", "+", "°", " ", ",", "′"]
+
+// Reads an angle as a person would, a key at a time: a sign, digits with at most one point, and
+// perhaps a degree sign. There may be spaces round it all.
+fn read_by_hand(typed: [Text]) -> Int? {
+  var rest = typed
+  while rest.first() == " " { rest = rest[1..] }
+  while rest.last() == " " { rest = rest[..rest.size - 1] }
+  if rest.last() == "°" { rest = rest[..rest.size - 1] }
+  is_negative = rest.first() == "-" or rest.first() == "−"
+  if is_negative or rest.first() == "+" { rest = rest[1..] }
+  var size = 0, digits = 0, place: Int? = none
+  for key in rest {
+    if key == "." and place is none {
+      place = degree / 10
+      continue
+    }
+
+    digit = try key.parse_digits(10)
+    digits += 1
+    size = if place is some(worth) { size + digit * worth } else { 10 * size + digit * degree }
+    place = place.map(worth => worth / 10)
+  }
+
+  if digits == 0 or size > 180 * degree { return none }
+  if is_negative { -size } else { size }
+}
+
+// Tries this text, and every way to add up to `more` keys to it.
+fn expect_read_as_typed(edit typed: List<Text>, more: Int) {
+  text = typed.join("")
+  expect (text, parse_angle(text).map(angle => Int(angle))) == (text, read_by_hand(typed))
+  if more == 0 { return }
+  for key in keys {
+    typed.push(key)
+    expect_read_as_typed(edit typed, more - 1)
+    _ = typed.pop()
+  }
+}
+
+test "any five keys give the number that they spell, or are refused if they spell none" {
+  var typed = List<Text>()
+  expect_read_as_typed(edit typed, 5)
+}
