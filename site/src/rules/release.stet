@@ -31,9 +31,11 @@ pub fn angle_text(angle: Angle) -> Text {
   "{sign}{angle.abs() / degree}.{fraction.zero_pad(places)}"
 }
 
-// Reads a number of degrees from -180 to 180, to the nearest billionth.
+// Reads a number of degrees from -180 to 180, to the nearest billionth. One degree sign may come
+// last.
 pub fn parse_angle(text: Str) -> Angle? {
-  degrees = try text.trim().replace("°", "").replace("−", "-").to_float()
+  number = text.trim().strip_suffix("°") else text.trim()
+  degrees = try number.replace("−", "-").to_float()
   if not (degrees.abs() <= 180.0) { return none }
   nearest_angle(degrees * F64(degree))
 }
