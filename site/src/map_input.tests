@@ -1,7 +1,7 @@
 import test_tabs { BrowserTab, css, wait }
 
 import ./crew { Crew }
-import ./helpers { NoCrew, map, open_page, watched_spot }
+import ./helpers { NoCrew, angles, magnification, map, open_page, watched_spot }
 import ./rules/spot { Spot }
 
 with test_tabs
@@ -56,4 +56,41 @@ test "the fifteen come from under the cursor, unless it has only trembled since 
       expect_under_cursor(tab, x)
     }
   }
+}
+
+fn click_map(tab: BrowserTab, x: F64, y: F64) {
+  tab.point_at(map, x, y)
+  tab.pointer_down()
+  tab.pointer_up()
+}
+
+// The pin's marker has its head at 300, 183.
+fn open_with_marker() -> BrowserTab {
+  tab = open_page()
+  tab.resize(1280, 720)
+  click_map(tab, 300.0, 200.0)
+  tab.press("p")
+  wait(1s)  // Or else the next would be a double click.
+  tab
+}
+
+test "a double click on a marker ends at its pin's own view" {
+  set_time_limit(120s)
+  tab = open_with_marker()
+  click_map(tab, 300.0, 183.0)
+  wait(each(0s, 100ms, 200ms))
+  click_map(tab, 300.0, 183.0)
+  wait(1s)
+  expect magnification(tab) == "Zoom ×1" and angles(tab) == ("-84.337349398", "79.518072289")
+  (marker, frame) = (tab.bounding_box(css(".pin")), tab.bounding_box(map))
+  expect (marker.x + 10.0, marker.y + 27.0) == (frame.width / 2.0, frame.height / 2.0)
+}
+
+test "a double click that starts off a marker zooms, even if it ends on one" {
+  tab = open_with_marker()
+  (x, y) = each((600.0, 400.0), (300.0, 170.0))
+  click_map(tab, x, y)
+  click_map(tab, x, y + 4.0)
+  wait(1s)
+  expect magnification(tab) == "Zoom ×4"
 }
