@@ -1,7 +1,8 @@
-import test_tabs { BrowserTab, css, wait }
+import test_tabs { BoundingBox, BrowserTab, css, wait }
 
 import ./crew { Crew }
 import ./helpers { NoCrew, angles, magnification, map, open_page, watched_spot }
+import ./rules/release { Release }
 import ./rules/spot { Spot }
 
 with test_tabs
@@ -93,4 +94,46 @@ test "a double click that starts off a marker zooms, even if it ends on one" {
   click_map(tab, x, y + 4.0)
   wait(1s)
   expect magnification(tab) == "Zoom ×4"
+}
+
+// It's at 100°, 75° and Zoom ×8, so on the whole map its marker's head is at 324, 108.
+const saved_pin = `{"pins":[{"number":1,"name":"Heron","spot":{"release":{"upper":100000000000,"lower":75000000000},"span":50000000000}}],"last_number":1}`
+
+type Hand = mouse | shaky_mouse | finger
+
+// Presses a marker once or twice, on a paused page whose view and chosen spot aren't the pin's.
+// Gives where the marker ends, the zoom, the watched spot and whether that's playing.
+fn after_presses(
+  count: Int,
+  hand: Hand,
+  gap: Duration,
+  is_still: Bool,
+) -> (BoundingBox, Text, Spot, Bool) {
+  tab = open_page()
+  tab.set_reduced_motion(is_still)
+  tab.store(:unsent, "map-of-every-swing.pins", saved_pin)
+  if tab.is_visible("Pause") { tab.click("Pause") }
+  for press in 0..count {
+    if press > 0 { wait(gap) }
+    if hand == :finger {
+      tab.finger_down(map, 324.0, 108.0)
+      tab.finger_up()
+    } else {
+      click_map(tab, if hand == :shaky_mouse { 324.0 + 8.0 * F64(press) } else { 324.0 }, 108.0)
+    }
+  }
+
+  wait(1s)
+  ending =
+    (tab.bounding_box(css(".pin")), magnification(tab), watched_spot(tab), tab.is_visible("Pause"))
+  tab.close()
+  ending
+}
+
+test "two quick presses that start on a marker end just as one does, however they're made" {
+  set_time_limit(240s)
+  (hand, is_still) = (each(Hand.all), each(false, true))
+  once = after_presses(1, hand, 0s, is_still)
+  expect once.1 == "Zoom ×8" and once.2.release == Release.from_degrees(100.0, 75.0) and once.3
+  for gap in [0s, 200ms] { expect after_presses(2, hand, gap, is_still) == once }
 }
