@@ -4,9 +4,13 @@ import extra/gestures
 import ./navigation
 import ./pinboard
 import ./probe
+import ./rules/pins { Pin }
 
 var pointers = gestures.Pointers.new()
 var taps = gestures.Taps.new()
+
+// The marker that the last single tap was on. By a double tap's second, the map has moved off it.
+var tapped: Pin? = none
 
 pub fn press(event: PointerEvent) {
   if event.button == 0 { @pointers.press(event) }
@@ -23,11 +27,13 @@ pub fn lift(event: PointerEvent) {
   if @pointers.count() == 0 { navigation.let_go() }
   if not is_tap { return }
   viewport = navigation.viewport else return
-  if @taps.is_double(event) {
+  is_double = @taps.is_double(event)
+  if not is_double { @tapped = pinboard.marker_at(viewport, event.x, event.y) }
+  if @tapped is some(pin) {
+    probe.visit(pin.spot)
+  } else if is_double {
     probe.follow_cursor()
     navigation.zoom_at(event.x, event.y, 4.0)
-  } else if pinboard.marker_at(viewport, event.x, event.y) is some(pin) {
-    probe.visit(pin.spot)
   } else {
     choose_at(event.x, event.y)
   }
