@@ -12,6 +12,13 @@ var taps = gestures.Taps.new()
 // The marker that the last single tap was on. By a double tap's second, the map has moved off it.
 var tapped: Pin? = none
 
+// A tap on a new marker isn't the second half of the one that chose its spot.
+task start_taps_afresh {
+  restart on pinboard.pins.size
+
+  @taps = gestures.Taps.new()
+}
+
 pub fn press(event: PointerEvent) {
   if event.button == 0 { @pointers.press(event) }
 }

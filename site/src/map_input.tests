@@ -71,13 +71,13 @@ fn open_with_marker() -> BrowserTab {
   tab.resize(1280, 720)
   click_map(tab, 300.0, 200.0)
   tab.press("p")
-  wait(1s)  // Or else the next would be a double click.
   tab
 }
 
 test "a double click on a marker ends at its pin's own view" {
   set_time_limit(120s)
   tab = open_with_marker()
+  wait(each(0s, 1s))
   click_map(tab, 300.0, 183.0)
   wait(each(0s, 100ms, 200ms))
   click_map(tab, 300.0, 183.0)
@@ -88,6 +88,7 @@ test "a double click on a marker ends at its pin's own view" {
 }
 
 test "a double click that starts off a marker zooms, even if it ends on one" {
+  set_time_limit(120s)
   tab = open_with_marker()
   (x, y) = each((600.0, 400.0), (300.0, 170.0))
   click_map(tab, x, y)
