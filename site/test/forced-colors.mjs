@@ -1,0 +1,67 @@
+#!/usr/bin/env node
+// Looks at the built page in the system's high-contrast themes, which a page test can't turn on.
+import assert from "node:assert/strict"
+
+import { button, expectSoon, visit } from "./support/chromium.mjs"
+
+// This runs in the page. It gives the colors that a screenshot has in each match's box, commonest first.
+// The box is grown by `margin` pixels.
+const setup = `
+  async function colorsIn(png, selector, margin) {
+    const picture = await createImageBitmap(new Blob([Uint8Array.from(atob(png), it => it.charCodeAt(0))]))
+    const pen = new OffscreenCanvas(picture.width, picture.height).getContext("2d")
+    pen.drawImage(picture, 0, 0)
+    return [...document.querySelectorAll(selector)].map(element => {
+      const { left, top, right, bottom } = element.getBoundingClientRect()
+      const [x, y] = [Math.round(left) - margin, Math.round(top) - margin]
+      const { data } = pen.getImageData(x, y, Math.round(right) + margin - x, Math.round(bottom) + margin - y)
+      const counts = new Map()
+      for (let at = 0; at < data.length; at += 4) {
+        const color = data.slice(at, at + 3).join()
+        counts.set(color, (counts.get(color) ?? 0) + 1)
+      }
+
+      return [...counts].sort((a, b) => b[1] - a[1]).map(([color]) => color)
+    })
+  }`
+
+const [white, night] = ["255,255,255", "7,10,20"]
+
+await visit(async (run, send) => {
+  // Gives a function that finds colors in the page as it looks in this theme.
+  async function look(theme) {
+    const features = theme === "ordinary" ? [] : [
+      { name: "forced-colors", value: "active" },
+      { name: "prefers-color-scheme", value: theme },
+    ]
+    await send("Emulation.setEmulatedMedia", { features })
+    await run(`new Promise(requestAnimationFrame).then(() => Promise.all(document.getAnimations().map(it => it.finished)))`)
+    await run(`var screenshot = "${(await send("Page.captureScreenshot")).data}"`)
+    return (selector, margin = 0) => run(`colorsIn(screenshot, '${selector}', ${margin})`)
+  }
+
+  const shows = text => expectSoon(run, `/${text}/.test(document.body.innerText)`, `the page never said ${text}`, 60)
+
+  // The fifteen are white, so they need the night behind them.
+  await shows("All fifteen together")
+  const [stage] = await (await look("light"))("#stage", -30)
+  assert.ok(stage[0] === night && stage.includes(white), "the pendulums can't be seen")
+
+  await send("Input.dispatchMouseEvent", { type: "mouseMoved", x: 689, y: 432 })
+  await shows("([2-9]|1[0-5]) of 15 flipped")
+  await run(`${button("Pause")}.click()`)
+  for (const test of ["short", "long"]) {
+    if (test === "long") await run(`document.querySelector("[role=switch]").click()`)
+    const swatches = async colors => [
+      await colors(".scale i"), await colors(".legend .swatch", -3), await colors(".fate i", -3), await colors(".dots i", -2),
+    ]
+    const ordinary = await swatches(await look("ordinary"))
+    assert.ok(ordinary.every(matches => matches.length > 0) && ordinary[1][1].length > 1, "a swatch or its hatching is missing")
+    for (const theme of ["dark", "light"]) {
+      const colors = await look(theme)
+      assert.deepEqual(await swatches(colors), ordinary, `the swatches differ in the ${theme} theme`)
+      const [ring] = await colors(".ring:not(.chosen)", 3)
+      assert.ok(ring.includes(white), `the cursor has no ring in the ${theme} theme`)
+    }
+  }
+}, { setup, width: 1280, height: 720 })
