@@ -2,7 +2,7 @@
 // Looks at the built page in the system's high-contrast themes, which a page test can't turn on.
 import assert from "node:assert/strict"
 
-import { button, expectSoon, visit } from "./support/chromium.mjs"
+import { button, enterAngles, expectSoon, visit } from "./support/chromium.mjs"
 
 // This runs in the page. It gives the colors that a screenshot has in each match's box, commonest first.
 // The box is grown by `margin` pixels.
@@ -26,6 +26,17 @@ const setup = `
   }`
 
 const [white, night] = ["255,255,255", "7,10,20"]
+
+function brightness(color) {
+  const [red, green, blue] = color.split(",").map(level => ((level / 255 + 0.055) / 1.055) ** 2.4)
+  return 0.2126 * red + 0.7152 * green + 0.0722 * blue + 0.05
+}
+
+// The contrast between a box's commonest color and the one that stands out most from it.
+function contrast(colors) {
+  const ground = brightness(colors[0])
+  return colors.map(brightness).reduce((most, ink) => Math.max(most, ink / ground, ground / ink), 1)
+}
 
 await visit(async (run, send) => {
   // Gives a function that finds colors in the page as it looks in this theme.
@@ -63,5 +74,34 @@ await visit(async (run, send) => {
       const [ring] = await colors(".ring:not(.chosen)", 3)
       assert.ok(ring.includes(white), `the cursor has no ring in the ${theme} theme`)
     }
+  }
+
+  // Every kind of figure and mark is on the page now, on a finished map, and then a pin's dialog too.
+  await run(`document.querySelector("[role=switch]").click()`)
+  for (const [upper, lower] of [[10, 5], [150, 60], [100, 75]]) {
+    await enterAngles(run, upper, lower)
+    await run(`${button("Pin this swing")}.click()`)
+  }
+
+  await send("Input.dispatchMouseEvent", { type: "mouseMoved", x: 300, y: 432 })
+  await expectSoon(run, `!document.querySelector(".progress")`, "the map wasn't finished", 120)
+  const patterned = `[...document.querySelectorAll("main :not(input)")].filter(it => getComputedStyle(it).backgroundImage !== "none").length`
+  const overMap = async colors => [await colors(".ring", 6), await colors(".pin")]
+  const marks = await overMap(await look("ordinary"))
+  const patterns = await run(patterned)
+  assert.deepEqual(marks.map(matches => matches.length), [2, 3])
+  for (const theme of ["dark", "light"]) {
+    const colors = await look(theme)
+    assert.deepEqual(await overMap(colors), marks, `the rings or the markers differ in the ${theme} theme`)
+    assert.equal(await run(patterned), patterns, `a pattern or a tick has gone in the ${theme} theme`)
+    const drawings = [...await colors("main :not(:disabled, [aria-disabled=true]) > svg", -3), ...await colors(".replay svg", -24)]
+    assert.deepEqual(drawings.map(contrast).filter(ratio => ratio < 4.5), [], `a figure or an icon is faint in the ${theme} theme`)
+  }
+
+  await run(`${button("Open pin 1")}.click()`)
+  await shows("Released at")
+  for (const theme of ["dark", "light"]) {
+    const [figure] = await (await look(theme))(".picture svg", -8)
+    assert.ok(contrast(figure) >= 4.5, `an opened pin's figure is faint in the ${theme} theme`)
   }
 }, { setup, width: 1280, height: 720 })
