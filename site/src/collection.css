@@ -25,3 +25,9 @@ ul {
 
 .number { position: absolute; top: 5px; left: 8px; font-size: 11px; font-weight: 700; color: var(--pin); pointer-events: none }
 .more { position: absolute; top: 0; right: 0; color: var(--muted-foreground) }
+
+/* These take the theme's ink, which may not show on the night behind a figure. */
+@media (forced-colors: active) {
+  .number, .more { background: Canvas }
+  .number { left: 4px; padding: 0 4px }
+}

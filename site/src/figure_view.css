@@ -12,3 +12,8 @@ path {
 }
 
 .dense { stroke-width: calc(0.7px * var(--boldness, 1)) }
+
+/* These colors are too pale for a light theme's background. */
+@media (forced-colors: active) {
+  svg { forced-color-adjust: none; border-radius: 6px; background: var(--night) }
+}

@@ -13,6 +13,9 @@ ul { flex: 1 1 0; gap: 2px 18px; min-width: 0; max-width: max-content; margin: 0
 
 li { display: flex; flex-wrap: wrap; align-items: center; justify-content: center; gap: 0 8px; margin: 0 }
 
+/* The map keeps its colors in a high-contrast theme, so whatever stands for them has to. */
+i { forced-color-adjust: none }
+
 .swatch { flex: none; width: var(--swatch, 14px); height: var(--swatch, 14px); border-radius: 3px }
 
 .hatched {

@@ -33,6 +33,10 @@ canvas.dragging { cursor: grabbing }
 /* Each label has its tick on the side that faces the map. */
 .ruler span { background: linear-gradient(#c3cbe0 0 0) no-repeat }
 
+@media (forced-colors: active) {
+  .ruler span { forced-color-adjust: none; color: CanvasText; background-image: linear-gradient(CanvasText 0 0) }
+}
+
 .across { inset: auto 0 0; height: var(--ruler) }
 .across span { translate: -50%; background-position: top; background-size: 1px 3px }
 .across b { right: 10px; bottom: calc(100% + 2px) }

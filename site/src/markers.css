@@ -1,4 +1,4 @@
-.markers { position: absolute; inset: 0; isolation: isolate; pointer-events: none; user-select: none }
+.markers { position: absolute; inset: 0; isolation: isolate; pointer-events: none; user-select: none; forced-color-adjust: none }
 
 .ring {
   position: absolute;

@@ -40,6 +40,12 @@ p { margin: 0 }
   .stage ~ :global(* *) { scroll-margin-top: calc(var(--stage-height) + 12px) }
 }
 
+/* The pendulums are painted for the night, whatever the theme puts round them. */
+@media (forced-colors: active) {
+  canvas { forced-color-adjust: none; border-radius: 11px 11px 0 0; background: var(--night) }
+  .harmony, .clock { padding: 0 4px; border-radius: 4px; background: Canvas }
+}
+
 @media (max-width: 720px) {
   .stage { height: 16rem }
 }
