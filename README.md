@@ -7,6 +7,8 @@ the 30-second test, and the hatched lowland hasn't the energy to flip at all.
 - **Point** at the map to swing fifteen pendulums from under the cursor. **Click** or tap to choose
   a spot, or type its angles. The pendulums stay there until the cursor moves on or zooms the map,
   and go back there whenever it's off the map. A double click's first click chooses too.
+- **A typed angle** is entered by Enter or by moving to another control, and dropped by Escape. Going to
+  another tab or window leaves it as typed. It may end with one degree sign.
 - **Drag** to pan. Scroll, pinch or double-click to zoom, up to 50 million times. Whenever the map
   comes to rest with the chosen spot in view, and closer than the spot's own zoom, the spot takes the
   map's zoom. Its fifteen start again, and its ring, its link, "Find a loop" and a new pin use that
@@ -14,10 +16,14 @@ the 30-second test, and the hatched lowland hasn't the energy to flip at all.
 - **Find a loop** moves from an island to a nearby swing that repeats, and so traces one clean figure.
   It repeats for the length of the chosen test, and nothing is promised after that.
 - **Pin this swing** keeps its figure in this browser. Click its card or its marker to replay it, or
-  open the card to name it, save it as SVG or remove it. Any swing can be pinned, calm or not.
+  open the card to name it, save it as SVG or remove it. Any swing can be pinned, calm or not. A double
+  click or tap that starts on a marker does just what a single one does.
 - **Long test**, by the legend or with T, makes the test last 300 seconds, to tell calm from lucky.
   Nothing is promised after 300 s.
 - The ⓘ button has a guide and the shortcuts, and the link button copies a link to the exact swing.
+
+In a high-contrast theme, the legend, the readout's swatch, the dots, the rings and the markers keep their
+ordinary colors, as the map does. The pendulums and the figures keep their dark background.
 
 It's written in Stet, whose pages are experimental. It has been tried only in Chromium.
 
@@ -59,8 +65,30 @@ That holds through pans, zooms and more switches, and only a place that neither 
 - **"Adding detail…" shows until the chosen test has finished the view,** even if nothing seems to
   change. The map is then exactly that of a page opened there under that test, and has no gray islands.
 
+## Pins that can't be saved
+
+If the browser's storage is full or blocked, a change to the pins still shows, and lasts until the tab is
+closed or reloaded. Each such change says "Your changes couldn't be saved on this device.", unless that
+notice is still up. Once there's room, the next change saves them all, and so does the notice's "Try again".
+
+Meanwhile the tab goes on showing what other tabs save, and never saves over it:
+- **Saved pins keep their numbers.** An unsaved pin gets a new one only if its own was taken.
+- **An unsaved pin gives way** to a saved pin of the same swing.
+- **An unsaved name or removal gives way** if another tab has since renamed or removed that pin.
+
 ## Limits
 
+- **Pinning just as the page reopens after a crash** can lose the new pin or recent ones, without a word.
+- **Two tabs that pin at the same instant** can lose one of the pins, without a word.
+- **An older build's later pins don't show.** Older builds saved pins in another place, `:local`. This
+  build reads them from there only until it first changes a pin. After that, neither sees the other's changes.
+- **After the browser's graphics restart,** the map is blank until it's moved.
+- **Clicking the map with an angle half typed,** or pointing at it between the two angles, can choose
+  another spot.
+- **A held key repeats.** P pins at each repeat while the cursor moves, and T switches at each.
+- **A late flip's time is the simulation's own.** Finer steps move about 40% of the flips between 20 and
+  30 s, and make about 5% of the gold points flip.
+- **A typed angle is read to the nearest billionth of a degree,** so a tenth decimal place is rounded.
 - **A loop may stray by 20 cm** from its first lap. About one in 17 of those that are found strays by
   over 10 cm, as Tweezers does.
 - **A loop needn't finish a second lap in the 30 s test.** One whose period is over 15 s doesn't, such as
@@ -168,6 +196,10 @@ tile again if it's wanted. A tile with islands also keeps its 4 KB of pixels, to
 - Only tested: turning the cursor into a spot, whether that spot or the chosen one is watched, how
   many steps a frame takes, and the words for how close they stay.
 
+**A typed angle is the number that was typed, or is refused.** That's only tested: on every text of up to
+five keys from a set of digits, signs, marks and spaces, and with a visit to another tab after each key.
+A link's angles are read in the same way, and a link with one that's refused counts as damaged.
+
 **Zooming never changes the chosen angles, or any saved pin, and never widens a spot.** The map is at
 rest once a glide has ended, a drag or a pinch is let go, and the wheel has been still for 0.15 s.
 - Proved: a spot that takes the map's zoom keeps its angles. It takes it exactly when it's in view and
@@ -187,13 +219,21 @@ of a degree, so nothing rounds them.
 - Proved: an Undo puts the pin back unless another now has its swing or its number, and then it changes
   nothing. That the page then says so, with the old name, is only tested.
 - Only tested: the JSON of the whole list of pins, links and the figures. So are that the step's
-  arithmetic stays as it was when a pin was saved, that a pin outlasts a browser that's killed, that an
-  older build's pins are kept, and that the page says when a pin couldn't be saved.
-- Older builds saved pins in another place, `:local`. This build reads them from there only until it
-  first changes a pin. After that, neither build sees the other's changes.
+  arithmetic stays as it was when a pin was saved, that a pin outlasts a browser that's killed, and that
+  an older build's pins are kept.
+
+**Outside the limits above, no pin is lost without a word.** A change counts as saved only if it reads
+back from the browser.
+- Proved: when a tab's unsaved changes are merged with the saved pins, each saved pin stays as it is,
+  unless that tab renamed or removed it and no other has changed it. A renamed one keeps its number.
+- Proved: each unsaved pin's swing is then pinned. Unless a saved pin had that swing, it has its own spot
+  and name, and its own number too if that's beyond the saved count. There's no pin but those of the two
+  tabs, and no two share a number or a swing.
+- Only tested: that a number that was taken isn't used again, that an unsaved Undo keeps its number, that the
+  page merges and saves at each change, and that it says so each time that it can't.
 
 **Every saved pin that can be read is shown, with its number and name, and replays exactly the same
-swing. The page never loses a pin without saying so.** Pins are read one at a time, and a later one
+swing. The page says so if any can't be.** Pins are read one at a time, and a later one
 with the number or the swing of one that's shown counts as unreadable. The page says how many
 couldn't be read, or that none could. If the text is cut off or isn't JSON, its whole pins still
 show, and the page says that more may be missing. It says so at each opening until the pins are next
@@ -202,9 +242,6 @@ otherwise under `map-of-every-swing.pins.unread`, `.unread.2` and so on.
 - Proved: each pin that's found in damaged text is kept with its number, name and spot, unless an
   earlier one that's kept has its number or its swing. No other pin is added.
 - Only tested: finding the pins in the text, the count, showing the notice, and keeping the text.
-- That no pin is lost without a word isn't proved, and fails in two known cases, which REVIEWS.md gives.
-  A pin that's made as the page reopens after a crash can erase those made just before the crash, and of
-  two that are made in two tabs at the same instant, one can be lost.
 - A damaged pin's number isn't used again, unless the saved count of numbers is lost too.
 
 **Whatever is called a loop repeats for the whole 30 s test.** A loop doesn't flip in it, and brings
@@ -241,9 +278,10 @@ surveyor, probe and pinboard) and its views. Tiles are surveyed by workers, in W
 
 The scripts in site/test try the built page in browsers that a page test can't give. One is killed.
 One can't start workers, so the page surveys the map and finds loops itself. One refuses the
-clipboard, so the link is shown until it's dismissed. long-test.mjs counts the map's pixels as the
-test is switched, with workers and without, and switch.mjs compares each frame after a switch with the
-one before it. site/slow/switch.mjs does that at 1280 by 720, and is run by hand, as its top says.
+clipboard, so the link is shown until it's dismissed. One blocks site data, one is left for another tab
+while an angle is typed, and one has forced colors, by DevTools' emulation. long-test.mjs counts the map's
+pixels as the test is switched, with workers and without, and switch.mjs compares each frame after a switch
+with the one before it. site/slow/switch.mjs does that at 1280 by 720, and is run by hand, as its top says.
 
 Of Stet's parts it uses the look, gestures, zoomable's buttons, tabs, dialog, toasts, tooltips,
 shortcuts and icons. It leaves these:

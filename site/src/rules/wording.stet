@@ -80,7 +80,8 @@ pub fn damage_notice(found: Salvage) -> Text? {
   }
 }
 
-// Why a removal couldn't be undone. Only a board that was started afresh uses a number again.
+// Why a removal couldn't be undone. A number is only used again if its pin was never saved, or the
+// board was started afresh.
 pub fn undo_refusal(removed: Pin, rival: Pin) -> Text {
   name = if removed.name.is_blank() { "Pin {removed.number}" } else { "\"{removed.name}\"" }
   swing = if rival.spot.release == removed.spot.release { "that" } else { "another" }
