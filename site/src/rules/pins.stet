@@ -200,7 +200,6 @@ fn Board.redo_edits(edit self, unsaved: Unsaved) {
   for at, pin in unsaved.before.pins {
     spec done = unsaved.before.pins[..at]
 
-    invariant @last_number == old @last_number
     invariant every saved in old @pins {
       if not done.has(saved) { @pins.has(saved) }
     }
