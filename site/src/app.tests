@@ -1,8 +1,20 @@
 import test_tabs { BrowserTab, css, open_blank_tab, wait }
 
-import ./helpers { NoCrew, angles, map, open_page, text_of }
+import ./helpers { NoCrew, angles, enter_angles, map, open_large_page, open_page, text_of }
 
 with test_tabs
+
+test "from an island, a loop is found and pinned" with Crew = NoCrew {} {
+  tab = open_large_page()
+  enter_angles(tab, "100", "75")
+  expect text_of(tab, ".fate h2") == "Outlasts the 30 s test"
+  tab.click("Find a loop")
+  wait(1s)
+  expect angles(tab) == ("99.101771027", "77.207873391")
+  expect text_of(tab, ".fate p") == "Repeats every 3.03 s, tracing one clean figure."
+  tab.click("Pin this swing")
+  expect text_of(tab, ".pins li") == "Loop Repeats in 3.0 s 1"
+}
 
 test "on a phone, the map and the pendulums fit the first screen" with Crew = NoCrew {} {
   tab = open_blank_tab()

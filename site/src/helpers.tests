@@ -11,8 +11,15 @@ pub const map = css("#map")
 // The map's box is 448 by 400 pixels, so at first a pixel is a degree and (224, 200) is the middle.
 // A small map and few frames keep the tests quick.
 pub fn open_page(address: Str = "/", pixel_ratio: F64 = 1.0) -> BrowserTab {
+  open_window(address, 800, 456, pixel_ratio)
+}
+
+// For the tests whose pixels are those of a laptop's window.
+pub fn open_large_page(address: Str = "/") -> BrowserTab { open_window(address, 1280, 720, 1.0) }
+
+fn open_window(address: Str, width: Int, height: Int, pixel_ratio: F64) -> BrowserTab {
   tab = open_blank_tab()
-  tab.resize(800, 456, pixel_ratio: pixel_ratio)
+  tab.resize(width, height, pixel_ratio: pixel_ratio)
   tab.set_frame_rate(10)
   tab.visit(address)
   tab

@@ -1,7 +1,9 @@
 import test_tabs { BoundingBox, BrowserTab, css, wait }
 
 import ./crew { Crew }
-import ./helpers { NoCrew, angles, magnification, map, open_page, watched_spot }
+import ./helpers {
+  NoCrew, angles, magnification, map, open_large_page, open_page, text_of, watched_spot,
+}
 import ./rules/release { Release }
 import ./rules/spot { Spot }
 
@@ -67,11 +69,30 @@ fn click_map(tab: BrowserTab, x: F64, y: F64) {
 
 // The pin's marker has its head at 300, 183.
 fn open_with_marker() -> BrowserTab {
-  tab = open_page()
-  tab.resize(1280, 720)
+  tab = open_large_page()
   click_map(tab, 300.0, 200.0)
   tab.press("p")
   tab
+}
+
+test "a click replays a pin from 10 pixels beside its marker's head, but not from 12" {
+  (x, is_replayed) = each((310.0, true), (312.0, false))
+  tab = open_with_marker()
+  marker = tab.bounding_box(css(".pin"))
+  wait(1s)
+  click_map(tab, x, 183.0)
+  expect text_of(tab, ".clock") == "0.0 s"
+  wait(1s)
+  expect angles(tab)
+    == if is_replayed {
+      ("-84.337349398", "79.518072289")
+    } else {
+      ("-77.108433735", "89.759036145")
+    }
+
+  // Only a replay moves the map.
+  expect (tab.bounding_box(css(".pin")) != marker) == is_replayed
+  expect magnification(tab) == "Zoom ×1"
 }
 
 test "a double click on a marker ends at its pin's own view" {

@@ -4,7 +4,8 @@ import test_tabs { BrowserTab, TabStorageArea, css, wait }
 
 import ./crew { Crew }
 import ./helpers {
-  NoCrew, angles, enter_angles, hover_at, notices, open_page, pin_at, remove_pin, text_of,
+  NoCrew, angles, enter_angles, hover_at, notices, open_large_page, open_page, pin_at, remove_pin,
+  text_of,
 }
 
 with test_tabs
@@ -295,6 +296,16 @@ test "a name that isn't saved gets one notice, which stays until a later try wor
   expect notices(tab) == ""
   tab.reload()
   expect listing(tab) == ["1 Heron 10°"]
+}
+
+test "an Undo of an unsaved removal leaves nothing to save, so the notice goes with no room" {
+  tab = open_large_page()
+  for upper in [10, 20] { pin_upper(tab, upper) }
+  tab.set_storage_full(true)
+  remove_pin(tab, 1)
+  expect tab.is_visible("Pin 1 removed") and tab.is_visible(complaint)
+  tab.click("Undo")
+  expect text_of(tab, ".pin") == "1 | 2" and notices(tab) == ""
 }
 
 test "an unsaved pin's dialog stays with it when its number is taken, even if the tab slept" {

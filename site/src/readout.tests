@@ -3,7 +3,7 @@ import test_tabs { BrowserTab, css, wait }
 import ./crew { Crew }
 import ./helpers {
   NoCrew, angles, click_at, copied_swing, enter_angles, hover_at, is_gold, leave_map, magnification,
-  map, notices, open_page, text_of,
+  map, notices, open_large_page, open_page, text_of,
 }
 
 with test_tabs
@@ -64,6 +64,21 @@ test "an angle that's off the map is refused, and Escape drops a half-typed one"
   tab.press("escape")
   leave_map(tab)
   expect angles(tab) == ("150", "-60")
+}
+
+test "a typed angle is rounded to the nearest billionth of a degree, but not onto the map" {
+  tab = open_large_page()
+  for (typed, kept) in [
+    ("1.0000000004", "1"), ("1.0000000006", "1.000000001"), ("179.9999999996", "180"),
+  ] {
+    enter_angles(tab, typed, "5")
+    expect angles(tab) == (kept, "5") and notices(tab) == ""
+  }
+
+  enter_angles(tab, "10", "5")
+  enter_angles(tab, "180.0000000001", "5")
+  expect angles(tab) == ("10", "5")
+  expect notices(tab) == "An angle is a number of degrees from -180 to 180."
 }
 
 test "a degree sign may only come last" {

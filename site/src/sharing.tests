@@ -2,7 +2,8 @@ import test_tabs { wait }
 
 import ./crew { Crew }
 import ./helpers {
-  NoCrew, angles, copied_swing, enter_angles, magnification, notices, open_page, text_of,
+  NoCrew, angles, copied_swing, enter_angles, magnification, notices, open_large_page, open_page,
+  text_of,
 }
 
 with test_tabs
@@ -25,6 +26,27 @@ test "a damaged link says so" {
   tab = open_page(each("/?swing=12_oops", "/?swing=1%C2%B030_5_9000", "/?swing=5_%C2%B045_9000"))
   expect tab.is_visible("That link doesn't lead to a swing, so here's the whole map.")
   expect magnification(tab) == "Zoom ×1"
+}
+
+test "a link can lead to the closest zoom, from which the map only zooms out" {
+  tab = open_large_page("/?swing=100_75_8000")
+  wait(5s)
+  expect magnification(tab) == "Zoom ×50,000,000" and tab.is_disabled("Zoom in")
+  tab.click("Zoom out")
+  wait(1s)
+  expect magnification(tab) == "Zoom ×25,000,000" and tab.is_enabled("Zoom in")
+}
+
+test "a link may have any zoom within the map's limits, and is damaged beyond them" {
+  refusal = "That link doesn't lead to a swing, so here's the whole map."
+  (span, zoom, notice) = each(
+    (250_000_000_000, "Zoom ×1.6", ""),
+    (7999, "Zoom ×1", refusal),
+    (400_000_000_001, "Zoom ×1", refusal),
+  )
+  tab = open_large_page("/?swing=100_75_{span}")
+  wait(2s)
+  expect magnification(tab) == zoom and notices(tab) == notice
 }
 
 test "a link has the long test for just as long as the switch is on" {

@@ -1,7 +1,10 @@
 import test_tabs { css, open_blank_tab, wait }
 
 import ./crew { Crew }
-import ./helpers { NoCrew, click_at, hover_at, leave_map, open_page, stage_color, text_of, white }
+import ./helpers {
+  NoCrew, click_at, enter_angles, hover_at, leave_map, open_large_page, open_page, stage_color,
+  text_of, white,
+}
 import ./rules/camera { widest_span }
 import ./rules/fate { fate_of }
 import ./rules/flock { Flock }
@@ -52,6 +55,18 @@ test "in the chaos they scatter and flip, and in the lowland they stay together"
   wait(5s)
   expect text_of(tab, ".harmony, .tally") == "All fifteen together | 0 of 15 flipped"
   expect tab.count(css(".dots .hatched")) == 15
+}
+
+test "in the chaos they're together at first, then drift apart, and then are scattered" {
+  tab = open_large_page()
+  enter_angles(tab, "120", "120")
+  tab.click("Replay")
+  wait(1s)
+  expect text_of(tab, ".harmony, .clock") == "All fifteen together | 1.0 s"
+  wait(2s)
+  expect text_of(tab, ".harmony, .clock") == "Drifting apart | 3.0 s"
+  wait(2s)
+  expect text_of(tab, ".harmony, .clock") == "Scattered | 5.0 s"
 }
 
 test "each of the fifteen is drawn" {
