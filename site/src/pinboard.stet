@@ -96,20 +96,12 @@ pub fn pin_watched_spot() {
   probe.keep(spot)
 }
 
-// A pin is found by its swing, since an unsaved one's number may go to another tab's pin.
-pub fn rename(release: Release, name: Str) {
-  change(latest => if latest.pin_at(release) is some(pin) { latest.rename(pin.number, name) })
-}
+pub fn rename(release: Release, name: Str) { change(latest => latest.rename(release, name)) }
 
 pub action remove(release: Release) {
   overlap if running
 
-  pin = change(latest => {
-    found = copy try latest.pin_at(release)
-    latest.remove(found.number)
-    some(found)
-  }) else return
-
+  pin = change(latest => latest.remove(release)) else return
   if not await toasts.show_with_button("Pin {pin.number} removed", "Undo") { return }
   if change(latest => latest.restore(pin)) is some(rival) {
     toasts.show(undo_refusal(pin, rival), kind: :warning, duration: 0s)

@@ -85,23 +85,26 @@ pub fn Board.add(edit self, spot: Spot, name: Str) {
   @pins.push(Pin { number: @last_number, name, spot })
 }
 
-pub fn Board.rename(edit self, number: Int, name: Str) {
+// A pin is found by its swing, since an unsaved one's number may go to another tab's pin.
+pub fn Board.rename(edit self, release: Release, name: Str) {
   claim @pins.size == old @pins.size
   claim every i, pin in old @pins {
-    @pins[i] == if pin.number == number { Pin { ..pin, name } } else { pin }
+    @pins[i] == if pin.spot.release == release { Pin { ..pin, name } } else { pin }
   }
 
-  at = @pins.find_where(pin => pin.number == number) else return
+  at = @pins.find_where(pin => pin.spot.release == release) else return
   @pins[at].name = name
 }
 
-pub fn Board.remove(edit self, number: Int) {
-  claim every pin in old @pins { @pins.has(pin) == (pin.number != number) }
+// Returns the pin that it removed, which is what an Undo needs.
+pub fn Board.remove(edit self, release: Release) -> ignorable Pin? {
+  claim every pin in old @pins { @pins.has(pin) == (pin.spot.release != release) }
   claim every pin in @pins { (old @pins).has(pin) }
-  claim @pins == (old @pins).filter(pin => pin.number != number)
+  claim @pins == (old @pins).filter(pin => pin.spot.release != release)
+  claim result == (old self).pin_at(release)
 
-  at = @pins.find_where(pin => pin.number == number) else return
-  _ = @pins.remove(at)
+  at = try @pins.find_where(pin => pin.spot.release == release)
+  @pins.remove(at)
 }
 
 // Puts a pin that was removed back in its place, or else returns the pin that's in its way.
@@ -135,7 +138,7 @@ pub fn is_undone_exactly(board: Board, at: Int) -> Bool {
   claim result
 
   var edited = copy board
-  edited.remove(board.pins[at].number)
+  edited.remove(board.pins[at].spot.release)
   _ = edited.restore(board.pins[at])
   edited.pins == board.pins
 }
@@ -220,8 +223,8 @@ fn Board.redo_edits(edit self, unsaved: Unsaved) {
 
     if not @pins.has(pin) { continue }
     match unsaved.after.pins.first_where(kept => is_same(kept, pin)) {
-      some(kept) => @rename(pin.number, kept.name)
-      none => @remove(pin.number)
+      some(kept) => @rename(pin.spot.release, kept.name)
+      none => @remove(pin.spot.release)
     }
   }
 }

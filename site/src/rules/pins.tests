@@ -1,8 +1,8 @@
 import ./camera { widest_span }
 
-fn spot_at(upper: Int) -> Spot {
-  Spot { release: Release { upper, lower: -1 }, span: widest_span }
-}
+fn release_at(upper: Int) -> Release { Release { upper, lower: -1 } }
+
+fn spot_at(upper: Int) -> Spot { Spot { release: release_at(upper), span: widest_span } }
 
 fn numbers(board: Board) -> List<Int> { board.pins.map(pin => pin.number) }
 
@@ -10,14 +10,14 @@ test "releases that are a billionth of a degree apart get pins of their own" {
   var board = Board()
   for upper in [7, 8, 7] { board.add(spot_at(upper), "Island") }
   expect numbers(board) == [1, 2]
-  expect board.pin_at(spot_at(8).release)?.number == 2 and board.pin_at(spot_at(9).release) is none
+  expect board.pin_at(release_at(8))?.number == 2 and board.pin_at(release_at(9)) is none
 }
 
 test "a removed pin goes back in its place, and its number isn't given away meanwhile" {
   var board = Board()
   for upper in 0..3 { board.add(spot_at(upper), "Island") }
   last = copy board.pins[2]
-  board.remove(3)
+  expect board.remove(release_at(2)) == last and board.remove(release_at(2)) is none
   board.add(spot_at(9), "Island")
   expect board.restore(last) is none
   expect board.restore(last) == last
@@ -47,30 +47,30 @@ test "an unsaved pin gets a new number only if its own was taken, even by a pin 
   var saved = with_pins(before, [30])
   expect merged(saved, before, after)
     == [(1, 10, "Island"), (2, 30, "Island"), (3, 40, "Island"), (4, 20, "Island")]
-  saved.remove(2)
+  saved.remove(release_at(30))
   expect merged(saved, before, after) == [(1, 10, "Island"), (3, 40, "Island"), (4, 20, "Island")]
 }
 
 test "an unsaved pin gives way to a saved pin of its swing, whatever that one's number" {
   var saved = with_pins(Board(), [30, 20])
-  saved.rename(2, "Heron")
+  saved.rename(release_at(20), "Heron")
   expect merged(saved, Board(), with_pins(Board(), [20])) == [(1, 30, "Island"), (2, 20, "Heron")]
 }
 
 test "an unsaved name or removal holds, unless another tab has changed that pin since" {
   before = with_pins(Board(), [10, 20, 30, 40, 50])
   var after = copy before, saved = copy before
-  for number in [1, 2, 3] { after.rename(number, "Mine") }
-  for number in [4, 5] { after.remove(number) }
-  for number in [2, 5] { saved.rename(number, "Theirs") }
-  saved.remove(3)
+  for upper in [10, 20, 30] { after.rename(release_at(upper), "Mine") }
+  for upper in [40, 50] { after.remove(release_at(upper)) }
+  for upper in [20, 50] { saved.rename(release_at(upper), "Theirs") }
+  saved.remove(release_at(30))
   expect merged(saved, before, after) == [(1, 10, "Mine"), (2, 20, "Theirs"), (5, 50, "Theirs")]
 }
 
 test "an Undo that wasn't saved keeps its pin's number" {
   after = with_pins(Board(), [10, 20])
   var before = copy after
-  before.remove(1)
+  before.remove(release_at(10))
   expect merged(with_pins(before, [30]), before, after)
     == [(1, 10, "Island"), (2, 20, "Island"), (3, 30, "Island")]
 }
@@ -82,8 +82,8 @@ fn after_edits(take board: Board, edits: [Edit]) -> Board {
   for step in edits {
     match step {
       :add(upper) => board.add(spot_at(upper), "Island")
-      :rename(number, name) => board.rename(number, name)
-      :remove(number) => board.remove(number)
+      :rename(upper, name) => board.rename(release_at(upper), name)
+      :remove(upper) => board.remove(release_at(upper))
     }
   }
 
