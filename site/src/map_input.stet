@@ -1,6 +1,7 @@
 // What the pointer and the keys do on the map.
 import extra/gestures
 
+import ./markers { marker_at }
 import ./navigation
 import ./pinboard
 import ./probe
@@ -35,7 +36,7 @@ pub fn lift(event: PointerEvent) {
   if not is_tap { return }
   viewport = navigation.viewport else return
   is_double = @taps.is_double(event)
-  if not is_double { @tapped = pinboard.marker_at(viewport, event.x, event.y) }
+  if not is_double { @tapped = marker_at(viewport, event.x, event.y) }
   if @tapped is some(pin) {
     probe.visit(pin.spot)
   } else if is_double {

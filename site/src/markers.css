@@ -10,7 +10,7 @@
 
 .chosen { outline: 2px solid var(--pin); outline-offset: 4px }
 
-/* The head's middle is 17px above the point, as pinboard.stet expects. */
+/* The head's middle is 17px above the point, as markers.stet expects. */
 .pin {
   position: absolute;
   z-index: 1;

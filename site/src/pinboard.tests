@@ -7,6 +7,7 @@ import ./helpers {
   NoCrew, angles, enter_angles, hover_at, notices, open_large_page, open_page, pin_at, remove_pin,
   text_of,
 }
+import ./rules/salvage { undamaged_board }
 
 with test_tabs
 with Crew = NoCrew {}
