@@ -2,24 +2,14 @@ import test_tabs { BrowserTab, css, in_row, wait }
 
 import ./crew { Crew }
 import ./helpers {
-  NoCrew, angles, click_at, enter_angles, magnification, open_page, pin_at, remove_pin, stage_color,
-  text_of, white,
+  NoCrew, angles, board_text, click_at, enter_angles, magnification, open_page, open_with_saved,
+  pin_at, pin_text, remove_pin, save_text, saved_text, stage_color, text_of, white,
 }
 import ./rules/release { Release }
 import ./rules/swing { Swing }
 
 with test_tabs
 with Crew = NoCrew {}
-
-// Opens the page in a browser that holds one pin from an earlier visit.
-fn open_with_saved_pin(name: Str, upper: Int, lower: Int) -> BrowserTab {
-  spot = `{"release":{"upper":` + "{upper}" + `,"lower":` + "{lower}" + `},"span":400000000000}`
-  board = `{"pins":[{"number":1,"name":"` + name + `","spot":` + spot + `}],"last_number":1}`
-  tab = open_page()
-  tab.store(:local, "map-of-every-swing.pins", board)
-  tab.reload()
-  tab
-}
 
 fn cards(tab: BrowserTab) -> List<Text> { tab.texts(css(".pins li")) }
 
@@ -65,7 +55,10 @@ test "after a reload, a pin has its exact angles and replays the same wild swing
 }
 
 test "a pin from an earlier visit replays the swing that it always has" {
-  tab = open_with_saved_pin("Tumble", 120_000_000_001, 119_999_999_999)
+  tab = open_with_saved(
+    :local,
+    board_text([pin_text(1, "Tumble", 120.000000001, 119.999999999)], 1),
+  )
   tab.click("Replay pin 1")
   wait(30s)
   tab.click("Pause")
@@ -74,7 +67,7 @@ test "a pin from an earlier visit replays the swing that it always has" {
 }
 
 test "an older build's pins are kept beside new ones, and stay gone once they're removed" {
-  tab = open_with_saved_pin("Old", 100_000_000_000, 75_000_000_000)
+  tab = open_with_saved(:local, board_text([pin_text(1, "Old", 100, 75)], 1))
   other = open_page()
   pin_at(tab, 150.0, -60.0)
   pin_at(other, -20.0, 30.0)
@@ -144,7 +137,7 @@ test "a removal can be undone" {
 test "each of two removals has an Undo of its own, which puts the pin back in its place" {
   tab = open_page()
   for upper in [20.0, 60.0, 100.0] { pin_at(tab, upper, 75.0) }
-  before = tab.stored(:unsent, "map-of-every-swing.pins") else panic("the pins are saved")
+  before = saved_text(tab) else panic("the pins are saved")
   remove_pin(tab, 2)
   remove_pin(tab, 1)
   expect text_of(tab, ".pin") == "3"
@@ -154,16 +147,7 @@ test "each of two removals has an Undo of its own, which puts the pin back in it
   tab.press("enter")
   expect text_of(tab, ".pin") == "1 | 3"
   tab.click("Undo")
-  expect tab.stored(:unsent, "map-of-every-swing.pins") == before
-}
-
-test "Undo doesn't pin a release twice" {
-  tab = open_page()
-  pin_at(tab, 100.0, 75.0)
-  remove_pin(tab, 1)
-  tab.click("Pin this swing")
-  tab.click("Undo")
-  expect text_of(tab, ".pin") == "2"
+  expect saved_text(tab) == before
 }
 
 test "two tabs share one board" {
@@ -178,7 +162,7 @@ test "two tabs share one board" {
 
 test "saved pins that are damaged don't stop the page" {
   tab = open_page()
-  tab.store(each(:local, :unsent), "map-of-every-swing.pins", `{"pins":[{"number":1}]}`)
+  save_text(tab, each(:local, :unsent), `{"pins":[{"number":1}]}`)
   tab.reload()
   pin_at(tab, 100.0, 75.0)
   expect cards(tab) == ["Island Outlasts the test 1"]
@@ -215,7 +199,7 @@ test "an opened pin gives its angles, and can be named and saved as a picture" {
 }
 
 test "a saved pin that's named Loop, but isn't one, keeps its name and shows the whole test" {
-  tab = open_with_saved_pin("Loop", 83_027_066_338, -64_325_474_198)
+  tab = open_with_saved(:local, board_text([pin_text(1, "Loop", 83.027066338, -64.325474198)], 1))
   expect cards(tab) == ["Loop Outlasts the test 1"]
   path = tab.attribute(css(".pins .replay path"), "d") else panic("a card has a figure")
   expect path.bytes.count(byte => byte == 'L') == 30 * 120
@@ -302,7 +286,7 @@ test "old pins are judged afresh by the long test, but keep their names, figures
   tab = open_page()
   pin_at(tab, 58.0, 106.0)
   pin_at(tab, 100.0, 75.0)
-  saved = tab.stored(:unsent, "map-of-every-swing.pins") else panic("the pins are saved")
+  saved = saved_text(tab) else panic("the pins are saved")
   (drawn, lucky, calm) = (figures(tab), look_at_pin(tab, 1), look_at_pin(tab, 2))
   tab.click("Long test")
   expect cards(tab) == ["Island Outlasts 300 s 2", "Island Flips at 34.6 s 1"]
@@ -310,7 +294,7 @@ test "old pins are judged afresh by the long test, but keep their names, figures
   expect look_at_pin(tab, 2) == ("Outlasts the 300 s test.", calm.1)
   tab.click("Replay pin 1")
   expect tab.is_checked("Long test") and figures(tab) == drawn
-  expect tab.stored(:unsent, "map-of-every-swing.pins") == saved
+  expect saved_text(tab) == saved
   tab.click("Long test")
   expect cards(tab) == ["Island Outlasts the test 2", "Island Outlasts the test 1"]
   expect look_at_pin(tab, 1) == lucky

@@ -1,4 +1,5 @@
-import test_tabs { BrowserTab, TestColor, becomes_true, css, open_blank_tab }
+import json
+import test_tabs { BrowserTab, TabStorageArea, TestColor, becomes_true, css, open_blank_tab }
 
 import ./crew { Crew }
 import ./rules/colors { Color }
@@ -60,19 +61,14 @@ pub fn hover_at(tab: BrowserTab, upper: F64, lower: F64) {
 }
 
 pub fn click_at(tab: BrowserTab, upper: F64, lower: F64) {
-  hover_at(tab, upper, lower)
+  click_pixel(tab, 224.0 + upper, 200.0 - lower)
+}
+
+// In pixels from the map's top left corner, whatever is in view.
+pub fn click_pixel(tab: BrowserTab, x: F64, y: F64) {
+  tab.point_at(map, x, y)
   tab.pointer_down()
   tab.pointer_up()
-}
-
-pub fn pin_at(tab: BrowserTab, upper: F64, lower: F64) {
-  click_at(tab, upper, lower)
-  tab.click("Pin this swing")
-}
-
-pub fn remove_pin(tab: BrowserTab, number: Int) {
-  tab.click("Open pin {number}")
-  tab.click("Remove pin")
 }
 
 pub fn leave_map(tab: BrowserTab) { tab.hover(css("h1")) }
@@ -111,4 +107,58 @@ pub fn enter_angles(tab: BrowserTab, upper: Str, lower: Str) {
   tab.type("Upper arm", upper)
   tab.type("Lower arm", lower)
   tab.press("enter")
+}
+
+pub fn pin_at(tab: BrowserTab, upper: F64, lower: F64) {
+  click_at(tab, upper, lower)
+  tab.click("Pin this swing")
+}
+
+pub fn name_pin(tab: BrowserTab, number: Int, name: Str, leave_by: Str = "Close") {
+  tab.click("Open pin {number}")
+  tab.type("Name", name)
+  tab.click(leave_by)
+}
+
+pub fn remove_pin(tab: BrowserTab, number: Int) {
+  tab.click("Open pin {number}")
+  tab.click("Remove pin")
+}
+
+// The key and the saved text are spelled out here, and not taken from the page's code, since pins
+// that people have saved already have to go on opening.
+const pins_key = "map-of-every-swing.pins"
+
+// The angles and the span are in degrees. An angle may be off the map, as a damaged pin's is.
+pub fn pin_text(number: Int, name: Str, upper: F64, lower: F64, span: F64 = 400.0) -> Text {
+  json.fill(
+    `{"number":?,"name":?,"spot":{"release":{"upper":?,"lower":?},"span":?}}`,
+    number,
+    name,
+    billionths(upper),
+    billionths(lower),
+    billionths(span),
+  )
+}
+
+fn billionths(degrees: F64) -> Int { (degrees * 1e9).round().to_int() else panic("it's a number") }
+
+pub fn board_text(texts: [Text], last_number: Int) -> Text {
+  `{"pins":[` + texts.join(",") + `],"last_number":` + "{last_number}" + `}`
+}
+
+// What this build has saved.
+pub fn saved_text(tab: BrowserTab) -> Text? { tab.stored(:unsent, pins_key) }
+
+// Saves as another tab would. Older builds saved in `:local`, and this one saves in `:unsent`.
+pub fn save_text(tab: BrowserTab, area: TabStorageArea, text: Str?, is_heard: Bool = true) {
+  tab.store(area, pins_key, text, is_heard: is_heard)
+}
+
+// Opens the page in a browser that holds this text from an earlier visit.
+pub fn open_with_saved(area: TabStorageArea, text: Str) -> BrowserTab {
+  tab = open_page()
+  save_text(tab, area, text, is_heard: false)
+  tab.reload()
+  tab
 }

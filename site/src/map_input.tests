@@ -2,7 +2,8 @@ import test_tabs { BoundingBox, BrowserTab, css, wait }
 
 import ./crew { Crew }
 import ./helpers {
-  NoCrew, angles, magnification, map, open_large_page, open_page, text_of, watched_spot,
+  NoCrew, angles, board_text, click_pixel, magnification, map, open_large_page, open_page, pin_text,
+  save_text, text_of, watched_spot,
 }
 import ./rules/release { Release }
 import ./rules/spot { Spot }
@@ -61,16 +62,10 @@ test "the fifteen come from under the cursor, unless it has only trembled since 
   }
 }
 
-fn click_map(tab: BrowserTab, x: F64, y: F64) {
-  tab.point_at(map, x, y)
-  tab.pointer_down()
-  tab.pointer_up()
-}
-
 // The pin's marker has its head at 300, 183.
 fn open_with_marker() -> BrowserTab {
   tab = open_large_page()
-  click_map(tab, 300.0, 200.0)
+  click_pixel(tab, 300.0, 200.0)
   tab.press("p")
   tab
 }
@@ -80,7 +75,7 @@ test "a click replays a pin from 10 pixels beside its marker's head, but not fro
   tab = open_with_marker()
   marker = tab.bounding_box(css(".pin"))
   wait(1s)
-  click_map(tab, x, 183.0)
+  click_pixel(tab, x, 183.0)
   expect text_of(tab, ".clock") == "0.0 s"
   wait(1s)
   expect angles(tab)
@@ -99,9 +94,9 @@ test "a double click on a marker ends at its pin's own view" {
   set_time_limit(120s)
   tab = open_with_marker()
   wait(each(0s, 1s))
-  click_map(tab, 300.0, 183.0)
+  click_pixel(tab, 300.0, 183.0)
   wait(each(0s, 100ms, 200ms))
-  click_map(tab, 300.0, 183.0)
+  click_pixel(tab, 300.0, 183.0)
   wait(1s)
   expect magnification(tab) == "Zoom ×1" and angles(tab) == ("-84.337349398", "79.518072289")
   (marker, frame) = (tab.bounding_box(css(".pin")), tab.bounding_box(map))
@@ -112,14 +107,11 @@ test "a double click that starts off a marker zooms, even if it ends on one" {
   set_time_limit(120s)
   tab = open_with_marker()
   (x, y) = each((600.0, 400.0), (300.0, 170.0))
-  click_map(tab, x, y)
-  click_map(tab, x, y + 4.0)
+  click_pixel(tab, x, y)
+  click_pixel(tab, x, y + 4.0)
   wait(1s)
   expect magnification(tab) == "Zoom ×4"
 }
-
-// It's at 100°, 75° and Zoom ×8, so on the whole map its marker's head is at 324, 108.
-const saved_pin = `{"pins":[{"number":1,"name":"Heron","spot":{"release":{"upper":100000000000,"lower":75000000000},"span":50000000000}}],"last_number":1}`
 
 type Hand = mouse | shaky_mouse | finger
 
@@ -133,7 +125,9 @@ fn after_presses(
 ) -> (BoundingBox, Text, Spot, Bool) {
   tab = open_page()
   tab.set_reduced_motion(is_still)
-  tab.store(:unsent, "map-of-every-swing.pins", saved_pin)
+
+  // The pin is at Zoom ×8, and on the whole map its marker's head is at 324, 108.
+  save_text(tab, :unsent, board_text([pin_text(1, "Heron", 100, 75, span: 50)], 1))
   if tab.is_visible("Pause") { tab.click("Pause") }
   for press in 0..count {
     if press > 0 { wait(gap) }
@@ -141,7 +135,7 @@ fn after_presses(
       tab.finger_down(map, 324.0, 108.0)
       tab.finger_up()
     } else {
-      click_map(tab, if hand == :shaky_mouse { 324.0 + 8.0 * F64(press) } else { 324.0 }, 108.0)
+      click_pixel(tab, if hand == :shaky_mouse { 324.0 + 8.0 * F64(press) } else { 324.0 }, 108.0)
     }
   }
 

@@ -30,7 +30,8 @@ live reader = storage.slot(
 )
 
 // Since this slot does refuse damaged text, it sets that aside under a key of its own before it
-// writes over it. It can't be the reader too, as it stops hearing other tabs once a save has failed.
+// writes over it. It can't be the reader too, as it stops hearing other tabs once a save has
+// failed.
 live writer =
   storage.slot(storage_key, Board(), from_text: undamaged_board, area: :unsent, shows_notice: false)
 

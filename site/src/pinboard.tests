@@ -1,42 +1,18 @@
-import json
 import random
 import test_tabs { BrowserTab, TabStorageArea, css, wait }
 
 import ./crew { Crew }
 import ./helpers {
-  NoCrew, angles, enter_angles, hover_at, notices, open_large_page, open_page, pin_at, remove_pin,
-  text_of,
+  NoCrew, angles, board_text, enter_angles, hover_at, name_pin, notices, open_large_page, open_page,
+  open_with_saved, pin_at, pin_text, remove_pin, save_text, saved_text, text_of,
 }
 import ./rules/salvage { undamaged_board }
 
 with test_tabs
 with Crew = NoCrew {}
 
-const saved_key = "map-of-every-swing.pins"
-
 // Older builds saved in the first, and this one saves in the second.
 const areas: List<TabStorageArea> = [:local, :unsent]
-
-fn pin_text(number: Int, name: Str, upper: Int, lower: Int) -> Text {
-  json.fill(
-    `{"number":?,"name":?,"spot":{"release":{"upper":?,"lower":?},"span":400000000000}}`,
-    number,
-    name,
-    upper * 1_000_000_000,
-    lower * 1_000_000_000,
-  )
-}
-
-fn board_text(texts: [Text], last_number: Int) -> Text {
-  `{"pins":[` + texts.join(",") + `],"last_number":` + "{last_number}" + `}`
-}
-
-fn open_with(area: TabStorageArea, text: Str) -> BrowserTab {
-  tab = open_page()
-  tab.store(area, saved_key, text, is_heard: false)
-  tab.reload()
-  tab
-}
 
 fn is_in_browser(tab: BrowserTab, text: Str) -> Bool {
   areas.any(
@@ -47,7 +23,7 @@ fn is_in_browser(tab: BrowserTab, text: Str) -> Bool {
 test "one damaged pin doesn't hide the others, and its text outlasts new pins" {
   damaged = pin_text(2, "Swift", 200, 10)
   texts: List<Text> = [pin_text(1, "Heron", 100, 75), damaged, pin_text(3, "Kite", 150, -60)]
-  tab = open_with(areas[each(0..2)], board_text(texts, 3))
+  tab = open_with_saved(areas[each(0..2)], board_text(texts, 3))
   expect text_of(tab, ".pins b") == "Kite | Heron" and text_of(tab, ".number") == "3 | 1"
   expect notices(tab) == "1 saved pin couldn't be read."
   pin_at(tab, -20.0, 30.0)
@@ -59,7 +35,7 @@ test "one damaged pin doesn't hide the others, and its text outlasts new pins" {
 
 test "if no pin can be read, it says so, and their text outlasts new pins" {
   text = each(`{"pins":[`, `{"pins":[{"number":1,"name":"Her`)
-  tab = open_with(areas[each(0..2)], text)
+  tab = open_with_saved(areas[each(0..2)], text)
   expect notices(tab) == "The saved pins couldn't be read." and tab.count(css(".pin")) == 0
   pin_at(tab, -20.0, 30.0)
   tab.reload()
@@ -69,7 +45,7 @@ test "if no pin can be read, it says so, and their text outlasts new pins" {
 
 test "with nothing saved, or nothing damaged, it says nothing" {
   expect notices(open_page()) == ""
-  tab = open_with(areas[each(0..2)], board_text([pin_text(1, "Heron", 100, 75)], 1))
+  tab = open_with_saved(areas[each(0..2)], board_text([pin_text(1, "Heron", 100, 75)], 1))
   expect notices(tab) == "" and text_of(tab, ".pin") == "1"
 }
 
@@ -92,9 +68,9 @@ fn damaged_text(damage: Damage) -> Text {
 test "whatever the damage, the sound pins show, and the rest are counted and kept" {
   set_time_limit(120s)
   (damage, area) = (each(Damage.all), areas[each(0..2)])
-  var texts = List.filled_by(3, i => pin_text(i + 1, "Pin {i + 1}", 10 * i + 10, 10))
+  var texts = List.filled_by(3, i => pin_text(i + 1, "Pin {i + 1}", F64(10 * i + 10), 10))
   for place in [1, 4] { texts.insert(place, damaged_text(damage)) }
-  tab = open_with(area, board_text(texts, 8))
+  tab = open_with_saved(area, board_text(texts, 8))
   expect text_of(tab, ".pins b") == "Pin 3 | Pin 2 | Pin 1"
   expect notices(tab).ends_with("2 saved pins couldn't be read.")
   tab.click("Pin this swing")
@@ -106,20 +82,20 @@ test "whatever the damage, the sound pins show, and the rest are counted and kep
 
 test "damage that comes while the page is open is told of too, even if the tab slept through it" {
   area = areas[each(0..2)]
-  tab = open_with(area, board_text([pin_text(1, "Heron", 100, 75)], 1))
+  tab = open_with_saved(area, board_text([pin_text(1, "Heron", 100, 75)], 1))
   texts: List<Text> = [pin_text(1, "Heron", 200, 75), pin_text(2, "Kite", 150, -60)]
-  tab.store(area, saved_key, board_text(texts, 2), is_heard: each(true, false))
+  save_text(tab, area, board_text(texts, 2), is_heard: each(true, false))
   pin_at(tab, -20.0, 30.0)
   expect text_of(tab, ".pins b") == "Lowland | Kite" and text_of(tab, ".pin") == "2 | 3"
   expect notices(tab) == "1 saved pin couldn't be read." and is_in_browser(tab, texts[0])
 }
 
 test "later damage doesn't take the place of earlier damage, or bring back an older build's pins" {
-  tab = open_with(:local, board_text([pin_text(1, "Heron", 100, 75)], 1))
+  tab = open_with_saved(:local, board_text([pin_text(1, "Heron", 100, 75)], 1))
   remove_pin(tab, 1)
   texts = [pin_text(2, "Swift", 200, 0), pin_text(3, "Crane", 0, 200)]
   for text in texts {
-    tab.store(:unsent, saved_key, board_text([text], 3), is_heard: false)
+    save_text(tab, :unsent, board_text([text], 3), is_heard: false)
     tab.reload()
     expect notices(tab) == "1 saved pin couldn't be read." and tab.count(css(".pin")) == 0
     tab.click("Pin this swing")
@@ -132,28 +108,22 @@ test "later damage doesn't take the place of earlier damage, or bring back an ol
 
 test "with no room to set the damaged text aside, it stays, and new pins wait for room" {
   text = board_text([pin_text(1, "Heron", 100, 75), pin_text(2, "Swift", 200, 0)], 2)
-  tab = open_with(:unsent, text)
+  tab = open_with_saved(:unsent, text)
   tab.click("Dismiss")
   tab.set_storage_full(true)
   for upper in [20.0, 60.0] { pin_at(tab, upper, 120.0) }
-  expect text_of(tab, ".pin") == "1 | 3 | 4" and tab.stored(:unsent, saved_key) == text
+  expect text_of(tab, ".pin") == "1 | 3 | 4" and saved_text(tab) == text
   tab.set_storage_full(false)
   pin_at(tab, -60.0, 120.0)
   tab.reload()
   expect text_of(tab, ".pin") == "1 | 3 | 4 | 5" and is_in_browser(tab, text)
 }
 
-fn remove_heron(tab: BrowserTab, name: Str = "Heron") {
-  pin_at(tab, 100.0, 75.0)
-  tab.click("Open pin 1")
-  tab.type("Name", name)
-  tab.click("Remove pin")
-}
-
 test "if a swing has been pinned again, Undo says why it can't put the old pin back" {
   (name, called) = each(("Heron", `"Heron"`), ("", "Pin 1"))
   tab = open_page()
-  remove_heron(tab, name: name)
+  pin_at(tab, 100.0, 75.0)
+  name_pin(tab, 1, name, leave_by: "Remove pin")
   tab.click("Pin this swing")
   tab.click("Undo")
   expect text_of(tab, ".pins b") == "Island" and text_of(tab, ".pin") == "2"
@@ -172,8 +142,9 @@ test "whatever another tab does meanwhile, Undo puts the pin back or gives its n
   set_time_limit(120s)
   meanwhile = each(Meanwhile.all)
   (tab, other) = (open_page(), open_page())
-  remove_heron(tab)
-  if meanwhile is :board_erased | :number_reused { other.store(:unsent, saved_key, none) }
+  pin_at(tab, 100.0, 75.0)
+  name_pin(tab, 1, "Heron", leave_by: "Remove pin")
+  if meanwhile is :board_erased | :number_reused { save_text(other, :unsent, none) }
   match meanwhile {
     :other_swing | :number_reused => pin_at(other, 150.0, -60.0)
     :same_swing | :same_swing_and_removed => pin_at(other, 100.0, 75.0)
@@ -181,12 +152,12 @@ test "whatever another tab does meanwhile, Undo puts the pin back or gives its n
   }
 
   if meanwhile is :same_swing_and_removed { remove_pin(other, 2) }
-  before = tab.stored(:unsent, saved_key)
+  before = saved_text(tab)
   tab.click("Undo")
   if tab.texts(css(".pins b")).has("Heron") {
     expect notices(tab) == ""
   } else {
-    expect notices(tab).contains("Heron") and tab.stored(:unsent, saved_key) == before
+    expect notices(tab).contains("Heron") and saved_text(tab) == before
     expect notices(tab).contains("another swing") == (meanwhile is :number_reused)
   }
 }
@@ -205,12 +176,6 @@ test "a pin that isn't saved says so" {
 fn pin_upper(tab: BrowserTab, upper: Int) {
   enter_angles(tab, "{upper}", "5")
   tab.click("Pin this swing")
-}
-
-fn name_pin(tab: BrowserTab, number: Int, name: Str) {
-  tab.click("Open pin {number}")
-  tab.type("Name", name)
-  tab.click("Close")
 }
 
 fn dismiss_complaint(tab: BrowserTab) {
@@ -313,7 +278,7 @@ test "an unsaved pin's dialog stays with it when its number is taken, even if th
   tab = open_with_unsaved_pin()
   tab.click("Open pin 2")
   texts: List<Text> = [pin_text(1, "Heron", 10, 5), pin_text(2, "Kite", 30, 5)]
-  tab.store(:unsent, saved_key, board_text(texts, 2), is_heard: each(true, false))
+  save_text(tab, :unsent, board_text(texts, 2), is_heard: each(true, false))
   if each(true, false) {
     tab.type("Name", "Swift")
     tab.click("Close")
@@ -343,7 +308,7 @@ fn shown_pins(tab: BrowserTab) -> List<Seen> {
 }
 
 fn stored_pins(tab: BrowserTab) -> List<Seen> {
-  text = tab.stored(:unsent, saved_key) else return []
+  text = saved_text(tab) else return []
   sound = undamaged_board(text) else panic("the page saves sound text")
   sound.pins.map(pin => Seen {
     number: pin.number,

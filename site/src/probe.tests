@@ -2,8 +2,8 @@ import test_tabs { BrowserTab, css, wait }
 
 import ./crew { Crew }
 import ./helpers {
-  NoCrew, angles, click_at, copied_swing, leave_map, magnification, map, open_page, text_of,
-  watched_spot,
+  NoCrew, angles, click_at, copied_swing, leave_map, magnification, map, open_page, saved_text,
+  text_of, watched_spot,
 }
 import ./rules/camera { Span }
 
@@ -72,7 +72,7 @@ test "zooming out doesn't widen a spot, and a pin keeps its own zoom" {
   tab = open_page()
   press_often(tab, "Visit Wings", 1)
   tab.click("Pin this swing")
-  pins = tab.stored(:unsent, "map-of-every-swing.pins") else panic("the pin is saved")
+  pins = saved_text(tab) else panic("the pin is saved")
   press_often(tab, "Zoom in", 3)
   expect magnification(tab) == "Zoom ×200" and copied_swing(tab).ends_with("_2000000000")
   press_often(tab, "Zoom out", 6)
@@ -81,7 +81,7 @@ test "zooming out doesn't widen a spot, and a pin keeps its own zoom" {
   expect magnification(tab) == "Zoom ×400"
   press_often(tab, "Replay pin 1", 1)
   expect magnification(tab) == "Zoom ×25" and copied_swing(tab).ends_with("_16000000000")
-  expect tab.stored(:unsent, "map-of-every-swing.pins") == pins
+  expect saved_text(tab) == pins
 }
 
 type Move = zoom_in | zoom_out | plus_key | wheel | pinch | drag | widen_window
