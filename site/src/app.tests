@@ -1,6 +1,6 @@
 import test_tabs { BrowserTab, css, open_blank_tab, wait }
 
-import ./helpers { NoCrew, angles, enter_angles, map, open_large_page, open_page, text_of }
+import ./helpers { NoCrew, angles, enter_angles, map, open_large_page, open_page, pin_at, text_of }
 
 with test_tabs
 
@@ -94,6 +94,38 @@ test "every control can be reached in the smallest window of each layout" with C
     for control in controls.split(',') { expect_in_reach(tab, control, width, height) }
     expect not tab.overflows_horizontally(css("html, dialog"))
   }
+}
+
+test "the angles aren't hidden behind the pendulums when the keyboard goes back to them"
+    with Crew = NoCrew {} {
+  tab = open_page()
+  tab.resize(1000, 700)
+  tab.focus("Visit Moth")
+  tab.scroll_by("Visit Moth", 0.0, 1000.0)
+  wait(1s)
+  tab.focus("Pin this swing")
+  tab.press("shift+tab")
+  expect tab.is_focused("Lower arm")
+  expect not tab.bounding_box("Lower arm").overlaps(tab.bounding_box(css(".stage")))
+}
+
+test "each control can be seen when the keyboard reaches it, in each layout" with Crew = NoCrew {} {
+  set_time_limit(120s)
+  tab = open_page()
+  for i in 0..9 { pin_at(tab, 30.0 * F64(i) - 120.0, 20.0) }
+  (width, height) = each((1000, 700), (1400, 900), (800, 456), (390, 800))
+  tab.resize(width, height)
+  tab.focus("Open pin 1")
+  var stops = 0
+  while not tab.is_focused("4× speed") {
+    control = tab.bounding_box(css(":focus"))
+    expect not control.overlaps(tab.bounding_box(css(".stage")))
+    expect control.y < F64(height) and control.y + control.height > 0.0
+    tab.press("shift+tab")
+    stops += 1
+  }
+
+  expect stops > 18
 }
 
 test "the switch is in reach, and what the long test says is whole" with Crew = NoCrew {} {

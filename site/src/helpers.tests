@@ -125,6 +125,17 @@ pub fn remove_pin(tab: BrowserTab, number: Int) {
   tab.click("Remove pin")
 }
 
+pub fn cards(tab: BrowserTab) -> List<Text> { tab.texts(css(".pins li")) }
+
+// What a pin's dialog says of its swing, and the picture that it saves.
+pub fn look_at_pin(tab: BrowserTab, number: Int) -> (Text, Text) {
+  tab.click("Open pin {number}")
+  words = text_of(tab, "dialog p + p")
+  tab.click("Save as SVG")
+  tab.click("Close")
+  (words, tab.downloads().last()?.text() else panic("there's a download"))
+}
+
 // The key and the saved text are spelled out here, and not taken from the page's code, since pins
 // that people have saved already have to go on opening.
 const pins_key = "map-of-every-swing.pins"

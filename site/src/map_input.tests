@@ -2,9 +2,10 @@ import test_tabs { BoundingBox, BrowserTab, css, wait }
 
 import ./crew { Crew }
 import ./helpers {
-  NoCrew, angles, board_text, click_pixel, magnification, map, open_large_page, open_page, pin_text,
-  save_text, text_of, watched_spot,
+  NoCrew, angles, board_text, click_pixel, magnification, map, open_page, pin_text, save_text,
+  watched_spot,
 }
+import ./markers { open_with_marker }
 import ./rules/release { Release }
 import ./rules/spot { Spot }
 
@@ -60,34 +61,6 @@ test "the fifteen come from under the cursor, unless it has only trembled since 
       expect_under_cursor(tab, x)
     }
   }
-}
-
-// The pin's marker has its head at 300, 183.
-fn open_with_marker() -> BrowserTab {
-  tab = open_large_page()
-  click_pixel(tab, 300.0, 200.0)
-  tab.press("p")
-  tab
-}
-
-test "a click replays a pin from 10 pixels beside its marker's head, but not from 12" {
-  (x, is_replayed) = each((310.0, true), (312.0, false))
-  tab = open_with_marker()
-  marker = tab.bounding_box(css(".pin"))
-  wait(1s)
-  click_pixel(tab, x, 183.0)
-  expect text_of(tab, ".clock") == "0.0 s"
-  wait(1s)
-  expect angles(tab)
-    == if is_replayed {
-      ("-84.337349398", "79.518072289")
-    } else {
-      ("-77.108433735", "89.759036145")
-    }
-
-  // Only a replay moves the map.
-  expect (tab.bounding_box(css(".pin")) != marker) == is_replayed
-  expect magnification(tab) == "Zoom ×1"
 }
 
 test "a double click on a marker ends at its pin's own view" {
