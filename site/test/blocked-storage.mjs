@@ -10,7 +10,7 @@ blockSiteData()
 await visit(async (run, send) => {
   async function dismiss(change) {
     await expectSoon(run, complains, `the page said nothing of ${change}`)
-    await run(`Promise.all(document.getAnimations().map(it => it.finished))`)
+    await run(`endOfAnimations()`)
     await click(run, send, button("Dismiss"))
     await expectSoon(run, `!${complains}`, `the notice of ${change} couldn't be dismissed`)
   }

@@ -2,7 +2,7 @@
 // Looks at the built page in the system's high-contrast themes, which a page test can't turn on.
 import assert from "node:assert/strict"
 
-import { button, enterAngles, expectSoon, visit } from "./support/chromium.mjs"
+import { button, enterAngles, expectSoon, finishMap, visit } from "./support/chromium.mjs"
 
 // This runs in the page. It gives the colors that a screenshot has in each match's box, commonest first.
 // The box is grown by `margin` pixels.
@@ -46,7 +46,7 @@ await visit(async (run, send) => {
       { name: "prefers-color-scheme", value: theme },
     ]
     await send("Emulation.setEmulatedMedia", { features })
-    await run(`new Promise(requestAnimationFrame).then(() => Promise.all(document.getAnimations().map(it => it.finished)))`)
+    await run(`nextFrame().then(endOfAnimations)`)
     await run(`var screenshot = "${(await send("Page.captureScreenshot")).data}"`)
     return (selector, margin = 0) => run(`colorsIn(screenshot, '${selector}', ${margin})`)
   }
@@ -62,7 +62,7 @@ await visit(async (run, send) => {
   await shows("([2-9]|1[0-5]) of 15 flipped")
   await run(`${button("Pause")}.click()`)
   for (const test of ["short", "long"]) {
-    if (test === "long") await run(`document.querySelector("[role=switch]").click()`)
+    if (test === "long") await run(`flipSwitch()`)
     const swatches = async colors => [
       await colors(".scale i"), await colors(".legend .swatch", -3), await colors(".fate i", -3), await colors(".dots i", -2),
     ]
@@ -77,14 +77,14 @@ await visit(async (run, send) => {
   }
 
   // Every kind of figure and mark is on the page now, on a finished map, and then a pin's dialog too.
-  await run(`document.querySelector("[role=switch]").click()`)
+  await run(`flipSwitch()`)
   for (const [upper, lower] of [[10, 5], [150, 60], [100, 75]]) {
     await enterAngles(run, upper, lower)
     await run(`${button("Pin this swing")}.click()`)
   }
 
   await send("Input.dispatchMouseEvent", { type: "mouseMoved", x: 300, y: 432 })
-  await expectSoon(run, `!document.querySelector(".progress")`, "the map wasn't finished", 120)
+  await finishMap(run)
   const patterned = `[...document.querySelectorAll("main :not(input)")].filter(it => getComputedStyle(it).backgroundImage !== "none").length`
   const overMap = async colors => [await colors(".ring", 6), await colors(".pin")]
   const marks = await overMap(await look("ordinary"))

@@ -8,7 +8,6 @@ import { expectSoon, visit } from "./support/chromium.mjs"
 const pinButton = `document.querySelector(".actions .primary")`
 const hasPin = `document.querySelectorAll(".pins li").length === 1`
 await visit(async run => {
-  await expectSoon(run, `${pinButton} !== null`, "the page didn't open")
   await run(`${pinButton}.click()`)
   await expectSoon(run, hasPin, "the swing wasn't pinned")
 

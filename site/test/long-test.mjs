@@ -3,39 +3,28 @@
 import assert from "node:assert/strict"
 import { setTimeout as sleep } from "node:timers/promises"
 
-import { expectSoon, visit } from "./support/chromium.mjs"
+import { expectSoon, finishMap, visit } from "./support/chromium.mjs"
 
-const helpers = `
-  var flipSwitch = () => document.querySelector("[role=switch]").click()
-  var nextFrame = () => new Promise(requestAnimationFrame)
-
-  // The shares of the map's pixels that are gold, and that have a late flip's shade.
+// This runs in the page. It gives the shares of the map's pixels that are gold, and that have a late
+// flip's shade.
+const setup = `
   function shares() {
-    const map = document.querySelector("#map")
-    const { data } = map.getContext("2d").getImageData(0, 0, map.width, map.height)
-    let [gold, late] = [0, 0]
-    for (let at = 0; at < data.length; at += 4) {
-      if (data[at] === 255 && data[at + 1] === 190 && data[at + 2] === 70) gold++
-      if (data[at] > 128 && data[at + 1] < 80) late++
-    }
-
-    return { gold: 4 * gold / data.length, late: 4 * late / data.length }
+    const all = pixels(), share = isCounted => all.filter(isCounted).length / all.length
+    return { gold: share(pixel => pixel === gold), late: share(isLateShade) }
   }`
 
-async function finishedShares(run) {
-  await expectSoon(run, `!document.querySelector(".progress")`, "the map wasn't finished", 120)
-  await sleep(500)  // The last tile is painted a frame later.
-  return run(`shares()`)
-}
+// Follows a link to a swing at Zoom ×400, and lets the map finish. The window is small, so it needs few tiles.
+const open = (angles, use, { hasWorkers }) => visit(async run => {
+  await expectSoon(run, `document.querySelector(".magnification").textContent === "Zoom ×400"`, "the link wasn't followed")
+  await finishMap(run)
+  await use(run)
+}, { setup, hasWorkers, query: `?swing=${angles}_1000000000`, width: 160, height: 180 })
 
 const switchAndLook = `flipSwitch(), nextFrame().then(shares)`
-const smallWindow = { width: 160, height: 180 }  // It needs few tiles.
-const breakWorkers = `Worker = function () { throw new DOMException("Refused", "SecurityError") }`
 
-for (const setup of [helpers, `${helpers}; ${breakWorkers}`]) {
-  await visit(async run => {
-    await expectSoon(run, `document.querySelector(".magnification")?.textContent === "Zoom ×400"`, "the link wasn't followed")
-    assert.deepEqual(await finishedShares(run), { gold: 1, late: 0 })
+for (const hasWorkers of [true, false]) {
+  await open("58_106", async run => {
+    assert.deepEqual(await run(`shares()`), { gold: 1, late: 0 })
     for (const pause of [30, 300, 100]) {
       assert.ok((await run(switchAndLook)).gold < 0.01, "the short test's gold stayed")
       await sleep(pause)
@@ -43,16 +32,15 @@ for (const setup of [helpers, `${helpers}; ${breakWorkers}`]) {
     }
 
     await run(`flipSwitch()`)
-    assert.ok((await finishedShares(run)).late > 0.99, "the lucky points don't have the late shades")
+    await finishMap(run)
+    assert.ok((await run(`shares()`)).late > 0.99, "the lucky points don't have the late shades")
     assert.deepEqual(await run(switchAndLook), { gold: 1, late: 0 })
-  }, { setup, query: "?swing=58_106_1000000000", ...smallWindow })
+  }, { hasWorkers })
 }
 
 // Every point here takes all 300 seconds. Without workers, frames still have to come between the
 // parts of a tile. They're counted and not timed, so that a slow machine gives the same answer.
-await visit(async run => {
-  await expectSoon(run, `document.querySelector(".magnification")?.textContent === "Zoom ×400"`, "the link wasn't followed")
-  await expectSoon(run, `!document.querySelector(".progress")`, "the map wasn't finished", 120)
+await open("100_75", async run => {
   const frames = await run(`(async () => {
     flipSwitch()
     let frames = 0
@@ -60,4 +48,4 @@ await visit(async run => {
     return frames
   })()`)
   assert.equal(frames, 20, "a whole tile was surveyed in a few frames")
-}, { setup: `${helpers}; ${breakWorkers}`, query: "?swing=100_75_1000000000", ...smallWindow })
+}, { hasWorkers: false })

@@ -2,7 +2,7 @@
 // Clicks the map with each of the mouse's buttons. A page test has no middle one.
 import assert from "node:assert/strict"
 
-import { enterAngles, expectSoon, field, visit } from "./support/chromium.mjs"
+import { enterAngles, field, visit } from "./support/chromium.mjs"
 
 const angles = `[${field("Upper arm")}.value, ${field("Lower arm")}.value]`
 
@@ -12,11 +12,10 @@ await visit(async (run, send) => {
     const place = { x: 300, y: 200, button, clickCount: 1 }
     for (const type of ["mousePressed", "mouseReleased"]) await send("Input.dispatchMouseEvent", { type, ...place })
     await send("Input.dispatchMouseEvent", { type: "mouseMoved", x: 1200, y: 10 })
-    await run(`new Promise(requestAnimationFrame)`)
+    await run(`nextFrame()`)
     return run(angles)
   }
 
-  await expectSoon(run, `document.querySelector(".ruler") !== null`, "the page didn't open")
   await enterAngles(run, 100, 75)
   for (const button of ["right", "middle"]) {
     assert.deepEqual(await chosenAfterClick(button), ["100", "75"], `the ${button} button chose a spot`)

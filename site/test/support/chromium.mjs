@@ -38,9 +38,18 @@ export function blockSiteData() {
   writeFileSync(join(profile, "Default", "Preferences"), JSON.stringify(settings))
 }
 
+const inPage = readFileSync(new URL("in-page.js", import.meta.url), "utf8")
+const breakWorkers = `
+  var workersTried = 0
+  Worker = function () {
+    workersTried++
+    throw new DOMException("Refused", "SecurityError")
+  }`
+
 // Opens the page, passes `use` a function that runs code in it and one that sends it a DevTools
 // command, and then kills the browser. `setup` is code to run before the page's own.
-export async function visit(use, { setup = "", query = "", width = 800, height = 456 } = {}) {
+export async function visit(use, { setup = "", hasWorkers = true, query = "", width = 800, height = 456 } = {}) {
+  const source = [inPage, setup, hasWorkers ? "" : breakWorkers].join(";\n")
   const flags = ["--headless", "--remote-debugging-pipe", `--user-data-dir=${profile}`]
   if (STET_NO_BROWSER_SANDBOX) flags.push("--no-sandbox")
   const browser = spawn(chromium, [...flags, "about:blank"], {
@@ -68,11 +77,12 @@ export async function visit(use, { setup = "", query = "", width = 800, height =
     const screen = { width, height, deviceScaleFactor: 1, mobile: false }
     await call("Emulation.setDeviceMetricsOverride", screen, sessionId)
     await call("Page.enable", {}, sessionId)
-    await call("Page.addScriptToEvaluateOnNewDocument", { source: setup }, sessionId)
+    await call("Page.addScriptToEvaluateOnNewDocument", { source }, sessionId)
     await call("Page.navigate", { url: `http://127.0.0.1:${server.address().port}/${query}` }, sessionId)
     const send = (method, params) => call(method, params, sessionId)
     const run = async expression =>
       (await send("Runtime.evaluate", { expression, awaitPromise: true, returnByValue: true }))?.result.value
+    await expectSoon(run, `document.querySelector(".ruler") !== null`, "the page didn't open")
     await use(run, send)
   } finally {
     process.kill(-browser.pid, "SIGKILL")
@@ -89,13 +99,18 @@ export async function expectSoon(run, condition, complaint, seconds = 20) {
   assert.fail(complaint)
 }
 
+// Waits until the map has all its tiles, and has painted the last, which it does a frame later.
+export async function finishMap(run, seconds = 120) {
+  await expectSoon(run, `!isUnfinished()`, "the map wasn't finished", seconds)
+  await run(`nextFrame().then(nextFrame)`)
+}
+
 export const button = label =>
   `[...document.querySelectorAll("button")].find(it => (it.ariaLabel ?? it.textContent.trim()) === "${label}")`
 
 export const field = label => `document.querySelector('input[aria-label="${label}"]')`
 
 export async function enterAngles(run, upper, lower) {
-  await expectSoon(run, `${field("Upper arm")} !== null`, "the page didn't open")
   for (const [label, angle] of [["Upper arm", upper], ["Lower arm", lower]]) {
     await run(`${field(label)}.value = "${angle}"`)
     await run(`${field(label)}.dispatchEvent(new Event("input", { bubbles: true }))`)

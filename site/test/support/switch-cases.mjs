@@ -1,29 +1,10 @@
 // Switches tests in the built page, and looks at every pixel of the map in every frame afterward.
 import assert from "node:assert/strict"
 
-import { button, expectSoon, visit } from "./chromium.mjs"
+import { button, finishMap, visit } from "./chromium.mjs"
 
-// These run in the page.
-const helpers = `
-  var flipSwitch = () => document.querySelector("[role=switch]").click()
-  var nextFrame = () => new Promise(requestAnimationFrame)
-  var isUnfinished = () => document.querySelector(".progress") !== null
-
-  // A pixel is one number, with its red in the lowest byte.
-  function pixels() {
-    const map = document.querySelector("#map")
-    return new Uint32Array(map.getContext("2d").getImageData(0, 0, map.width, map.height).data.buffer)
-  }
-
-  var [gold, gray] = [0xff46beff, 0xff8a9296]
-  var isIsland = pixel => (pixel & 255) > 128 && (pixel >> 16 & 255) <= 70
-  var isHatched = pixel => {
-    const [red, green, blue] = [pixel & 255, pixel >> 8 & 255, pixel >> 16 & 255]
-    return 48 <= red && red <= 72 && red < green && green < blue && blue <= red + 10
-  }
-
-  var fingerprint = () => pixels().reduce((sum, pixel) => (Math.imul(sum, 31) + pixel) | 0, 0)
-
+// This runs in the page.
+const watcher = `
   // Workers get no tiles while this is a list, so a late first frame still comes before any new work.
   var held = null
   const post = Worker.prototype.postMessage
@@ -47,7 +28,7 @@ const helpers = `
       const counts = { changed: 0, changedOffIslands: 0, flooded: 0, blank: 0, gold: 0, red: 0, gray: 0 }
       for (let at = 0; at < now.length; at++) {
         const pixel = now[at]
-        if (pixel === 0) counts.blank++
+        if (pixel === blank) counts.blank++
         else if (pixel === gray) counts.gray++
         else if (pixel === gold) counts.gold++
         else if (isIsland(pixel)) counts.red++
@@ -66,24 +47,19 @@ const helpers = `
     return { first, most, unfinished, size: before.length }
   }`
 
-const breakWorkers = `Worker = function () { throw new DOMException("Refused", "SecurityError") }`
+const noGlides = `const realMatch = matchMedia; matchMedia = query => realMatch(query.includes("reduced-motion") ? "all" : query)`
 const switchOnce = `watch(frame => frame === 0 && flipSwitch())`
 const earlyFlips = "?swing=150_60_20000000000"
 
 export async function trySwitches(window) {
   // Opens a link without a glide, so that the view is its own from the first frame.
-  async function open(query, use, { hasWorkers = true } = {}) {
-    const still = `const realMatch = matchMedia; matchMedia = query => realMatch(query.includes("reduced-motion") ? "all" : query)`
-    await visit(async run => {
-      await expectSoon(run, `document.querySelector(".ruler") !== null`, "the page didn't open")
-      await use(run)
-    }, { setup: `${helpers}; ${still}; ${hasWorkers ? "" : breakWorkers}`, query, ...window })
-  }
+  const open = (query, use, { hasWorkers } = {}) =>
+    visit(use, { setup: `${watcher}; ${noGlides}`, query, hasWorkers, ...window })
 
   // Gives the finished map's fingerprint.
   async function finish(run) {
-    await expectSoon(run, `!isUnfinished()`, "the map wasn't finished", 600)
-    return run(`nextFrame().then(nextFrame).then(fingerprint)`)
+    await finishMap(run, 600)
+    return run(`fingerprint()`)
   }
 
   // Where every point flips early, a switch changes nothing, either way.
@@ -143,7 +119,7 @@ export async function trySwitches(window) {
   for (const hasWorkers of [true, false]) {
     await open(earlyFlips, async run => {
       const { most, unfinished } = await run(`(async () => {
-        while (pixels().includes(0)) await nextFrame()
+        while (pixels().includes(blank)) await nextFrame()
         return watch(frame => frame < 5 && flipSwitch())
       })()`)
       assert.ok(most.blank === 0 && unfinished > 0, "an early switch blanked the map")
