@@ -1,6 +1,7 @@
 #!/usr/bin/env node
 // Looks at the built page in the system's high-contrast themes, which a page test can't turn on.
 import assert from "node:assert/strict"
+import { test } from "node:test"
 
 import { button, enterAngles, expectSoon, finishMap, visit } from "./support/chromium.mjs"
 
@@ -26,6 +27,7 @@ const setup = `
   }`
 
 const [white, night] = ["255,255,255", "7,10,20"]
+const themes = ["dark", "light"]
 
 function brightness(color) {
   const [red, green, blue] = color.split(",").map(level => ((level / 255 + 0.055) / 1.055) ** 2.4)
@@ -38,8 +40,9 @@ function contrast(colors) {
   return colors.map(brightness).reduce((most, ink) => Math.max(most, ink / ground, ground / ink), 1)
 }
 
+// The cases share one page, and each goes on from where the last left it.
 await visit(async (run, send) => {
-  // Gives a function that finds colors in the page as it looks in this theme.
+  // Turns this theme on, and gives a function that finds colors in the page as it then looks.
   async function look(theme) {
     const features = theme === "ordinary" ? [] : [
       { name: "forced-colors", value: "active" },
@@ -53,31 +56,40 @@ await visit(async (run, send) => {
 
   const shows = text => expectSoon(run, `/${text}/.test(document.body.innerText)`, `the page never said ${text}`, 60)
 
-  // The fifteen are white, so they need the night behind them.
-  await shows("All fifteen together")
-  const [stage] = await (await look("light"))("#stage", -30)
-  assert.ok(stage[0] === night && stage.includes(white), "the pendulums can't be seen")
+  await test("the white pendulums keep the night behind them in a light theme", async () => {
+    await shows("All fifteen together")
+    const [stage] = await (await look("light"))("#stage", -30)
+    assert.ok(stage[0] === night && stage.includes(white), "the pendulums can't be seen")
+  })
 
+  // Over the sea, some of the dots get colors, and the pause keeps them as they are.
   await send("Input.dispatchMouseEvent", { type: "mouseMoved", x: 689, y: 432 })
   await shows("([2-9]|1[0-5]) of 15 flipped")
   await run(`${button("Pause")}.click()`)
-  for (const test of ["short", "long"]) {
-    if (test === "long") await run(`flipSwitch()`)
-    const swatches = async colors => [
-      await colors(".scale i"), await colors(".legend .swatch", -3), await colors(".fate i", -3), await colors(".dots i", -2),
-    ]
-    const ordinary = await swatches(await look("ordinary"))
-    assert.ok(ordinary.every(matches => matches.length > 0) && ordinary[1][1].length > 1, "a swatch or its hatching is missing")
-    for (const theme of ["dark", "light"]) {
-      const colors = await look(theme)
-      assert.deepEqual(await swatches(colors), ordinary, `the swatches differ in the ${theme} theme`)
-      const [ring] = await colors(".ring:not(.chosen)", 3)
-      assert.ok(ring.includes(white), `the cursor has no ring in the ${theme} theme`)
-    }
+
+  for (const length of ["short", "long"]) {
+    await test(`under the ${length} test, the legend, the readout and the dots keep their colors`, async () => {
+      const swatches = async colors => [
+        await colors(".scale i"), await colors(".legend .swatch", -3), await colors(".fate i", -3), await colors(".dots i", -2),
+      ]
+      const ordinary = await swatches(await look("ordinary"))
+      assert.ok(ordinary.every(matches => matches.length > 0) && ordinary[1][1].length > 1, "a swatch or its hatching is missing")
+      for (const theme of themes) {
+        assert.deepEqual(await swatches(await look(theme)), ordinary, `the swatches differ in the ${theme} theme`)
+      }
+    })
+
+    await test(`under the ${length} test, the cursor has its ring`, async () => {
+      for (const theme of themes) {
+        const [ring] = await (await look(theme))(".ring:not(.chosen)", 3)
+        assert.ok(ring.includes(white), `the cursor has no ring in the ${theme} theme`)
+      }
+    })
+
+    await run(`flipSwitch()`)
   }
 
-  // Every kind of figure and mark is on the page now, on a finished map, and then a pin's dialog too.
-  await run(`flipSwitch()`)
+  // This puts every kind of figure and mark on the page, over a finished map.
   for (const [upper, lower] of [[10, 5], [150, 60], [100, 75]]) {
     await enterAngles(run, upper, lower)
     await run(`${button("Pin this swing")}.click()`)
@@ -85,23 +97,40 @@ await visit(async (run, send) => {
 
   await send("Input.dispatchMouseEvent", { type: "mouseMoved", x: 300, y: 432 })
   await finishMap(run)
-  const patterned = `[...document.querySelectorAll("main :not(input)")].filter(it => getComputedStyle(it).backgroundImage !== "none").length`
-  const overMap = async colors => [await colors(".ring", 6), await colors(".pin")]
-  const marks = await overMap(await look("ordinary"))
-  const patterns = await run(patterned)
-  assert.deepEqual(marks.map(matches => matches.length), [2, 3])
-  for (const theme of ["dark", "light"]) {
-    const colors = await look(theme)
-    assert.deepEqual(await overMap(colors), marks, `the rings or the markers differ in the ${theme} theme`)
-    assert.equal(await run(patterned), patterns, `a pattern or a tick has gone in the ${theme} theme`)
-    const drawings = [...await colors("main :not(:disabled, [aria-disabled=true]) > svg", -3), ...await colors(".replay svg", -24)]
-    assert.deepEqual(drawings.map(contrast).filter(ratio => ratio < 4.5), [], `a figure or an icon is faint in the ${theme} theme`)
-  }
 
-  await run(`${button("Open pin 1")}.click()`)
-  await shows("Released at")
-  for (const theme of ["dark", "light"]) {
-    const [figure] = await (await look(theme))(".picture svg", -8)
-    assert.ok(contrast(figure) >= 4.5, `an opened pin's figure is faint in the ${theme} theme`)
-  }
+  await test("the rings and the markers keep their colors", async () => {
+    const overMap = async colors => [await colors(".ring", 6), await colors(".pin")]
+    const marks = await overMap(await look("ordinary"))
+    assert.deepEqual(marks.map(matches => matches.length), [2, 3])
+    for (const theme of themes) {
+      assert.deepEqual(await overMap(await look(theme)), marks, `the rings or the markers differ in the ${theme} theme`)
+    }
+  })
+
+  await test("no pattern or tick goes", async () => {
+    const patterned = `[...document.querySelectorAll("main :not(input)")].filter(it => getComputedStyle(it).backgroundImage !== "none").length`
+    await look("ordinary")
+    const patterns = await run(patterned)
+    for (const theme of themes) {
+      await look(theme)
+      assert.equal(await run(patterned), patterns, `a pattern or a tick has gone in the ${theme} theme`)
+    }
+  })
+
+  await test("every figure and icon stands out from what's behind it", async () => {
+    for (const theme of themes) {
+      const colors = await look(theme)
+      const drawings = [...await colors("main :not(:disabled, [aria-disabled=true]) > svg", -3), ...await colors(".replay svg", -24)]
+      assert.deepEqual(drawings.map(contrast).filter(ratio => ratio < 4.5), [], `a figure or an icon is faint in the ${theme} theme`)
+    }
+  })
+
+  await test("an opened pin's figure stands out too", async () => {
+    await run(`${button("Open pin 1")}.click()`)
+    await shows("Released at")
+    for (const theme of themes) {
+      const [figure] = await (await look(theme))(".picture svg", -8)
+      assert.ok(contrast(figure) >= 4.5, `an opened pin's figure is faint in the ${theme} theme`)
+    }
+  })
 }, { setup, width: 1280, height: 720 })

@@ -1,5 +1,6 @@
 // Switches tests in the built page, and looks at every pixel of the map in every frame afterward.
 import assert from "node:assert/strict"
+import { test } from "node:test"
 
 import { button, finishMap, visit } from "./chromium.mjs"
 
@@ -50,6 +51,7 @@ const watcher = `
 const noGlides = `const realMatch = matchMedia; matchMedia = query => realMatch(query.includes("reduced-motion") ? "all" : query)`
 const switchOnce = `watch(frame => frame === 0 && flipSwitch())`
 const earlyFlips = "?swing=150_60_20000000000"
+const browsers = [["with workers", true], ["without workers", false]]
 
 export async function trySwitches(window) {
   // Opens a link without a glide, so that the view is its own from the first frame.
@@ -62,68 +64,73 @@ export async function trySwitches(window) {
     return run(`fingerprint()`)
   }
 
-  // Where every point flips early, a switch changes nothing, either way.
   let finishedEarlyFlips
-  for (const hasWorkers of [true, false]) {
-    for (const ending of ["", "&test=300"]) {
-      await open(earlyFlips + ending, async run => {
-        finishedEarlyFlips ??= await finish(run)
-        assert.equal(await finish(run), finishedEarlyFlips)
-        const { most, unfinished } = await run(switchOnce)
-        assert.deepEqual([most.changed, most.blank], [0, 0])
-        assert.ok(unfinished > 0, "the page didn't say that it was adding detail")
-      }, { hasWorkers })
+  await open(earlyFlips, async run => { finishedEarlyFlips = await finish(run) })
+
+  for (const [browser, hasWorkers] of browsers) {
+    for (const [direction, ending] of [["on", ""], ["off", "&test=300"]]) {
+      await test(`where every point flips early, switching ${direction} changes nothing, ${browser}`, () =>
+        open(earlyFlips + ending, async run => {
+          assert.equal(await finish(run), finishedEarlyFlips)
+          const { most, unfinished } = await run(switchOnce)
+          assert.deepEqual([most.changed, most.blank], [0, 0])
+          assert.ok(unfinished > 0, "the page didn't say that it was adding detail")
+        }, { hasWorkers }))
     }
   }
 
-  await open("?swing=-20_30_10000000000", async run => {
-    await finish(run)
-    assert.ok(await run(`pixels().every(isHatched)`), "the lowland isn't hatched")
-    assert.equal((await run(switchOnce)).most.changed, 0)
-  })
+  await test("the lowland keeps its hatching", () =>
+    open("?swing=-20_30_10000000000", async run => {
+      await finish(run)
+      assert.ok(await run(`pixels().every(isHatched)`), "the lowland isn't hatched")
+      assert.equal((await run(switchOnce)).most.changed, 0)
+    }))
 
-  await open("?swing=150_-60_4000000000", async run => {
-    await finish(run)
-    const { most, size } = await run(switchOnce)
-    assert.ok(most.changed < size / 1000 && most.changedOffIslands === 0, "the streaks were blurred")
-  })
+  await test("the sea's fine streaks aren't blurred", () =>
+    open("?swing=150_-60_4000000000", async run => {
+      await finish(run)
+      const { most, size } = await run(switchOnce)
+      assert.ok(most.changed < size / 1000 && most.changedOffIslands === 0, "the streaks were blurred")
+    }))
 
-  // Only the islands change, their outlines stay, and the map ends as it would have with no switch.
-  for (const query of ["?", "?swing=54_108_20000000000&"]) {
+  for (const [view, query] of [["on the whole map", "?"], ["close to a lucky island", "?swing=54_108_20000000000&"]]) {
     let short, long
-    await open(query, async run => {
-      short = await finish(run)
-      const { first, most } = await run(switchOnce)
-      assert.deepEqual([first.gold, first.red], [0, 0], "the short test's gold stayed")
-      assert.ok(first.gray > 0 && first.gray === first.changed, "the islands didn't turn gray")
-      assert.deepEqual([most.changedOffIslands, most.flooded], [0, 0])
-      long = await finish(run)
-      assert.equal(await run(`flipSwitch(), nextFrame().then(fingerprint)`), short)
-    })
+    await test(`${view}, only the islands change, and they turn gray first and keep their outlines`, () =>
+      open(query, async run => {
+        short = await finish(run)
+        const { first, most } = await run(switchOnce)
+        assert.deepEqual([first.gold, first.red], [0, 0], "the short test's gold stayed")
+        assert.ok(first.gray > 0 && first.gray === first.changed, "the islands didn't turn gray")
+        assert.deepEqual([most.changedOffIslands, most.flooded], [0, 0])
+        long = await finish(run)
+        assert.equal(await run(`flipSwitch(), nextFrame().then(fingerprint)`), short)
+      }))
 
-    await open(`${query}test=300`, async run => {
-      assert.equal(await finish(run), long)
-      assert.equal(await run(`flipSwitch(), nextFrame().then(fingerprint)`), short)
-      assert.equal((await run(`watch(() => {})`)).most.changed, 0)
-    })
+    await test(`${view}, a page that opens under the long test has the same two maps`, () =>
+      open(`${query}test=300`, async run => {
+        assert.equal(await finish(run), long)
+        assert.equal(await run(`flipSwitch(), nextFrame().then(fingerprint)`), short)
+        assert.equal((await run(`watch(() => {})`)).most.changed, 0)
+      }))
   }
 
-  await open(earlyFlips, async run => {
-    await finish(run)
-    const { most, unfinished } = await run(`watch(frame => frame === 0 && (flipSwitch(), ${button("Zoom in")}.click()))`)
-    assert.ok(most.blank === 0 && unfinished > 0, "zooming blanked the map")
-    assert.equal(await run(`document.querySelector(".magnification").textContent`), "Zoom ×40")
-  })
+  await test("a zoom in the same frame as a switch blanks nothing", () =>
+    open(earlyFlips, async run => {
+      await finish(run)
+      const { most, unfinished } = await run(`watch(frame => frame === 0 && (flipSwitch(), ${button("Zoom in")}.click()))`)
+      assert.ok(most.blank === 0 && unfinished > 0, "zooming blanked the map")
+      assert.equal(await run(`document.querySelector(".magnification").textContent`), "Zoom ×40")
+    }))
 
-  // Five switches, as soon as the first rough look covers the view.
-  for (const hasWorkers of [true, false]) {
-    await open(earlyFlips, async run => {
-      const { most, unfinished } = await run(`(async () => {
-        while (pixels().includes(blank)) await nextFrame()
-        return watch(frame => frame < 5 && flipSwitch())
-      })()`)
-      assert.ok(most.blank === 0 && unfinished > 0, "an early switch blanked the map")
-      assert.equal(await finish(run), finishedEarlyFlips)
-    }, { hasWorkers })
+  for (const [browser, hasWorkers] of browsers) {
+    await test(`five switches, as soon as the first rough look covers the view, blank nothing, ${browser}`, () =>
+      open(earlyFlips, async run => {
+        const { most, unfinished } = await run(`(async () => {
+          while (pixels().includes(blank)) await nextFrame()
+          return watch(frame => frame < 5 && flipSwitch())
+        })()`)
+        assert.ok(most.blank === 0 && unfinished > 0, "an early switch blanked the map")
+        assert.equal(await finish(run), finishedEarlyFlips)
+      }, { hasWorkers }))
   }
 }
