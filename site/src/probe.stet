@@ -7,8 +7,8 @@ import ./rules/camera { Camera }
 import ./rules/fate { Test }
 import ./rules/flock { Flock }
 import ./rules/landmarks { landmarks }
-import ./rules/loops { find_loop }
 import ./rules/release { Release }
+import ./rules/search { find_loop }
 import ./rules/spot { Spot }
 import ./rules/verdict { Verdict }
 

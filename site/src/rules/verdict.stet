@@ -1,6 +1,6 @@
 // All that a test finds out about one swing.
 import ./fate { Fate, Test, fate_of, is_lucky }
-import ./loops { Repetition, is_lasting, repetition_of }
+import ./lasting { Repetition, is_lasting, repetition_of }
 import ./release { Release }
 
 // It carries its test with it, so that it can't be worded as the other's.

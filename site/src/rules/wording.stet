@@ -1,6 +1,6 @@
 // How the page puts a swing's outcome into words.
 import ./fate { Fate, Test, is_lucky, seconds }
-import ./loops { Repetition, is_lasting }
+import ./lasting { Repetition, is_lasting }
 import ./pins { Pin }
 import ./salvage { Salvage }
 import ./verdict { Verdict }
