@@ -1,6 +1,6 @@
 // How long a loop goes on repeating. Each lasts the short test, but some fail in the long one.
 import ./fate { Step, Test, flips_at, long_steps, pose_after, seconds, short_steps }
-import ./loops { period_of, replayed_tip, tip_at, widest_return, widest_stray }
+import ./loops { is_near_first_lap, is_near_start, period_of, replayed_tip }
 import ./pendulum { steps_per_second }
 import ./release { Release }
 import ./swing { Swing, tips }
@@ -27,10 +27,12 @@ pub fn is_lasting(repetition: Repetition?) -> Bool {
   repetition is some(found) and found.until is none
 }
 
+// It checks the same two distances as `repeats` does, in loops.stet. But it needs the first step
+// that fails, so it checks both at each step as it swings, and can stop there.
 fn first_lapse(release: Release, period: F64) -> Step? {
   claim is_first_lapse(release, period, result)
 
-  (start, returns) = (tips(release, short_steps), return_steps(period))
+  (short_path, returns) = (tips(release, short_steps), return_steps(period))
   var swing = Swing(release)
   for step in 1..=long_steps {
     invariant swing.release == release and swing.steps == step - 1 and swing.first_flip is none
@@ -39,8 +41,8 @@ fn first_lapse(release: Release, period: F64) -> Step? {
     swing.step()
     tip = swing.pose.tip()
     is_repeating = swing.first_flip is none
-      and tip.distance_to(tip_at(start, seconds(step).floor_mod(period))) <= widest_stray
-      and (not returns[step] or tip.distance_to(tip_at(start, 0.0)) <= widest_return)
+      and is_near_first_lap(tip, step, period, short_path)
+      and (not returns[step] or is_near_start(tip, short_path))
     prove is_repeating == not lapses_at(release, period, step)
     if not is_repeating { return step }
   }

@@ -65,9 +65,20 @@ pub fn lulls(release: Release, steps: Int) -> List<Lull> {
 // In meters, how far a loop's tip may be from its start at a whole period, and from its first lap
 // at any time. Whole periods aren't enough, since up to half of the test comes after the last of
 // them.
-pub const widest_return = 0.05
-pub const widest_stray = 0.2
+const widest_return = 0.05
+const widest_stray = 0.2
 
+// In these two, `path` has the tip at each step of the short test, and so has all of a first lap.
+pub fn is_near_start(tip: Point, path: [Point]) -> Bool {
+  tip.distance_to(tip_at(path, 0.0)) <= widest_return
+}
+
+pub fn is_near_first_lap(tip: Point, step: Int, period: F64, path: [Point]) -> Bool {
+  tip.distance_to(tip_at(path, seconds(step).floor_mod(period))) <= widest_stray
+}
+
+// This only has to say whether the swing keeps both distances, so it can check one and then the
+// other. `first_lapse`, in lasting.stet, has to say when it first doesn't.
 fn repeats(release: Release, period: F64) -> Bool {
   claim result == (comes_back(release, period) and never_strays(release, period))
 
@@ -75,18 +86,17 @@ fn repeats(release: Release, period: F64) -> Bool {
   for lap in 1..=short_steps {
     time = F64(lap) * period
     if not (time <= F64(Test.short.seconds)) { continue }
-    if not (tip_at(path, time).distance_to(tip_at(path, 0.0)) <= widest_return) { return false }
+    if not is_near_start(tip_at(path, time), path) { return false }
   }
 
   for step, tip in path {
-    first_lap = tip_at(path, seconds(step).floor_mod(period))
-    if not (tip.distance_to(first_lap) <= widest_stray) { return false }
+    if not is_near_first_lap(tip, step, period, path) { return false }
   }
 
   true
 }
 
-pub fn tip_at(path: [Point], time: F64) -> Point {
+fn tip_at(path: [Point], time: F64) -> Point {
   path[(time * F64(steps_per_second)).round().to_int_clamped(0, short_steps)]
 }
 

@@ -45,9 +45,12 @@ fn loop_within(spot: Spot, test: Test, distance: Int) -> Release? {
 }
 
 fn is_answer(spot: Spot, test: Test, found: Release) -> Bool {
-  sinks = has_energy_to_flip(spot.release) and not has_energy_to_flip(found)
-  not (test == :long and sinks) and is_lasting(repetition_of(found, test))
+  // Under the long test, a search that starts outside the lowland has to end outside it.
+  if test == :long and is_in_lowland(found) and not is_in_lowland(spot.release) { return false }
+  is_lasting(repetition_of(found, test))
 }
+
+fn is_in_lowland(release: Release) -> Bool { not has_energy_to_flip(release) }
 
 fn gap(a: Release, b: Release) -> Int { max((a.upper - b.upper).abs(), (a.lower - b.lower).abs()) }
 
