@@ -11,6 +11,7 @@ import ./rules/landmarks { landmarks }
 import ./rules/release { Release }
 import ./rules/spot { Spot }
 import ./rules/wording { caption }
+import ./test_switch
 
 type Shelf = known | pinned
 
@@ -89,11 +90,11 @@ view Pins() {
 view Card(spot: Spot, name: Str, label: Str, children: view()) {
   live release = spot.release
   live figure = Figure.of(@release)
-  live verdict = @figure.verdict.under(probe.test)
+  live verdict = @figure.verdict.under(test_switch.test)
 
   // On a small screen, the pendulums may have been scrolled out of sight.
   fn visit() {
-    probe.visit(spot)
+    probe.choose_at_own_zoom(spot)
     Window.scroll_into_view("stage")
   }
 

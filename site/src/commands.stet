@@ -1,9 +1,12 @@
 // The keyboard's shortcuts. They act on the swing under the cursor, so it needn't be clicked first.
 import widgets/shortcuts { Command }
 
+import ./finder
 import ./pinboard
+import ./playback
 import ./probe
 import ./sharing
+import ./test_switch
 
 pub type Order = pin | find_loop | replay | pause | long_test | copy_link
 
@@ -22,10 +25,10 @@ pub fn run_shortcut(event: KeyEvent) {
   order = @listener.press(event, commands) else return
   match order {
     :pin => pinboard.pin_watched_spot()
-    :find_loop => if probe.can_close_loop { probe.close_loop() }
+    :find_loop => if finder.can_find_loop { finder.find_loop() }
     :replay => probe.replay()
-    :pause => probe.toggle_pause()
-    :long_test => probe.toggle_test()
+    :pause => playback.toggle_pause()
+    :long_test => test_switch.toggle()
     :copy_link => sharing.copy_link()
   }
 }

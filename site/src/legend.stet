@@ -1,20 +1,20 @@
 // What the map's colors mean, and the switch that chooses their test.
-import ./probe
 import ./rules/colors { Color, color_of, scale_color, share_of_scale }
 import ./rules/fate { Fate, Test }
 import ./rules/wording { headline }
+import ./test_switch
 
 const shades = 48
 
 pub view Legend() {
   <div class="legend">
-    <Colors test={probe.test}/>
+    <Colors test={test_switch.test}/>
     <label data-tip="Test for {Test.long.seconds} seconds" data-tip-keys="T">
       <input
         type="checkbox"
         role="switch"
-        checked={probe.test == :long}
-        on.change={probe.toggle_test()}
+        checked={test_switch.test == :long}
+        on.change={test_switch.toggle()}
       />
       "Long test"
     </label>

@@ -1,6 +1,7 @@
 // What the pointer and the keys do on the map.
 import extra/gestures
 
+import ./cursor
 import ./markers { marker_at }
 import ./navigation
 import ./pinboard
@@ -26,7 +27,7 @@ pub fn press(event: PointerEvent) {
 
 pub fn move(event: PointerEvent) {
   // A finger has no cursor, so it chooses by tapping.
-  if not event.touch { probe.point_at(event.x, event.y) }
+  if not event.touch { cursor.move_to(event.x, event.y) }
   if @pointers.move(event) is some(motion) { navigation.drag(motion) }
 }
 
@@ -38,9 +39,9 @@ pub fn lift(event: PointerEvent) {
   is_double = @taps.is_double(event)
   if not is_double { @tapped = marker_at(viewport, event.x, event.y) }
   if @tapped is some(pin) {
-    probe.visit(pin.spot)
+    probe.choose_at_own_zoom(pin.spot)
   } else if is_double {
-    probe.follow_cursor()
+    cursor.unpark()
     navigation.zoom_at(event.x, event.y, 4.0)
   } else {
     choose_at(event.x, event.y)
@@ -48,7 +49,7 @@ pub fn lift(event: PointerEvent) {
 }
 
 fn choose_at(x: F64, y: F64) {
-  if probe.spot_at(x, y) is some(spot) { probe.choose(spot) }
+  if cursor.spot_at(x, y) is some(spot) { probe.choose_and_restart(spot) }
 }
 
 pub fn cancel(event: PointerEvent) {
@@ -57,14 +58,14 @@ pub fn cancel(event: PointerEvent) {
 }
 
 pub fn leave() {
-  probe.stop_pointing()
+  cursor.leave_map()
   navigation.roll.stop()
 }
 
 pub fn turn_wheel(event: PointerEvent) {
   event.prevent_default()
-  probe.point_at(event.x, event.y)
-  probe.follow_cursor()
+  cursor.move_to(event.x, event.y)
+  cursor.unpark()
   navigation.roll(gestures.wheel(event, always_zooms: true))
 }
 

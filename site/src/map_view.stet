@@ -7,11 +7,11 @@ import ./map_input
 import ./map_picture { paint_map }
 import ./markers { Markers }
 import ./navigation
-import ./probe
 import ./rules/camera { Viewport, narrowest_span, whole_map }
 import ./rules/release { angle_text }
 import ./rules/ruler { marks }
 import ./surveyor
+import ./test_switch
 
 pub view MapView() {
   <section class="map" aria-label="Map">
@@ -51,7 +51,7 @@ pub view MapView() {
 }
 
 // The map's picture changes only when one of these does.
-live to_paint = (probe.test, navigation.viewport, surveyor.tiles_finished, canvases.density)
+live to_paint = (test_switch.test, navigation.viewport, surveyor.tiles_finished, canvases.density)
 
 // Paints only after something has changed, and at most once a frame unless the test has. The other
 // test's gold mustn't stay for a moment.
@@ -60,9 +60,9 @@ fn keep_painted(canvas: HTMLCanvasElement) {
     .observe(canvas)
   loop {
     painted = @to_paint
-    if navigation.viewport is some(viewport) { paint_map(canvas, viewport, probe.test) }
+    if navigation.viewport is some(viewport) { paint_map(canvas, viewport, test_switch.test) }
     await until @to_paint != painted
-    if probe.test == painted.0 { _ = await Window.next_frame() }
+    if test_switch.test == painted.0 { _ = await Window.next_frame() }
   }
 }
 

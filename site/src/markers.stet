@@ -1,5 +1,6 @@
 // What marks places on the map. The pointer goes through all of it, to the map, which asks
 // `marker_at` whether it was on a pin.
+import ./cursor
 import ./pinboard
 import ./probe
 import ./rules/camera { Viewport }
@@ -14,7 +15,7 @@ pub view Markers(viewport: Viewport) {
       }
     }
     <Ring viewport={viewport} spot={probe.chosen} is_chosen/>
-    if probe.hovered is some(spot) { <Ring viewport={viewport} spot={spot}/> }
+    if cursor.hovered is some(spot) { <Ring viewport={viewport} spot={spot}/> }
   </div>
 }
 

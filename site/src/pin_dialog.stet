@@ -5,16 +5,16 @@ import widgets/dialog
 
 import ./figure_view { FigurePicture }
 import ./pinboard
-import ./probe
 import ./rules/figure { Figure }
 import ./rules/pins { Pin }
 import ./rules/release { angle_text }
 import ./rules/wording { headline, repetition_text }
+import ./test_switch
 
 pub view PinDialog(pin: Pin, on.close) {
   live release = pin.spot.release
   live figure = Figure.of(@release)
-  live verdict = @figure.verdict.under(probe.test)
+  live verdict = @figure.verdict.under(test_switch.test)
 
   <dialog.Dialog class="pin-dialog" aria-label="Pin {pin.number}" on.close={on.close()}>
     <header>

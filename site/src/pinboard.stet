@@ -14,7 +14,7 @@ pub live playing = pin_store.board.pin_at(probe.spot.release)
 pub fn pin_watched_spot() {
   (spot, name) = (probe.spot, kind_name(probe.verdict))
   pin_store.change(board => board.add(spot, name))
-  probe.keep(spot)
+  probe.choose_without_restart(spot)
 }
 
 pub fn rename(release: Release, name: Str) {

@@ -3,6 +3,7 @@ import browser
 import icons { Icon }
 import widgets/toasts
 
+import ./finder
 import ./legend { FateSwatch }
 import ./pinboard
 import ./probe
@@ -18,12 +19,12 @@ pub view Readout() {
       <AngleField
         label="Upper arm"
         angle={@release.upper}
-        on.enter={probe.go_to(Release { ..@release, upper: value })}
+        on.enter={probe.choose_at_map_zoom(Release { ..@release, upper: value })}
       />
       <AngleField
         label="Lower arm"
         angle={@release.lower}
-        on.enter={probe.go_to(Release { ..@release, lower: value })}
+        on.enter={probe.choose_at_map_zoom(Release { ..@release, lower: value })}
       />
     </div>
     <div class="fate">
@@ -32,7 +33,7 @@ pub view Readout() {
       <p>{explanation(probe.verdict)}</p>
     </div>
     <div class="actions">
-      <button disabled={not probe.can_close_loop} on.click={probe.close_loop()}>
+      <button disabled={not finder.can_find_loop} on.click={finder.find_loop()}>
         <Icon name={icons.infinity}/>"Find a loop"
       </button>
       <button

@@ -8,12 +8,13 @@ import ./probe
 import ./rules/camera { Camera }
 import ./rules/fate { Test }
 import ./rules/link { link_text, parse_link }
+import ./test_switch
 
 task follow_link {
-  if router.query("test") == "{Test.long.seconds}" { probe.choose_test(:long) }
+  if router.query("test") == "{Test.long.seconds}" { test_switch.set(:long) }
   text = router.query("swing") else return
   if parse_link(text) is some(spot) {
-    probe.choose(spot)
+    probe.choose_and_restart(spot)
     navigation.fly_to(Camera.over(spot.release, spot.span))
   } else {
     toasts.show("That link doesn't lead to a swing, so here's the whole map.", kind: :warning)
@@ -23,7 +24,7 @@ task follow_link {
 pub action copy_link() {
   skip if running
 
-  ending = if probe.test == :long { "&test={probe.test.seconds}" } else { "" }
+  ending = if test_switch.test == :long { "&test={test_switch.test.seconds}" } else { "" }
   query = "swing={link_text(probe.spot)}{ending}"
   address = "{window.location.origin}{window.location.pathname}?{query}"
   if await Clipboard.write(address) {

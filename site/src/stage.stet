@@ -4,10 +4,12 @@ import icons { Icon }
 
 import ./canvases
 import ./legend { FateSwatch }
+import ./playback
 import ./probe
 import ./rules/fate { seconds }
 import ./rules/spot { flock_size }
 import ./stage_picture { paint_stage }
+import ./test_switch
 
 pub view Stage() {
   var size = (0, 0)
@@ -17,10 +19,10 @@ pub view Stage() {
   }
 
   task paint {
-    restart on probe.flock.lead(), probe.spot, @size, canvases.density
+    restart on playback.flock.lead(), probe.spot, @size, canvases.density
 
     await next_draw()
-    paint_stage(document.element("canvas#stage"), probe.flock)
+    paint_stage(document.element("canvas#stage"), playback.flock)
   }
 
   <section class="stage" aria-label="Pendulums">
@@ -30,8 +32,8 @@ pub view Stage() {
       aria-label="Fifteen pendulums"
       on.mount={watch_size(element)}
     ></canvas>
-    <p class="harmony">{probe.flock.harmony().label}</p>
-    <p class="clock">"{seconds(probe.flock.lead().steps).to_fixed(1)} s"</p>
+    <p class="harmony">{playback.flock.harmony().label}</p>
+    <p class="clock">"{seconds(playback.flock.lead().steps).to_fixed(1)} s"</p>
     <Controls/>
     <Tally/>
   </section>
@@ -41,10 +43,10 @@ view Controls() {
   <div class="controls">
     <button
       class="ghost icon small"
-      aria-label={if probe.is_paused { "Play" } else { "Pause" }}
-      on.click={probe.toggle_pause()}
+      aria-label={if playback.is_paused { "Play" } else { "Pause" }}
+      on.click={playback.toggle_pause()}
     >
-      <Icon name={if probe.is_paused { icons.play } else { icons.pause }}/>
+      <Icon name={if playback.is_paused { icons.play } else { icons.pause }}/>
     </button>
     <button class="ghost icon small" aria-label="Replay" on.click={probe.replay()}>
       <Icon name={icons.rotate_ccw}/>
@@ -52,8 +54,8 @@ view Controls() {
     <button
       class="ghost small"
       aria-label="4× speed"
-      aria-pressed={probe.is_fast}
-      on.click={probe.toggle_speed()}
+      aria-pressed={playback.is_fast}
+      on.click={playback.toggle_speed()}
     >
       "4×"
     </button>
@@ -62,10 +64,10 @@ view Controls() {
 
 // Each pendulum has a dot, which takes its color from the map once its fate has been seen.
 view Tally() {
-  live fates = probe.flock.swings.map(swing => swing.fate_so_far(probe.test))
+  live fates = playback.flock.swings.map(swing => swing.fate_so_far(test_switch.test))
 
   <div class="tally">
-    <p>"{probe.flock.flipped_count()} of {flock_size} flipped"</p>
+    <p>"{playback.flock.flipped_count()} of {flock_size} flipped"</p>
     <div class="dots" aria-hidden="true">
       for i, fate in @fates key i {
         <span>

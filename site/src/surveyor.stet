@@ -3,11 +3,11 @@ import browser
 
 import ./crew { Crew }
 import ./navigation
-import ./probe
 import ./rules/atlas { Atlas, tiles_needed }
 import ./rules/fate { Test }
 import ./rules/sheet { Sheet }
 import ./rules/tile { Tile, tile_points }
+import ./test_switch
 
 // Once the two tests have more pictures than `most`, all but the newest `kept` may be dropped.
 pub data Limits { most: Size, kept: Size } where kept < most
@@ -38,7 +38,7 @@ pub var tiles_finished = 0
 // A picture is kept for as long as its tile is known, and no longer.
 tested claim @pictures.size == @atlas.known.size
 
-live needed = navigation.viewport.map(viewport => tiles_needed(viewport, probe.test)) else []
+live needed = navigation.viewport.map(viewport => tiles_needed(viewport, test_switch.test)) else []
 live next_tile = @atlas.next_of(@needed)
 
 // From 0 to 100.
