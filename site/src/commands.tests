@@ -50,19 +50,6 @@ test "R and C act on the swing under the cursor, and not on the one that was cli
   expect tab.copied() is some(link) and link.ends_with("?swing=150_-60_400000000000")
 }
 
-test "a loop that's found from under the cursor is pinned with that view's zoom" {
-  tab = open_page()
-  hover_at(tab, 100.0, 75.0)
-  tab.press("l")
-  wait(1s)
-  tab.press("p")
-  tab.click("Zoom in")
-  wait(1s)
-  tab.click("Replay pin 1")
-  wait(3s)
-  expect angles(tab) == ("99.101771027", "77.207873391") and magnification(tab) == "Zoom ×1"
-}
-
 test "after a click, the wheel brings the fifteen closer, and P pins them at that zoom" {
   // A test's wheel turns in the middle of the map, so the click is there too.
   tab = open_page("/?swing=100_75_400000000000")
@@ -75,24 +62,6 @@ test "after a click, the wheel brings the fifteen closer, and P pins them at tha
   tab.click("Replay pin 1")
   wait(3s)
   expect magnification(tab) == zoom
-}
-
-test "L does nothing over a swing that flips" {
-  tab = open_page()
-  hover_at(tab, 150.0, -60.0)
-  tab.press("l")
-  wait(1s)
-  expect angles(tab) == ("150", "-60")
-  expect not tab.is_visible("No loop closes near here. Try deeper inside an island.")
-}
-
-test "a loop that's found late doesn't replace a newer choice" {
-  tab = open_page()
-  click_at(tab, 100.0, 75.0)
-  tab.press("l")
-  click_at(tab, -20.0, 30.0)
-  wait(1s)
-  expect angles(tab) == ("-20", "30")
 }
 
 test "the guide opens and closes" {

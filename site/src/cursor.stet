@@ -29,7 +29,7 @@ pub fn move_to(x: F64, y: F64) {
   }
 }
 
-pub fn leave_map() {
+pub fn leave() {
   unpark()
   @position = none
 }

@@ -1,5 +1,5 @@
 import json
-import test_tabs { BrowserTab, TabStorageArea, TestColor, becomes_true, css, open_blank_tab }
+import test_tabs { BrowserTab, TabStorageArea, TestColor, becomes_true, css, open_blank_tab, wait }
 
 import ./crew { Crew }
 import ./rules/colors { Color }
@@ -23,6 +23,13 @@ fn open_window(address: Str, width: Int, height: Int, pixel_ratio: F64) -> Brows
   tab.resize(width, height, pixel_ratio: pixel_ratio)
   tab.set_frame_rate(10)
   tab.visit(address)
+  tab
+}
+
+// The whole map's zoom, with 100°, 75° chosen and in the middle.
+pub fn open_island() -> BrowserTab {
+  tab = open_page("/?swing=100_75_400000000000")
+  wait(1s)
   tab
 }
 
@@ -71,11 +78,22 @@ pub fn click_pixel(tab: BrowserTab, x: F64, y: F64) {
   tab.pointer_up()
 }
 
+pub fn press_often(tab: BrowserTab, button: Str, times: Int) {
+  for _ in 0..times { tab.press_in(button, "enter") }
+  wait(3s)
+}
+
 pub fn leave_map(tab: BrowserTab) { tab.hover(css("h1")) }
 
 pub fn text_of(tab: BrowserTab, selector: Str) -> Text { tab.texts(css(selector)).join(" | ") }
 
 pub fn notices(tab: BrowserTab) -> Text { text_of(tab, ".toast").replace(" ×", "") }
+
+// The middle of the ring that marks the chosen spot.
+pub fn chosen_pixel(tab: BrowserTab) -> (F64, F64) {
+  ring = tab.bounding_box(css(".ring.chosen"))
+  ((ring.x + ring.width / 2.0).round(), (ring.y + ring.height / 2.0).round())
+}
 
 // The stage's color at a place that's given in meters from the pivot.
 pub fn stage_color(tab: BrowserTab, right: F64, down: F64) -> TestColor {

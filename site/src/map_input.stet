@@ -58,7 +58,7 @@ pub fn cancel(event: PointerEvent) {
 }
 
 pub fn leave() {
-  cursor.leave_map()
+  cursor.leave()
   navigation.roll.stop()
 }
 

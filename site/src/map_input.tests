@@ -2,8 +2,8 @@ import test_tabs { BoundingBox, BrowserTab, css, wait }
 
 import ./crew { Crew }
 import ./helpers {
-  NoCrew, angles, board_text, click_pixel, magnification, map, open_page, pin_text, save_text,
-  watched_spot,
+  NoCrew, angles, board_text, click_at, click_pixel, hover_at, leave_map, magnification, map,
+  open_page, pin_text, save_text, watched_spot,
 }
 import ./markers { open_with_marker }
 import ./rules/release { Release }
@@ -11,6 +11,27 @@ import ./rules/spot { Spot }
 
 with test_tabs
 with Crew = NoCrew {}
+
+test "a drag, or a click in the margin, chooses nothing" {
+  tab = open_page()
+  click_at(tab, 150.0, -60.0)
+  click_at(tab, 190.0, 0.0)
+  hover_at(tab, 10.0, 10.0)
+  tab.pointer_down()
+  hover_at(tab, 50.0, 10.0)
+  tab.pointer_up()
+  leave_map(tab)
+  expect angles(tab) == ("150", "-60")
+}
+
+test "a tap chooses, and so do the arrow keys" {
+  tab = open_page()
+  tab.finger_down(map, 324.0, 125.0)
+  tab.finger_up()
+  expect angles(tab) == ("100", "75")
+  tab.press_in(map, "up")
+  expect angles(tab) == ("0", "40")
+}
 
 type Step = nudge | click | arrow_key | wheel | double_click
 

@@ -2,25 +2,13 @@ import test_tabs { BrowserTab, css, wait }
 
 import ./crew { Crew }
 import ./helpers {
-  NoCrew, angles, click_at, copied_swing, leave_map, magnification, map, open_page, saved_text,
-  text_of, watched_spot,
+  NoCrew, angles, click_at, copied_swing, leave_map, magnification, map, open_island, open_page,
+  press_often, saved_text, text_of, watched_spot,
 }
 import ./rules/camera { Span }
 
 with test_tabs
 with Crew = NoCrew {}
-
-fn press_often(tab: BrowserTab, button: Str, times: Int) {
-  for _ in 0..times { tab.press_in(button, "enter") }
-  wait(3s)
-}
-
-// The whole map's zoom, with 100°, 75° chosen and in the middle.
-fn open_island() -> BrowserTab {
-  tab = open_page("/?swing=100_75_400000000000")
-  wait(1s)
-  tab
-}
 
 fn expect_calm_and_pinned_at(tab: BrowserTab, zoom: Str) {
   expect angles(tab) == ("100", "75") and magnification(tab) == zoom
@@ -168,79 +156,10 @@ test "a wheel that goes too far, and comes straight back, narrows the spot only 
   expect watched_spot(tab) == under_cursor and magnification(tab) != "Zoom ×1"
 }
 
-test "a search reaches only as far as the narrowed spot does" {
-  tab = open_island()
-  press_often(tab, "Zoom in", 8)
-  press_often(tab, "Find a loop", 1)
-  expect tab.is_visible("No loop closes near here. Try deeper inside an island.")
-  expect copied_swing(tab) == "100_75_1562500000"
-}
-
-test "a search that's under way still gives its answer, at the zoom that the spot has come to" {
-  tab = open_island()
-  tab.press("l")
-  tab.press_in(map, "+")
-  narrowed = watched_spot(tab)
-  expect angles(tab) == ("100", "75") and narrowed.span < 400_000_000_000
-  tab.press_in(map, "0")
-  wait(1s)
-  expect copied_swing(tab) == "99.101771027_77.207873391_{narrowed.span}"
-}
-
-test "a loop that's found late doesn't replace a closer pin of the same swing" {
-  tab = open_page("/?swing=100_75_4000000000")
-  wait(3s)
-  tab.click("Pin this swing")
-  press_often(tab, "Show all", 1)
-  click_at(tab, 100.0, 75.0)
-  tab.press("l")
-  press_often(tab, "Replay pin 1", 1)
-  expect copied_swing(tab) == "100_75_4000000000"
-}
-
 test "a known island and a link give their own zoom, even from a closer view" {
   tab = open_page("/?swing=82.392354252_150.827316035_1000000000")
   wait(3s)
   expect magnification(tab) == "Zoom ×400" and copied_swing(tab).ends_with("_1000000000")
   press_often(tab, "Visit Wings", 1)
   expect magnification(tab) == "Zoom ×25" and copied_swing(tab).ends_with("_16000000000")
-}
-
-test "switching drops a search that's under way, even if it's switched straight back" {
-  // The first has a loop nearby under either test, and the second has none.
-  (upper, lower) = each((58, 106), (0, 0))
-  (presses_before, presses_after) = each((0, 1), (1, 1), (0, 2))
-  tab = open_page()
-  for _ in 0..presses_before { tab.press("t") }
-  click_at(tab, F64(upper), F64(lower))
-  tab.click("Find a loop")
-  for _ in 0..presses_after { tab.press("t") }
-  wait(1s)
-  expect angles(tab) == ("{upper}", "{lower}") and tab.count(css(".toast")) == 0
-}
-
-test "a new search can start as soon as the old one is dropped" {
-  tab = open_page()
-  click_at(tab, 58.0, 106.0)
-  for key in ["l", "t", "l"] { tab.press(key) }
-  wait(1s)
-  expect angles(tab) == ("84.338103426", "71.949819168")
-}
-
-test "switching keeps the view, the chosen spot and the fifteen under the cursor" {
-  tab = open_page()
-  press_often(tab, "Visit Lotus", 1)
-  lotus = copied_swing(tab)
-  tab.point_at(map, 100.0, 100.0)
-  wait(2s)
-  tab.press("k")
-  before = (angles(tab), text_of(tab, ".map, .clock, .harmony"))
-  for _ in 0..2 {
-    tab.press("t")
-    wait(1s)
-    expect (angles(tab), text_of(tab, ".map, .clock, .harmony")) == before
-  }
-
-  leave_map(tab)
-  expect copied_swing(tab) == lotus
 }

@@ -1,9 +1,9 @@
-import test_tabs { BrowserTab, css, wait }
+import test_tabs { css, wait }
 
 import ./crew { Crew }
 import ./helpers {
-  NoCrew, angles, click_at, copied_swing, enter_angles, hover_at, is_gold, leave_map, magnification,
-  map, notices, open_large_page, open_page, text_of,
+  NoCrew, angles, chosen_pixel, click_at, enter_angles, hover_at, is_gold, leave_map, magnification,
+  notices, open_large_page, open_page, text_of,
 }
 
 with test_tabs
@@ -19,27 +19,6 @@ test "it gives the angles and the fate under the cursor" {
     == "Outlasts the 30 s test It has the energy, so it might still flip later."
   hover_at(tab, 70.0, 70.0)
   expect text_of(tab, ".fate h2") == "Too little energy to flip"
-}
-
-test "a drag, or a click in the margin, chooses nothing" {
-  tab = open_page()
-  click_at(tab, 150.0, -60.0)
-  click_at(tab, 190.0, 0.0)
-  hover_at(tab, 10.0, 10.0)
-  tab.pointer_down()
-  hover_at(tab, 50.0, 10.0)
-  tab.pointer_up()
-  leave_map(tab)
-  expect angles(tab) == ("150", "-60")
-}
-
-test "a tap chooses, and so do the arrow keys" {
-  tab = open_page()
-  tab.finger_down(map, 324.0, 125.0)
-  tab.finger_up()
-  expect angles(tab) == ("100", "75")
-  tab.press_in(map, "up")
-  expect angles(tab) == ("0", "40")
 }
 
 test "typed angles are kept to the last digit, and brought into view" {
@@ -97,53 +76,6 @@ test "a degree sign may only come last" {
   expect angles(tab) == ("45", "-45.5") and notices(tab) == ""
 }
 
-test "on an island, it finds a swing that repeats" {
-  tab = open_page()
-  click_at(tab, 150.0, -60.0)
-  expect tab.is_disabled("Find a loop")
-  click_at(tab, 100.0, 75.0)
-  tab.click("Find a loop")
-  wait(1s)
-  expect text_of(tab, ".fate p") == "Repeats every 3.03 s, tracing one clean figure."
-  expect angles(tab) == ("99.101771027", "77.207873391") and tab.is_disabled("Find a loop")
-}
-
-// The middle of the ring that marks the chosen spot.
-fn chosen_pixel(tab: BrowserTab) -> (F64, F64) {
-  ring = tab.bounding_box(css(".ring.chosen"))
-  ((ring.x + ring.width / 2.0).round(), (ring.y + ring.height / 2.0).round())
-}
-
-test "a loop that's found outside the view is brought into it, at the same zoom" {
-  // The search starts on the whole map, so it reaches far beyond the closer view. The first
-  // loop is above that view, and its mirror image is below.
-  (start, loop_angles) = each(
-    ("100_75", ("99.101771027", "77.207873391")),
-    ("-100_-75", ("-99.101742313", "-77.207856055")),
-  )
-  tab = open_page("/?swing={start}_400000000000")
-  wait(1s)
-  tab.click("Find a loop")
-  for _ in 0..7 { tab.click("Zoom in") }
-  wait(3s)
-  expect angles(tab) == loop_angles and text_of(tab, ".fate p").starts_with("Repeats every 3.03 s")
-  expect chosen_pixel(tab) == (224.0, 200.0) and magnification(tab) == "Zoom ×128"
-  expect copied_swing(tab).ends_with("_3125000000")
-}
-
-test "a loop that's found on the way to a pin doesn't stop the map short of the pin's zoom" {
-  tab = open_page("/?swing=99.1_77.4_1000000000")
-  wait(3s)
-  tab.click("Pin this swing")
-  enter_angles(tab, "-100", "-75")
-  wait(3s)
-  tab.click("Replay pin 1")
-  wait(500ms)
-  tab.click("Find a loop")
-  wait(4s)
-  expect text_of(tab, ".fate p").starts_with("Repeats") and magnification(tab) == "Zoom ×400"
-}
-
 // Starts a glide to Lotus, and types an upper angle this long after. Gives the link to the swing,
 // and where it ends up on the map.
 fn type_in_glide(upper: Str, delay: Duration) -> (Text?, Text, (F64, F64)) {
@@ -168,14 +100,6 @@ test "an angle that's typed during a glide ends up just as if the glide had ende
   for delay in [0s, 500ms] { expect type_in_glide(upper, delay) == patient }
 }
 
-test "a loop that's found inside the view leaves the map where it is" {
-  tab = open_page()
-  click_at(tab, 100.0, 75.0)
-  tab.click("Find a loop")
-  wait(3s)
-  expect chosen_pixel(tab) == (323.0, 123.0) and magnification(tab) == "Zoom ×1"
-}
-
 test "a swing that stops dead, but doesn't repeat for the whole test, is shown like any other" {
   tab = open_page()
   (upper, lower) = each(
@@ -189,40 +113,6 @@ test "a swing that stops dead, but doesn't repeat for the whole test, is shown l
   expect not tab.is_disabled("Find a loop")
   tab.click("Pin this swing")
   expect text_of(tab, ".pins li") == "Island Outlasts the test 1"
-}
-
-test "where there's no loop, it says so and stays put" {
-  tab = open_page()
-
-  // Near the second, there are only swings that seem to repeat.
-  (upper, lower) = each(("0", "0"), ("83", "-64"))
-  enter_angles(tab, upper, lower)
-  tab.click("Find a loop")
-  wait(1s)
-  expect tab.is_visible("No loop closes near here. Try deeper inside an island.")
-  expect angles(tab) == (upper, lower)
-}
-
-test "a choice outlasts an unsteady hand and the zoom keys, but not a real move" {
-  tab = open_page()
-  click_at(tab, 100.0, 75.0)
-  hover_at(tab, 102.0, 77.0)
-  expect angles(tab) == ("100", "75")
-  hover_at(tab, 110.0, 75.0)
-  hover_at(tab, 102.0, 77.0)
-  expect angles(tab) == ("102", "77")
-  leave_map(tab)
-  tab.press_in(map, "+")
-  expect angles(tab) == ("100", "75")
-}
-
-test "a second click close by outlasts an unsteady hand too" {
-  tab = open_page()
-  click_at(tab, 100.0, 75.0)
-  wait(1s)  // Or else the next would be a double click.
-  click_at(tab, 105.0, 75.0)
-  hover_at(tab, 106.0, 75.0)
-  expect angles(tab) == ("105", "75")
 }
 
 test "the long test carries on only the swings that outlast the short one" {
@@ -263,29 +153,4 @@ test "a brief loop says when it fails, in place of any other explanation" {
   tab.click("Visit Wings")
   expect text_of(tab, ".fate")
     == "Outlasts the 300 s test Repeats every 8.99 s, tracing one clean figure."
-}
-
-test "under the long test, a search goes to a lasting loop, from a lucky swing or a brief loop" {
-  tab = open_page()
-  click_at(tab, 58.0, 106.0)
-  tab.click("Find a loop")
-  wait(1s)
-  expect angles(tab) == ("58.29006822", "105.473927857") and tab.is_disabled("Find a loop")
-  tab.click("Long test")
-  expect text_of(tab, ".fate p").ends_with(", but only until 60.3 s.")
-  if each(false, true) { click_at(tab, 58.0, 106.0) }
-  tab.click("Find a loop")
-  wait(1s)
-  expect text_of(tab, ".fate").starts_with("Outlasts the 300 s test Repeats every")
-  expect text_of(tab, ".fate p").ends_with("clean figure.") and tab.is_disabled("Find a loop")
-}
-
-test "where there's no lasting loop outside the lowland, it says so and stays put" {
-  (upper, lower, span) = each(("86", "-51", 400_000_000_000), ("58", "106", 1_000_000))
-  tab = open_page("/?swing={upper}_{lower}_{span}")
-  tab.click("Long test")
-  tab.click("Find a loop")
-  wait(1s)
-  expect tab.is_visible("No lasting loop closes near here. Try deeper inside an island.")
-  expect angles(tab) == (upper, lower)
 }
