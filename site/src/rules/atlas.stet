@@ -125,12 +125,8 @@ pub fn Atlas.next_of(self, needed: [Tile]) -> Tile? {
     needed.has(tile) and not @known.has(tile) and not @under_way.has(tile)
   }
 
-  // Detail goes where neighbors agree only if no place where they disagree is ready for it.
-  claim if result is some(tile) and @reason_for(tile, coarsest) is some(:agreement) {
-    every other in needed { @reason_for(other, coarsest) is none | some(:agreement) }
-  }
-
-  // No tile that's ready is due before the one that's chosen.
+  // No tile that's ready is due before the one that's chosen. So detail goes where neighbors agree
+  // only if no place where they disagree is ready for it.
   claim if result is some(tile) {
     @reason_for(tile, coarsest) is some(why) and every other in needed {
       if @reason_for(other, coarsest) is some(its) { not is_due_before(other, its, tile, why) }
@@ -161,6 +157,7 @@ pub fn Atlas.next_of(self, needed: [Tile]) -> Tile? {
 }
 
 // First looks come first. Disagreements follow, from coarse to fine and then by their size.
+// Agreements come last.
 spec fn is_due_before(tile: Tile, reason: Reason, other: Tile, other_reason: Reason) -> Bool {
   match (reason, other_reason) {
     (_, :first_look) | (:agreement, _) => false

@@ -8,7 +8,6 @@ import ./release { Release }
 
 pub fn fates_of(releases: [Release], test: Test) -> List<Fate> {
   claim result.size == releases.size
-  claim every i, release in releases { (result[i] is :too_low) == not has_energy_to_flip(release) }
   claim every i, release in releases { result[i] == fate_of(release, test) }
 
   flips = first_flips(releases, test)

@@ -10,15 +10,13 @@ import ./swing { tips }
 // How many seconds the swing takes to repeat, if it's a loop in the short test. Nothing else
 // decides what a loop is.
 pub fn period_of(release: Release) -> F64? {
-  claim if result is some(period) { comes_back(release, period) }
-  claim if result is some(period) { never_strays(release, period) }
   claim if result is not none { fate_of(release, :short) is not :flips(_) }
 
   // Its period is twice the time to its first stop, which comes in the first half of the test.
   spec stop = first_stop(release, 15 * 120)
   claim if result is some(period) { stop is some(time) and identical(period, 2.0 * time) }
 
-  // No swing is refused for any other reason.
+  // A swing that has such a stop, and no flip, is a loop exactly when it keeps both distances.
   claim if stop is some(time) and fate_of(release, :short) is not :flips(_) {
     (result is not none) == (comes_back(release, 2.0 * time) and never_strays(release, 2.0 * time))
   }

@@ -98,8 +98,6 @@ pub fn Board.rename(edit self, release: Release, name: Str) {
 
 // Returns the pin that it removed, which is what an Undo needs.
 pub fn Board.remove(edit self, release: Release) -> ignorable Pin? {
-  claim every pin in old @pins { @pins.has(pin) == (pin.spot.release != release) }
-  claim every pin in @pins { (old @pins).has(pin) }
   claim @pins == (old @pins).filter(pin => pin.spot.release != release)
   claim result == (old self).pin_at(release)
 
@@ -115,10 +113,7 @@ pub fn Board.restore(edit self, removed: Pin) -> Pin? {
     @pins.has(removed)
   }
 
-  claim every pin in old @pins { @pins.has(pin) }
-  claim if every pin in old @pins { are_distinct(pin, removed) } { @pins.has(removed) }
-
-  // Nothing else is added, and the rest keep their order.
+  // It goes back unless a pin is in its way. Nothing else is added, and the rest keep their order.
   claim if every pin in old @pins { are_distinct(pin, removed) } {
     any at in 0..@pins.size { @pins[at] == removed and @pins.without(at) == old @pins }
   } else {
