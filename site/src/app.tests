@@ -4,7 +4,7 @@ import ./helpers { NoCrew, angles, enter_angles, map, open_large_page, open_page
 
 with test_tabs
 
-test "from an island, a loop is found and pinned" with Crew = NoCrew {} {
+test "README.md's example finds a loop, pins it and replays it" with Crew = NoCrew {} {
   tab = open_large_page()
   enter_angles(tab, "100", "75")
   expect text_of(tab, ".fate h2") == "Outlasts the 30 s test"
@@ -14,6 +14,9 @@ test "from an island, a loop is found and pinned" with Crew = NoCrew {} {
   expect text_of(tab, ".fate p") == "Repeats every 3.03 s, tracing one clean figure."
   tab.click("Pin this swing")
   expect text_of(tab, ".pins li") == "Loop Repeats in 3.0 s 1"
+  tab.reload()
+  tab.click("Replay pin 1")
+  expect angles(tab) == ("99.101771027", "77.207873391")
 }
 
 test "on a phone, the map and the pendulums fit the first screen" with Crew = NoCrew {} {
